@@ -1,0 +1,14 @@
+// The reference table: what each variety is known to show at each marker.
+
+// What a variety or a sample shows at one marker, as a position in that marker's `values`. A blank
+// is none. A sample's value may also be just past those, if no variety in the table has it.
+pub type Value = Size
+
+pub type Amount = Decimal(4)
+pub type Cost = Amount where it >= 0
+
+pub data Marker { name: Text, cost: Cost, is_available: Bool, values: List<Text> }
+pub data Variety { name: Text, profile: List<Value?> }
+
+pub data Reference { markers: List<Marker>, varieties: List<Variety> }
+  where every variety in varieties { variety.profile.size == markers.size }

@@ -1,0 +1,115 @@
+// Reads a reference table from CSV. README.md describes the layout.
+import csv
+import unicode
+import ./genotype
+import ./reference { Amount, Cost, Marker, Reference, Value, Variety }
+
+pub data BadTable { message: Text }
+
+data Row { line: Size, name: Text, cells: List<Text> }
+
+fn Row.problem(self, reason: Str) -> BadTable { BadTable { message: "line {@line}: {reason}" } }
+
+// A unit may follow in brackets, as in "Cost (EUR)".
+fn Row.is_costs(self) -> Bool { unicode.name_key(@name.cut('(').0) is "cost" | "costs" }
+
+pub fn parse(text: Str) -> Reference {
+  separator = csv.guess_separator(text)
+  var rows = read_rows(text, separator) catch e {
+    fail BadTable { message: "line {e.line}: {e.kind.message()}" }
+  }
+
+  if rows.is_empty() { fail BadTable { message: "the table is empty" } }
+  header = rows.remove(0)
+  check_header(header)
+  check_rows(rows, header.cells.size)
+
+  var markers = header.cells.map(name => Marker { name, cost: 1, is_available: true, values: [] })
+  if rows.find_where(row => row.is_costs()) is some(at) {
+    read_costs(edit markers, rows.remove(at), has_decimal_comma: separator == ';')
+  }
+
+  if rows.first_where(row => row.is_costs()) is some(second) {
+    fail second.problem("the costs are given twice")
+  }
+
+  if rows.is_empty() { fail BadTable { message: "the table has no varieties" } }
+  varieties = read_varieties(edit markers, rows)
+  Reference { markers, varieties }
+}
+
+// Leaves out rows of empty cells, which spreadsheets often add at the end.
+fn read_rows(text: Str, separator: csv.Separator) -> List<Row> {
+  var reader = csv.reader(text, separator), rows = List<Row>()
+  while reader.next() {
+    var cells = reader.row.map(cell => Text(unicode.trim(cell)))
+    if cells.all(cell => cell.is_empty()) { continue }
+    name = cells.remove(0)
+    rows.push(Row { line: reader.line, name, cells })
+  }
+
+  rows
+}
+
+fn check_header(header: Row) {
+  if header.cells.is_empty() { fail header.problem("the header names no markers") }
+  var seen = Set<Text>()
+  for at, name in header.cells {
+    if name.is_empty() { fail header.problem("column {at + 2} has no marker name") }
+    if not seen.add(unicode.name_key(name)) { fail header.problem("{name} is listed twice") }
+  }
+}
+
+// A short row is refused and not padded with blanks, since its cells may have slipped a column.
+fn check_rows(rows: [Row], marker_count: Size) {
+  var seen = Set<Text>()
+  for row in rows {
+    if row.name.is_empty() { fail row.problem("the variety has no name") }
+    if not seen.add(unicode.name_key(row.name)) { fail row.problem("{row.name} is listed twice") }
+    if row.cells.size != marker_count {
+      fail row.problem("expected {marker_count + 1} cells, but found {row.cells.size + 1}")
+    }
+  }
+}
+
+fn read_costs(edit markers: List<Marker>, row: Row, has_decimal_comma: Bool) {
+  for at, cell in row.cells {
+    edit marker = markers[at]
+    if cell.equals_no_case_ascii("unavailable") {
+      marker.is_available = false
+      continue
+    }
+
+    number = if has_decimal_comma { cell.replace(",", ".") } else { cell }
+    marker.cost = read_cost(number) else fail row.problem(
+      "the cost of {marker.name} must be 0 or more, with up to 4 decimals, or \"unavailable\""
+    )
+  }
+}
+
+fn read_cost(text: Str) -> Cost? { Cost.of(try Amount.read(text)) }
+
+// Also gives each marker the values that its column has.
+fn read_varieties(edit markers: List<Marker>, rows: [Row]) -> List<Variety> {
+  var varieties = rows.map(row => Variety { name: row.name, profile: [] })
+  for column in 0..markers.size {
+    genotypes = genotype.read_column(rows.map(row => row.cells[column]))
+    values = distinct_values(genotypes)
+    var positions = Map<Text, Value>()
+    for at, value in values { positions[value] = at }
+    for at, cell in genotypes {
+      varieties[at].profile.push(cell.map(text => positions[text]))
+    }
+
+    markers[column].values = values
+  }
+
+  varieties
+}
+
+// Fragment sizes are sorted as numbers, so that 98 comes before 104.
+fn distinct_values(genotypes: [Text?]) -> List<Text> {
+  var values = Set.of(genotypes.filter_map(cell => cell)).keys()
+  values.sort_by(value => (value.cut('/').0.to_int() else Int.max_value(), value[..]))
+  values
+}

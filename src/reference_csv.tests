@@ -1,0 +1,49 @@
+fn refusal(text: Str) -> Text {
+  _ = parse(text) catch e { return e.message }
+  "accepted"
+}
+
+test "a table has markers, costs, varieties and blanks" {
+  loaded = parse("variety,M1,M2\ncost,2.5,Unavailable\nAsh,104,G/A\nBirch,98,\n")
+  expect loaded.markers == [
+    Marker { name: "M1", cost: 2.5, is_available: true, values: ["98", "104"] },
+    Marker { name: "M2", cost: 1, is_available: false, values: ["A/G"] },
+  ]
+  expect loaded.varieties
+    == [Variety { name: "Ash", profile: [1, 0] }, Variety { name: "Birch", profile: [0, none] }]
+}
+
+test "without a row of costs, every marker costs 1" {
+  expect parse("variety,M1\nAsh,A").markers[0].cost == 1
+}
+
+test "the costs may come last, and name their unit" {
+  loaded = parse("variety,M1\nCosta,A\nCost (EUR),0")
+  expect loaded.markers[0].cost == 0 and loaded.varieties.map(each => each.name) == ["Costa"]
+}
+
+test "a spreadsheet's export is read" {
+  loaded = parse("\u{feff}Sorte;M1;M2\r\ncost;1,25;3\r\n\"Ash; late\"; A ;B\r\n;;\r\n")
+  expect loaded.markers[0] == Marker { name: "M1", cost: 1.25, is_available: true, values: ["A"] }
+  expect loaded.varieties == [Variety { name: "Ash; late", profile: [0, 0] }]
+  expect parse("\tM1\tM2\nAsh\t\tB\n").varieties[0].profile == [none, 0]
+}
+
+test "a table that can't be trusted is refused, with the reason" {
+  expect refusal("") == "the table is empty"
+  expect refusal("variety\nAsh") == "line 1: the header names no markers"
+  expect refusal("variety,M1\ncost,1") == "the table has no varieties"
+  expect refusal("variety,M1,\nAsh,A,B") == "line 1: column 3 has no marker name"
+  expect refusal("variety,M1,m1\nAsh,A,B") == "line 1: m1 is listed twice"
+  expect refusal("variety,M1\nAsh,A\n\nASH,B") == "line 4: ASH is listed twice"
+  expect refusal("variety,M1\n,A") == "line 2: the variety has no name"
+  expect refusal("variety,M1,M2\nAsh,A") == "line 2: expected 3 cells, but found 2"
+  expect refusal("variety,M1\nAsh,A,B") == "line 2: expected 2 cells, but found 3"
+  expect refusal("variety,M1\ncost,1\ncosts,2\nAsh,A") == "line 3: the costs are given twice"
+  expect refusal("variety,M1\n\"Ash,A") == "line 2: a quote isn't closed"
+}
+
+test "a cost isn't guessed" {
+  cost = each("", "-1", "cheap", "0.00001", "99999999999999999999", "\"1,000\"")
+  expect refusal("variety,M1\ncost,{cost}\nAsh,A").starts_with("line 2: the cost of M1 must be")
+}

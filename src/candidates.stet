@@ -1,0 +1,79 @@
+// Sorts the varieties by how many of the sample's results they conflict with.
+import ./profile { differ_at, differences, distance }
+import ./reference { Value, Variety }
+import ./sample { Sample }
+
+// A variety is known by its position in the table. Equals stay in the table's order.
+pub data Candidates {
+  conflicts: List<Size>,  // for each variety
+  matches: List<Size>,
+  near_misses: List<Size>,
+  ruled_out: List<Size>,
+}
+
+// `tolerance` is how many of the results may be mistaken.
+pub fn narrow(varieties: [Variety], results: [Value?], tolerance: Size) -> Candidates {
+  require every variety in varieties { variety.profile.size == results.size }
+
+  claim every at, variety in varieties {
+    result.matches.has(at) == (distance(variety.profile, results) == 0)
+  }
+
+  claim every at, variety in varieties {
+    result.near_misses.has(at) == (1 <= distance(variety.profile, results) <= tolerance)
+  }
+
+  claim every at, variety in varieties {
+    result.ruled_out.has(at) == (distance(variety.profile, results) > tolerance)
+  }
+
+  conflicts: List<Size> = varieties.map(variety => differences(variety.profile, results).size)
+  everyone: List<Size> = List.filled_by(varieties.size, at => at)
+  closest_first = everyone.sorted_by(at => conflicts[at])
+  Candidates {
+    matches: closest_first.filter(at => conflicts[at] == 0),
+    near_misses: closest_first.filter(at => 1 <= conflicts[at] <= tolerance),
+    ruled_out: closest_first.filter(at => conflicts[at] > tolerance),
+    conflicts,
+  }
+}
+
+// Rubbing out a cell of the table never counts against its variety.
+pub proof fn a_blank_never_eliminates(profile: [Value?], results: [Value?], marker: Size) {
+  require marker < profile.size
+
+  claim distance(profile.with_item_at(marker, none), results) <= distance(profile, results)
+}
+
+// If every result but one agrees with all that the table knows of a variety, it's still listed.
+pub proof fn one_mistake_is_tolerated(
+  varieties: [Variety],
+  results: [Value?],
+  tolerance: Size,
+  truth: Size,
+  mistaken: Size,
+) {
+  require every variety in varieties { variety.profile.size == results.size }
+  require truth < varieties.size and tolerance >= 1
+  require every marker, known in varieties[truth].profile {
+    marker == mistaken or known is none or results[marker] is none or results[marker] == known
+  }
+
+  claim narrow(varieties, results, tolerance).matches.has(truth)
+    or narrow(varieties, results, tolerance).near_misses.has(truth)
+}
+
+// Whatever was entered before, two more results leave the same sample in either order. Any
+// reordering is a series of such swaps. This is here to be proved, and is never called.
+pub fn order_is_ignored(start: Sample, a: (Size, Value?), b: (Size, Value?)) -> Bool {
+  require a.0 != b.0 and a.0 < start.results.size and b.0 < start.results.size
+
+  claim result
+
+  var forward = copy start, backward = copy start
+  forward.record(a.0, a.1)
+  forward.record(b.0, b.1)
+  backward.record(b.0, b.1)
+  backward.record(a.0, a.1)
+  forward == backward
+}

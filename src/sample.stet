@@ -1,0 +1,30 @@
+// What the technician has found out about the sample, and which tests she can still run.
+import ./reference { Marker, Value }
+
+// Both lists have an item for each marker. No trace is kept of the order of entry.
+pub type Sample { pub readonly results: List<Value?>, pub readonly can_run: List<Bool> }
+  where results.size == can_run.size
+
+pub fn Sample.new(markers: [Marker]) -> Sample {
+  claim result.results.size == markers.size and result.results.all(value => value is none)
+
+  Sample {
+    results: List.filled(markers.size, none),
+    can_run: markers.map(marker => marker.is_available),
+  }
+}
+
+// Replaces any earlier result for this marker. None takes the result back.
+pub fn Sample.record(edit self, marker: Size, value: Value?) {
+  require marker < @results.size
+
+  claim @results == (old @results).with_item_at(marker, value) and @can_run == old @can_run
+
+  @results[marker] = value
+}
+
+pub fn Sample.toggle_available(edit self, marker: Size) {
+  require marker < @can_run.size
+
+  @can_run[marker] = not @can_run[marker]
+}

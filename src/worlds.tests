@@ -1,0 +1,86 @@
+// Tables and samples for the other tests.
+import ./reference { Amount, Cost, Marker, Reference, Value, Variety }
+import ./reference_csv
+import ./sample { Sample }
+
+// Birch and Beech are the same everywhere, and Elm has a blank.
+pub fn grove() -> Reference {
+  text = """
+    variety,M1,M2,M3
+    cost,1,1,10
+    Ash,A,C,X
+    Birch,A,D,Y
+    Cedar,B,C,Z
+    Beech,A,D,Y
+    Elm,B,,W
+    """
+  table_of(text)
+}
+
+pub fn table_of(text: Str) -> Reference {
+  reference_csv.parse(text) catch e { panic("{e.message}") }
+}
+
+// Takes results such as "M1=A M2=C". A value that the table lacks is entered as an unlisted one.
+pub fn sample_of(known: Reference, results: Str) -> Sample {
+  var entered = Sample(known.markers)
+  for word in results.words() {
+    (name, some(value)) = word.cut('=') else panic("a result has an =")
+    marker = known.markers.find_where(each => each.name == name) else panic("no such marker")
+    values = known.markers[marker].values
+    entered.record(marker, values.find_where(each => each == value) else values.size)
+  }
+
+  entered
+}
+
+// A generated case. It has few values, so that ties and look-alikes are common.
+pub type Cell = Int where 0 <= it <= 2
+pub type Price = Int where 0 <= it <= 3
+pub data Column { price: Price, is_available: Bool, found: Cell? }
+pub data World { columns: [Column; 4], first: [Cell?; 4], others: List<[Cell?; 4]> }
+
+pub fn World.rows(self) -> List<[Cell?; 4]> { [@first] + @others.first_items(8) }
+
+pub fn World.reference(self) -> Reference {
+  Reference {
+    markers: List.filled_by(4, at => Marker {
+      name: "M{at}",
+      cost: Cost(Amount.units(@columns[at].price * 5000)),
+      is_available: @columns[at].is_available,
+      values: ["A", "B", "C"],
+    }),
+    varieties: List.filled_by(@rows().size, at => Variety {
+      name: "V{at}",
+      profile: @rows()[at].map(cell => cell.map(value => Value(value))),
+    }),
+  }
+}
+
+pub fn World.sample(self) -> Sample {
+  var entered = Sample(@reference().markers)
+  for marker, column in @columns { entered.record(marker, column.found) }
+  entered
+}
+
+// The rest is a plain model, which calls none of the program's rules.
+pub fn World.conflicts(self, variety: Int) -> Int {
+  var count = 0
+  for marker, column in @columns {
+    known = @rows()[variety][marker] else continue
+    if column.found is some(found) and found != known { count += 1 }
+  }
+
+  count
+}
+
+pub fn World.with_conflicts(self, fewest: Int, most: Int) -> List<Size> {
+  var found = List<Size>()
+  for count in fewest..=most {
+    for variety in 0..@rows().size {
+      if @conflicts(variety) == count { found.push(variety) }
+    }
+  }
+
+  found
+}

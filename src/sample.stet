@@ -28,3 +28,5 @@ pub fn Sample.toggle_available(edit self, marker: Size) {
 
   @can_run[marker] = not @can_run[marker]
 }
+
+pub fn Sample.can_test(self, marker: Size) -> Bool { @results[marker] is none and @can_run[marker] }

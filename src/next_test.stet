@@ -1,0 +1,113 @@
+// Ranks the untested markers by how well they divide the survivors for their cost.
+import ./candidates { Candidates }
+import ./reference { Cost, Reference, Value }
+import ./sample { Sample }
+
+pub data Suggestion {
+  marker: Size,
+  cost: Cost,
+  pairs: Size,   // pairs of survivors that it tells apart
+  checks: Size,  // pairs of a survivor and a near miss that it tells apart
+}
+
+// The survivors are the matches, or if there are none, the nearest of the near misses. Returns
+// them, and the near misses that are left.
+pub fn survivors_and_rest(found: Candidates) -> (List<Size>, List<Size>) {
+  if not found.matches.is_empty() { return (found.matches, found.near_misses) }
+  fewest = found.near_misses.map(at => found.conflicts[at]).min()
+  (
+    found.near_misses.filter(at => found.conflicts[at] == fewest),
+    found.near_misses.filter(at => found.conflicts[at] != fewest),
+  )
+}
+
+pub fn rank(known: Reference, entered: Sample, found: Candidates) -> List<Suggestion> {
+  require entered.results.size == known.markers.size
+
+  claim every marker in 0..known.markers.size {
+    result.any(each => each.marker == marker)
+      == (entered.results[marker] is none and entered.can_run[marker])
+  }
+
+  claim every later in 0..result.size {
+    every earlier in 0..later { not buys_more(result[later], result[earlier]) }
+  }
+
+  (survivors, rest) = survivors_and_rest(found)
+  var scored = List<Suggestion>()
+  for marker in 0..known.markers.size {
+    invariant every each in scored { each.marker < marker and entered.can_test(each.marker) }
+    invariant every done in 0..marker {
+      if entered.can_test(done) { scored.any(each => each.marker == done) }
+    }
+
+    if entered.can_test(marker) { scored.push(score(known, marker, survivors, rest)) }
+  }
+
+  best_first(scored)
+}
+
+fn best_first(scored: [Suggestion]) -> List<Suggestion> {
+  claim every each in scored { result.has(each) }
+  claim every each in result { scored.has(each) }
+  claim result.sorted(buys_more)
+
+  // Sorts are stable, so the last one decides, and the earlier ones break its ties.
+  var ranked = copy scored
+  ranked.sort_with((a, b) => is_better_value(a.checks, a.cost, b.checks, b.cost))
+  ranked.sort_by(each => -each.pairs)
+  prove every a in ranked {
+    every b in ranked {
+      every c in ranked { not buys_more(a, c) or buys_more(a, b) or buys_more(b, c) }
+    }
+  } by {
+    value_is_ordered(a, b, c)
+  }
+
+  ranked.sort_with((a, b) => is_better_value(a.pairs, a.cost, b.pairs, b.cost))
+  ranked
+}
+
+spec fn buys_more(a: Suggestion, b: Suggestion) -> Bool {
+  a.pairs * b.cost.units > b.pairs * a.cost.units or (a.pairs > 0 and b.pairs == 0)
+}
+
+proof fn value_is_ordered(a: Suggestion, b: Suggestion, c: Suggestion) {
+  claim not buys_more(a, c) or buys_more(a, b) or buys_more(b, c)
+}
+
+// Compares gain / cost exactly. A free test is the best there is, unless it gains nothing.
+fn is_better_value(gain: Size, cost: Cost, other_gain: Size, other_cost: Cost) -> Bool {
+  if other_gain == 0 { return gain > 0 }
+  i128(gain) * i128(other_cost.units) > i128(other_gain) * i128(cost.units)
+}
+
+fn score(known: Reference, marker: Size, survivors: [Size], rest: [Size]) -> Suggestion {
+  claim result.marker == marker
+
+  among_survivors = tally(known, marker, survivors)
+  Suggestion {
+    marker,
+    cost: known.markers[marker].cost,
+    pairs: unequal_pairs(among_survivors, among_survivors) / 2,
+    checks: unequal_pairs(among_survivors, tally(known, marker, rest)),
+  }
+}
+
+// Returns how many of these varieties have each of the marker's values. Blanks aren't counted.
+pub fn tally(known: Reference, marker: Size, varieties: [Size]) -> List<Size> {
+  var counts: List<Size> = List.filled(known.markers[marker].values.size, 0)
+  for at in varieties {
+    if known.varieties[at].profile[marker] is some(value) { counts[value] += 1 }
+  }
+
+  counts
+}
+
+// Counts the ways to take one variety from each tally so that their values differ.
+fn unequal_pairs(first: [Size], second: [Size]) -> Size {
+  total = second.sum()
+  var pairs = 0
+  for value, count in first { pairs += count * (total - second[value]) }
+  pairs
+}

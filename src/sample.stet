@@ -30,3 +30,8 @@ pub fn Sample.toggle_available(edit self, marker: Size) {
 }
 
 pub fn Sample.can_test(self, marker: Size) -> Bool { @results[marker] is none and @can_run[marker] }
+
+// A result that's in hand still counts after its test can no longer be run.
+pub fn Sample.is_available(self, marker: Size) -> Bool {
+  @can_run[marker] or @results[marker] is not none
+}

@@ -1,0 +1,92 @@
+// What can be concluded about the sample, and which varieties can't be told apart.
+import ./profile { differ, differ_at }
+import ./reference { Value, Variety }
+import ./sample { Sample }
+
+pub type Verdict =
+  | no_match
+  // An available marker separates some of the matches.
+  | undecided
+  // There are several matches, and no available marker separates any two.
+  | tied
+  // There's one match, but it has look-alikes, which it outlasted only by its blanks.
+  | unconfirmed(variety: Size, look_alikes: List<Size>)
+  | only(Size)
+
+spec fn separable(entered: Sample, a: Variety, b: Variety) -> Bool {
+  any marker in 0..entered.results.size {
+    (entered.can_run[marker] or entered.results[marker] is not none)
+      and differ_at(a.profile, b.profile, marker)
+  }
+}
+
+fn can_separate(entered: Sample, a: Variety, b: Variety) -> Bool {
+  require a.profile.size == entered.results.size and b.profile.size == entered.results.size
+
+  claim result == separable(entered, a, b)
+
+  for marker in 0..entered.results.size {
+    if differ(a.profile[marker], b.profile[marker]) and entered.is_available(marker) { return true }
+  }
+
+  false
+}
+
+// Returns the other varieties that no available marker separates from this one.
+pub fn look_alikes(varieties: [Variety], entered: Sample, variety: Size) -> List<Size> {
+  require variety < varieties.size
+
+  claim every other in 0..varieties.size {
+    result.has(other)
+      == (other != variety and not separable(entered, varieties[variety], varieties[other]))
+  }
+
+  claim every other in result { other < varieties.size }
+
+  everyone: List<Size> = List.filled_by(varieties.size, at => at)
+  everyone.filter(other => {
+    other != variety and not can_separate(entered, varieties[variety], varieties[other])
+  })
+}
+
+pub fn decide(varieties: [Variety], entered: Sample, matches: [Size]) -> Verdict {
+  require every at in matches { at < varieties.size }
+  require every variety in varieties { variety.profile.size == entered.results.size }
+
+  // A winner is the one match, and can be separated from every other variety in the table.
+  claim if result is :only(winner) {
+    matches == [winner] and every other in 0..varieties.size {
+      other == winner or separable(entered, varieties[winner], varieties[other])
+    }
+  }
+
+  claim (result is :tied)
+    == (matches.size > 1 and every a in matches {
+      every b in matches { not separable(entered, varieties[a], varieties[b]) }
+    })
+
+  if matches.is_empty() { return :no_match }
+  if matches is [variety] {
+    others = look_alikes(varieties, entered, variety)
+    return if others.is_empty() { :only(variety) } else { :unconfirmed(variety, others) }
+  }
+
+  for marker in 0..entered.results.size {
+    if entered.is_available(marker) and divides(varieties, matches, marker) { return :undecided }
+  }
+
+  :tied
+}
+
+fn divides(varieties: [Variety], group: [Size], marker: Size) -> Bool {
+  require every at in group { at < varieties.size and marker < varieties[at].profile.size }
+
+  claim result == any a in group {
+    any b in group {
+      differ_at(varieties[a].profile, varieties[b].profile, marker)
+    }
+  }
+
+  first = group.first_where(at => varieties[at].profile[marker] is not none) else return false
+  group.any(at => differ(varieties[first].profile[marker], varieties[at].profile[marker]))
+}

@@ -11,6 +11,16 @@ pub data Candidates {
   ruled_out: List<Size>,
 }
 
+pub type Standing = matching | near_miss | ruled_out
+
+// Returns the variety in this row of the whole list, which runs from the best fit to the worst.
+pub fn Candidates.at_row(self, row: Size) -> (Size, Standing) {
+  if row < @matches.size { return (@matches[row], :matching) }
+  below = row - @matches.size
+  if below < @near_misses.size { return (@near_misses[below], :near_miss) }
+  (@ruled_out[below - @near_misses.size], :ruled_out)
+}
+
 // `tolerance` is how many of the results may be mistaken.
 pub fn narrow(varieties: [Variety], results: [Value?], tolerance: Size) -> Candidates {
   require every variety in varieties { variety.profile.size == results.size }

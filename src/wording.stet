@@ -1,0 +1,75 @@
+// The findings, in the technician's words.
+import ./app { App }
+import ./profile { differences }
+import ./reference { Marker, Value }
+import ./verdict { look_alikes }
+
+// More names than this would crowd out the rest of a line.
+const names_per_line = 4
+
+pub fn value_name(marker: Marker, value: Value?) -> Text {
+  at = value else return "blank"
+  if at == marker.values.size { "another value" } else { marker.values[at] }
+}
+
+fn some_names(state: App, varieties: [Size]) -> Text {
+  shown = varieties.first_items(names_per_line).map(at => state.known.varieties[at].name)
+  more = if varieties.size > shown.size { " and {varieties.size - shown.size} more" } else { "" }
+  shown.join(", ") + more
+}
+
+// Counts the results that the table can neither confirm nor deny for this variety.
+fn unchecked_results(state: App, variety: Size) -> Size {
+  var count = 0
+  for marker, value in state.known.varieties[variety].profile {
+    if value is none and state.entered.results[marker] is not none { count += 1 }
+  }
+
+  count
+}
+
+pub fn headline(state: App) -> Text {
+  found = state.findings.candidates
+  match state.findings.verdict {
+    :undecided => "{found.matches.size} of {state.known.varieties.size} varieties match."
+    :tied => "No available marker can separate these: {some_names(state, found.matches)}."
+    :unconfirmed(variety, others) => {
+      "No available marker can separate {some_names(state, [variety])}, which matches only through a blank, from {some_names(state, others)}."
+    }
+    :only(variety) => "Only {some_names(state, [variety])} matches.{doubts(state, variety)}"
+    :no_match => "No variety matches. A result may be mistaken, or the table may lack this variety."
+  }
+}
+
+fn doubts(state: App, winner: Size) -> Text {
+  var text = ""
+  unchecked = unchecked_results(state, winner)
+  if unchecked > 0 {
+    text.add(" It's blank at {unchecked.with_noun("tested marker", "tested markers")}.")
+  }
+
+  near = state.findings.candidates.near_misses.size
+  if near > 0 {
+    text.add(" {near.with_noun("near miss remains", "near misses remain")}.")
+  }
+
+  text
+}
+
+// What to know about a variety at a glance.
+pub fn remarks(state: App, variety: Size) -> Text {
+  var parts = List<Text>()
+  conflicts = differences(state.known.varieties[variety].profile, state.entered.results)
+  if not conflicts.is_empty() {
+    parts.push("conflicts at {conflicts.map(at => state.known.markers[at].name).join(", ")}")
+  }
+
+  others = look_alikes(state.known.varieties, state.entered, variety)
+  if not others.is_empty() { parts.push("inseparable from {some_names(state, others)}") }
+  unchecked = unchecked_results(state, variety)
+  if unchecked > 0 {
+    parts.push("blank at {unchecked.with_noun("tested marker", "tested markers")}")
+  }
+
+  parts.join("; ")
+}

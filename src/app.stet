@@ -5,12 +5,18 @@ import ./reference { Reference, Value }
 import ./sample { Sample }
 import ./verdict { Verdict }
 
-pub data Findings { candidates: Candidates, verdict: Verdict, suggestions: List<Suggestion> }
+pub data Findings {
+  candidates: Candidates,
+  verdict: Verdict,
+  survivor_count: Size,
+  suggestions: List<Suggestion>,
+}
 
 fn analyze(known: Reference, entered: Sample, tolerance: Size) -> Findings {
   found = candidates.narrow(known.varieties, entered.results, tolerance)
   Findings {
     verdict: verdict.decide(known.varieties, entered, found.matches),
+    survivor_count: next_test.survivors_and_rest(found).0.size,
     suggestions: next_test.rank(known, entered, found),
     candidates: found,
   }

@@ -35,3 +35,10 @@ pub fn Sample.can_test(self, marker: Size) -> Bool { @results[marker] is none an
 pub fn Sample.is_available(self, marker: Size) -> Bool {
   @can_run[marker] or @results[marker] is not none
 }
+
+pub fn Sample.tested(self) -> List<Size> { @markers_where(marker => @results[marker] is not none) }
+
+fn Sample.markers_where(self, is_wanted: fn(Size) -> Bool) -> List<Size> {
+  markers: List<Size> = List.filled_by(@results.size, marker => marker)
+  markers.filter(is_wanted)
+}

@@ -3,10 +3,19 @@ import extra/term_ui as ui
 import extra/tui { Color, Style }
 import ./app { App }
 import ./look
+import ./picker { Picker }
 import ./verdict { Verdict }
 import ./wording
 
-pub type Screen { pub readonly app: App, candidate_row: Size = 0 }
+type Dialog = closed | picking(Picker)
+
+pub type Screen {
+  pub readonly app: App,
+  test_row: Size = 0,
+  result_row: Size = 0,
+  candidate_row: Size = 0,
+  dialog: Dialog = :closed,
+}
 
 pub fn Screen.new(take app: App) -> Screen { Screen { app } }
 
@@ -20,9 +29,96 @@ table verdict_color(verdict: Verdict) -> Color {
 pub fn show(edit screen: Screen) {
   style = Style { color: verdict_color(screen.app.findings.verdict), bold: true }
   ui.column(padding: (1, 0), () => ui.text(wording.headline(screen.app), style: style))
+  ui.row(height: :weighted(3), () => {
+    tests_panel(edit screen)
+    results_panel(edit screen)
+  })
+
   candidates_panel(edit screen)
   if ui.is_pressed(:char('q'), help: "quit") { ui.quit() }
   ui.key_help()
+  show_dialog(edit screen)
+}
+
+fn show_dialog(edit screen: Screen) {
+  match edit screen.dialog {
+    :closed => {}
+    :picking(choice) => {
+      outcome = choice.show(edit screen.app)
+      if outcome is :recorded { screen.scroll_to_best() }
+      if outcome is not :open { screen.dialog = :closed }
+    }
+  }
+}
+
+// A change reorders both lists, so the rows that were selected no longer mean anything.
+fn Screen.scroll_to_best(edit self) { (@test_row, @candidate_row) = (0, 0) }
+
+const test_columns = [
+  ui.TableColumn { title: "Marker", width: :at_most(24) },
+  ui.TableColumn { title: "Cost", width: :fit, align: :right },
+  ui.TableColumn { title: "Tells apart" },
+]
+
+fn tests_panel(edit screen: Screen) {
+  state = screen.app
+  ranked = state.findings.suggestions
+  ui.panel("Next test, best first", width: :weighted(3), () => {
+    screen.test_row = ui.table_list(
+      "tests",
+      test_columns,
+      ranked.size,
+      screen.test_row,
+      (row, column) => test_cell(state, row, column),
+    )
+    if ranked.get(screen.test_row) is some(chosen) and ui.is_pressed(:enter, help: "result") {
+      screen.dialog = :picking(Picker(state, chosen.marker))
+    }
+  })
+}
+
+fn test_cell(state: App, row: Size, column: Size) {
+  suggestion = state.findings.suggestions[row]
+  style = Style { dim: suggestion.pairs == 0 and suggestion.checks == 0 }
+  match column {
+    0 => ui.label(state.known.markers[suggestion.marker].name, style: style)
+    1 => ui.label(suggestion.cost.text().without_trailing_zeros(), style: style, align: :right)
+    else => ui.label(wording.benefit(state, suggestion), style: style)
+  }
+}
+
+const result_columns = [
+  ui.TableColumn { title: "Marker" },
+  ui.TableColumn { title: "Result", width: :at_most(14) },
+]
+
+fn results_panel(edit screen: Screen) {
+  tested = screen.app.entered.tested()
+  ui.panel("Results: {tested.size}", width: :weighted(2), () => {
+    screen.result_row = ui.table_list(
+      "results",
+      result_columns,
+      tested.size,
+      screen.result_row,
+      (row, column) => result_cell(screen.app, tested[row], column),
+    )
+    marker = tested.get(screen.result_row) else return
+    if ui.is_pressed(:enter, help: "change") {
+      screen.dialog = :picking(Picker(screen.app, marker))
+    }
+
+    if ui.is_pressed(:char('d'), help: "delete") or ui.is_pressed(:delete) {
+      screen.app.record(marker, none)
+      screen.scroll_to_best()
+    }
+  })
+}
+
+fn result_cell(state: App, at: Size, column: Size) {
+  marker = state.known.markers[at]
+  ui.label(
+    if column == 0 { marker.name } else { wording.value_name(marker, state.entered.results[at]) }
+  )
 }
 
 const candidate_columns = [
@@ -36,7 +132,7 @@ fn candidates_panel(edit screen: Screen) {
   found = state.findings.candidates
   counts =
     "{found.matches.size} matching, {found.near_misses.size} near, {found.ruled_out.size} out"
-  ui.panel("Candidates: {counts}", height: :weighted(3), () => {
+  ui.panel("Candidates: {counts}", height: :weighted(5), () => {
     count = state.known.varieties.size
     screen.candidate_row = ui.table_list(
       "candidates",

@@ -2,6 +2,9 @@
 import ./reference { Reference }
 import ./worlds { grove, table_of }
 
+const down = "\x1b[B"
+const escape = "\x1b"
+
 fn render(edit session: ui.Session, edit screen: Screen) -> tui.Frame {
   session.render((edit provider) => with ui.View = edit provider { show(edit screen) })
 }
@@ -25,4 +28,52 @@ test "a large tie is counted in the headline, and listed in full below" {
   shown = screen_after("", table_of("v,M1\nV1,A\nV2,A\nV3,A\nV4,A\nV5,A\nV6,"))
   expect shown.contains("No available marker can separate these: V1, V2, V3, V4 and 2 more.")
   expect shown.count("● match") == 6
+}
+
+test "the tests are listed best first, with their costs" {
+  rows = screen_after("").lines()[3..6].map(line => Text(line))
+  expect rows[0].contains("M1 1 6 of 10 pairs")
+  expect rows[1].contains("M2 1 4 of 10 pairs")
+  expect rows[2].contains("M3 10 9 of 10 pairs")
+}
+
+test "a result narrows the candidates, and a near miss names the result to doubt" {
+  shown = screen_after("\r\r")
+  expect shown.contains("3 of 5 varieties match.") and shown.contains("M1 A")
+  expect shown.contains("○ near miss Cedar conflicts at M1")
+}
+
+test "taking the suggested tests ends in one match, or in a tie" {
+  expect screen_after("\r\r\r\r").contains("Only Ash matches. 4 near misses remain.")
+  expect screen_after("\r\r\r\r").contains("M3 10 near misses")
+  expect screen_after("\r\r\r{down}\r").contains("can separate these: Birch, Beech.")
+}
+
+test "the picker counts a blank among those that each result would leave" {
+  shown = screen_after("{down}\r")
+  expect shown.contains("Result for M2")
+  expect shown.contains("C 3") and shown.contains("D 3") and shown.contains("another value 1")
+}
+
+test "a match that rests on a blank says so" {
+  expect screen_after("{down}\r{down}{down}\r").contains("Only Elm matches. It's blank at 1 tested")
+  shown = screen_after("\r{down}\r", table_of("v,M1\nAsh,\nElm,B"))
+  expect shown.contains("No available marker can separate Ash") and not shown.contains("Only")
+}
+
+test "a result can be canceled, changed or deleted" {
+  expect screen_after("\r{escape}") == screen_after("")
+  expect screen_after("\r\r\t\r").contains("B 2")
+  expect screen_after("\r\r\t\r{down}\r") == screen_after("\r{down}\r\t")
+  expect screen_after("\r\r\td") == screen_after("\t")
+}
+
+test "the screen is the same whichever result is entered first" {
+  known = table_of("v,M1,M2\nAsh,A,A\nElm,B,B\nOak,A,B\nYew,B,A")
+  expect screen_after("\r\r\r{down}\r", known) == screen_after("{down}\r{down}\r\r\r", known)
+}
+
+test "with no match, the near misses are still listed" {
+  shown = screen_after("\r{down}{down}\r")
+  expect shown.contains("No variety matches.") and shown.count("○ near miss") == 5
 }

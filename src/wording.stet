@@ -1,5 +1,6 @@
 // The findings, in the technician's words.
 import ./app { App }
+import ./next_test { Suggestion }
 import ./profile { differences }
 import ./reference { Marker, Value }
 import ./verdict { look_alikes }
@@ -72,4 +73,14 @@ pub fn remarks(state: App, variety: Size) -> Text {
   }
 
   parts.join("; ")
+}
+
+pub fn benefit(state: App, suggestion: Suggestion) -> Text {
+  if suggestion.pairs == 0 {
+    return if suggestion.checks > 0 { "near misses" } else { "nothing" }
+  }
+
+  count = state.findings.survivor_count
+  all_pairs = count * (count - 1) / 2
+  "{suggestion.pairs} of {all_pairs.with_noun("pair", "pairs")}"
 }

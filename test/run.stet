@@ -31,6 +31,8 @@ fn main() {
   terminal = Exec.stream(child, :input) else panic("it has no terminal")
   var screen = tui.Pane.new(80, 24, 0)
   wait_for(terminal, edit screen, "2 of 2 varieties match.")
+  terminal.add("\r\r".bytes)
+  wait_for(terminal, edit screen, "Only Ash matches.")
   terminal.add("q".bytes)
 
   // Read to the end, since it can't end while the terminal's buffer is full.

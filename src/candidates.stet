@@ -13,6 +13,11 @@ pub data Candidates {
 
 pub type Standing = matching | near_miss | ruled_out
 
+pub fn Candidates.standing(self, variety: Size) -> Standing {
+  if @matches.has(variety) { return :matching }
+  if @near_misses.has(variety) { :near_miss } else { :ruled_out }
+}
+
 // Returns the variety in this row of the whole list, which runs from the best fit to the worst.
 pub fn Candidates.at_row(self, row: Size) -> (Size, Standing) {
   if row < @matches.size { return (@matches[row], :matching) }

@@ -2,12 +2,13 @@
 import extra/term_ui as ui
 import extra/tui { Color, Style }
 import ./app { App }
+import ./comparison { Comparison }
 import ./look
 import ./picker { Picker }
 import ./verdict { Verdict }
 import ./wording
 
-type Dialog = closed | picking(Picker)
+type Dialog = closed | picking(Picker) | comparing(Comparison)
 
 pub type Screen {
   pub readonly app: App,
@@ -43,6 +44,7 @@ pub fn show(edit screen: Screen) {
 fn show_dialog(edit screen: Screen) {
   match edit screen.dialog {
     :closed => {}
+    :comparing(opened) => if not opened.show(screen.app) { screen.dialog = :closed }
     :picking(choice) => {
       outcome = choice.show(edit screen.app)
       if outcome is :recorded { screen.scroll_to_best() }
@@ -79,10 +81,11 @@ fn tests_panel(edit screen: Screen) {
 
 fn test_cell(state: App, row: Size, column: Size) {
   suggestion = state.findings.suggestions[row]
+  marker = state.known.markers[suggestion.marker]
   style = Style { dim: suggestion.pairs == 0 and suggestion.checks == 0 }
   match column {
-    0 => ui.label(state.known.markers[suggestion.marker].name, style: style)
-    1 => ui.label(suggestion.cost.text().without_trailing_zeros(), style: style, align: :right)
+    0 => ui.label(marker.name, style: style)
+    1 => ui.label(wording.cost(marker), style: style, align: :right)
     else => ui.label(wording.benefit(state, suggestion), style: style)
   }
 }
@@ -133,21 +136,25 @@ fn candidates_panel(edit screen: Screen) {
   counts =
     "{found.matches.size} matching, {found.near_misses.size} near, {found.ruled_out.size} out"
   ui.panel("Candidates: {counts}", height: :weighted(5), () => {
-    count = state.known.varieties.size
     screen.candidate_row = ui.table_list(
       "candidates",
       candidate_columns,
-      count,
+      state.known.varieties.size,
       screen.candidate_row,
-      (row, column) => {
-        (variety, standing) = found.at_row(row)
-        style = Style { dim: standing is :ruled_out }
-        match column {
-          0 => look.standing_label(standing)
-          1 => ui.label(state.known.varieties[variety].name, style: style)
-          else => ui.text(wording.remarks(state, variety), style: style)
-        }
-      },
+      (row, column) => candidate_cell(state, row, column),
     )
+    if ui.is_pressed(:enter, help: "open") {
+      screen.dialog = :comparing(Comparison(state, found.at_row(screen.candidate_row).0))
+    }
   })
+}
+
+fn candidate_cell(state: App, row: Size, column: Size) {
+  (variety, standing) = state.findings.candidates.at_row(row)
+  style = Style { dim: standing is :ruled_out }
+  match column {
+    0 => look.standing_label(standing)
+    1 => ui.label(state.known.varieties[variety].name, style: style)
+    else => ui.text(wording.remarks(state, variety), style: style)
+  }
 }

@@ -77,3 +77,33 @@ test "with no match, the near misses are still listed" {
   shown = screen_after("\r{down}{down}\r")
   expect shown.contains("No variety matches.") and shown.count("○ near miss") == 5
 }
+
+test "opening a variety shows what separates it from each rival" {
+  shown = screen_after("\t\t\r")
+  expect shown.contains("● match Birch 2 available markers")
+  expect shown.contains("What separates it from Birch") and not shown.contains("M1")
+  expect shown.contains("M2 C D untested, costs 1") and shown.contains("M3 X Y untested, costs 10")
+  expect screen_after("\t\t\r{down}").contains("M1 A B untested")
+  expect screen_after("\t\t\r{escape}") == screen_after("\t\t")
+}
+
+test "an opened near miss shows the result that it conflicts with" {
+  shown = screen_after("\r\r\t\t{down.repeat(3)}\r")
+  expect shown.contains("It conflicts at M1 (has B, sample has A).")
+  expect shown.contains("Marker Cedar Ash Sample") and shown.contains("M1 B A A")
+}
+
+test "an opened look-alike has nothing to separate it" {
+  shown = screen_after("\t\t{down}\r")
+  expect shown.contains("Beech no available marker") and shown.contains("Nothing. They agree")
+}
+
+test "a marker that would separate look-alikes is shown as unavailable, and a blank isn't shown" {
+  shown = screen_after("\t\t\r", table_of("v,M1,M2\ncost,unavailable,1\nAsh,A,\nElm,B,B"))
+  expect shown.contains("Elm no available marker") and shown.contains("M1 A B unavailable")
+  expect not shown.contains("M2")
+}
+
+test "the only variety in a table can be opened" {
+  expect screen_after("\t\t\r", table_of("v,M1\nAsh,A")).contains("It conflicts with no result.")
+}

@@ -13,10 +13,14 @@ pub fn value_name(marker: Marker, value: Value?) -> Text {
   if at == marker.values.size { "another value" } else { marker.values[at] }
 }
 
-fn some_names(state: App, varieties: [Size]) -> Text {
-  shown = varieties.first_items(names_per_line).map(at => state.known.varieties[at].name)
-  more = if varieties.size > shown.size { " and {varieties.size - shown.size} more" } else { "" }
+fn short_list(items: [Size], describe: fn(Size) -> Text) -> Text {
+  shown = items.first_items(names_per_line).map(describe)
+  more = if items.size > shown.size { " and {items.size - shown.size} more" } else { "" }
   shown.join(", ") + more
+}
+
+fn some_names(state: App, varieties: [Size]) -> Text {
+  short_list(varieties, at => state.known.varieties[at].name)
 }
 
 // Counts the results that the table can neither confirm nor deny for this variety.
@@ -42,13 +46,14 @@ pub fn headline(state: App) -> Text {
   }
 }
 
-fn doubts(state: App, winner: Size) -> Text {
-  var text = ""
-  unchecked = unchecked_results(state, winner)
-  if unchecked > 0 {
-    text.add(" It's blank at {unchecked.with_noun("tested marker", "tested markers")}.")
-  }
+fn blanks_warning(state: App, variety: Size) -> Text {
+  unchecked = unchecked_results(state, variety)
+  if unchecked == 0 { return "" }
+  " It's blank at {unchecked.with_noun("tested marker", "tested markers")}."
+}
 
+fn doubts(state: App, winner: Size) -> Text {
+  var text = blanks_warning(state, winner)
   near = state.findings.candidates.near_misses.size
   if near > 0 {
     text.add(" {near.with_noun("near miss remains", "near misses remain")}.")
@@ -83,4 +88,29 @@ pub fn benefit(state: App, suggestion: Suggestion) -> Text {
   count = state.findings.survivor_count
   all_pairs = count * (count - 1) / 2
   "{suggestion.pairs} of {all_pairs.with_noun("pair", "pairs")}"
+}
+
+pub fn cost(marker: Marker) -> Text { marker.cost.text().without_trailing_zeros() }
+
+// The sample's result for a marker, or else what it would take to get one.
+pub fn sample_at(state: App, at: Size) -> Text {
+  marker = state.known.markers[at]
+  if state.entered.results[at] is some(value) { return value_name(marker, value) }
+  if state.entered.can_run[at] { "untested, costs {cost(marker)}" } else { "unavailable" }
+}
+
+// How an opened variety compares with the results so far.
+pub fn fit(state: App, variety: Size) -> Text {
+  known = state.known.varieties[variety].profile
+  conflicts = differences(known, state.entered.results)
+  if conflicts.is_empty() {
+    return "It conflicts with no result.{blanks_warning(state, variety)}"
+  }
+
+  details = short_list(conflicts, at => {
+    marker = state.known.markers[at]
+    "{marker.name} (has {value_name(marker, known[at])}, sample has {sample_at(state, at)})"
+  })
+
+  "It conflicts at {details}.{blanks_warning(state, variety)}"
 }

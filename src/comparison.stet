@@ -1,0 +1,89 @@
+// The dialog for an opened variety: its closest rivals, and what separates it from each.
+import extra/term_ui as ui
+import extra/tui { Style }
+import ./app { App }
+import ./look
+import ./profile { differences }
+import ./rivals { Rival }
+import ./wording
+
+pub type Comparison {
+  variety: Size,
+  closest: Frozen<List<Rival>>,
+  rival_row: Size = 0,
+  marker_row: Size = 0,
+}
+
+pub fn Comparison.new(state: App, variety: Size) -> Comparison {
+  conflicts = state.findings.candidates.conflicts
+  closest = rivals.closest(state.known.varieties, state.entered, conflicts, variety)
+  Comparison { variety, closest: Frozen.of(closest) }
+}
+
+// Returns false once it has been closed.
+pub fn Comparison.show(edit self, state: App) -> Bool {
+  var is_open = true
+  title = state.known.varieties[@variety].name
+  ui.dialog("comparison", title, width: :fill, height: :fill, () => {
+    ui.text(wording.fit(state, @variety))
+    ui.panel("Closest rivals", () => @rival_list(state))
+    if @closest.value.get(@rival_row)?.variety is some(rival) {
+      name = state.known.varieties[rival].name
+      ui.panel("What separates it from {name}", height: :fill, () => @marker_list(state, rival))
+    }
+
+    if ui.is_pressed(:escape, help: "back") or ui.is_pressed(:char('q')) { is_open = false }
+    ui.key_help()
+  })
+
+  is_open
+}
+
+const rival_columns = [
+  look.standing_column,
+  ui.TableColumn { title: "Rival", width: :at_most(40) },
+  ui.TableColumn { title: "Separated by" },
+]
+
+fn Comparison.rival_list(edit self, state: App) {
+  closest = @closest.value
+  selected = ui.table_list("rivals", rival_columns, closest.size, @rival_row, (row, column) => {
+    rival = closest[row]
+    match column {
+      0 => look.standing_label(state.findings.candidates.standing(rival.variety))
+      1 => ui.label(state.known.varieties[rival.variety].name)
+      _ if rival.separators == 0 => ui.label("no available marker")
+      else => ui.label(rival.separators.with_noun("available marker", "available markers"))
+    }
+  })
+
+  if selected != @rival_row { (@rival_row, @marker_row) = (selected, 0) }
+}
+
+fn Comparison.marker_list(edit self, state: App, rival: Size) {
+  ours = state.known.varieties[@variety]
+  theirs = state.known.varieties[rival]
+  separating = differences(ours.profile, theirs.profile)
+  if separating.is_empty() {
+    return ui.text("Nothing. They agree at every marker where the table has a value for both.")
+  }
+
+  columns = [
+    ui.TableColumn { title: "Marker" },
+    ui.TableColumn { title: ours.name },
+    ui.TableColumn { title: theirs.name },
+    ui.TableColumn { title: "Sample", width: :fixed(22) },
+  ]
+  @marker_row = ui.table_list("markers", columns, separating.size, @marker_row, (row, column) => {
+    at = separating[row]
+    marker = state.known.markers[at]
+    text = match column {
+      0 => marker.name
+      1 => wording.value_name(marker, ours.profile[at])
+      2 => wording.value_name(marker, theirs.profile[at])
+      else => wording.sample_at(state, at)
+    }
+
+    ui.label(text, style: Style { dim: not state.entered.is_available(at) })
+  })
+}

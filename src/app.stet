@@ -31,6 +31,8 @@ pub type App {
 }
   // The findings are never stale, and owe nothing to how this state was reached.
   claim @findings.value == analyze(@known.value, @entered, @tolerance)
+  // One mistaken result is always tolerated.
+  claim @tolerance >= 1
 
 const usual_tolerance = 1
 
@@ -42,5 +44,23 @@ pub fn App.new(take known: Reference) -> App {
 
 pub fn App.record(edit self, marker: Size, value: Value?) {
   @entered.record(marker, value)
+  @findings = Frozen.of(analyze(@known.value, @entered, @tolerance))
+}
+
+pub fn App.toggle_available(edit self, marker: Size) {
+  @entered.toggle_available(marker)
+  @findings = Frozen.of(analyze(@known.value, @entered, @tolerance))
+}
+
+// Does nothing below 1, or above the number of markers, where no variety is ruled out any more.
+pub fn App.set_tolerance(edit self, tolerance: Int) {
+  if not 1 <= tolerance <= @known.markers.size { return }
+  @tolerance = tolerance
+  @findings = Frozen.of(analyze(@known.value, @entered, @tolerance))
+}
+
+// The tolerance and the available markers belong to the lab, so they stay.
+pub fn App.start_new_sample(edit self) {
+  @entered.clear_results()
   @findings = Frozen.of(analyze(@known.value, @entered, @tolerance))
 }

@@ -23,6 +23,8 @@ pub fn Sample.record(edit self, marker: Size, value: Value?) {
   @results[marker] = value
 }
 
+pub fn Sample.clear_results(edit self) { @results = List.filled(@results.size, none) }
+
 pub fn Sample.toggle_available(edit self, marker: Size) {
   require marker < @can_run.size
 
@@ -37,6 +39,10 @@ pub fn Sample.is_available(self, marker: Size) -> Bool {
 }
 
 pub fn Sample.tested(self) -> List<Size> { @markers_where(marker => @results[marker] is not none) }
+
+pub fn Sample.unavailable(self) -> List<Size> {
+  @markers_where(marker => not @is_available(marker))
+}
 
 fn Sample.markers_where(self, is_wanted: fn(Size) -> Bool) -> List<Size> {
   markers: List<Size> = List.filled_by(@results.size, marker => marker)

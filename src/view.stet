@@ -1,6 +1,6 @@
 // The main screen, and what each key does there.
 import extra/term_ui as ui
-import extra/tui { Color, Style }
+import extra/tui { Color, Run, Style }
 import ./app { App }
 import ./comparison { Comparison }
 import ./look
@@ -8,7 +8,7 @@ import ./picker { Picker }
 import ./verdict { Verdict }
 import ./wording
 
-type Dialog = closed | picking(Picker) | comparing(Comparison)
+type Dialog = closed | picking(Picker) | comparing(Comparison) | confirming_new_sample
 
 pub type Screen {
   pub readonly app: App,
@@ -36,14 +36,33 @@ pub fn show(edit screen: Screen) {
   })
 
   candidates_panel(edit screen)
-  if ui.is_pressed(:char('q'), help: "quit") { ui.quit() }
-  ui.key_help()
+  general_keys(edit screen)
   show_dialog(edit screen)
+}
+
+fn general_keys(edit screen: Screen) {
+  if ui.is_pressed(:char('+')) { screen.app.set_tolerance(screen.app.tolerance + 1) }
+  if ui.is_pressed(:char('-')) { screen.app.set_tolerance(screen.app.tolerance - 1) }
+  if ui.is_pressed(:char('n'), help: "new sample") { screen.dialog = :confirming_new_sample }
+  if ui.is_pressed(:char('q'), help: "quit") { ui.quit() }
+
+  // A dialog lists its own keys.
+  ui.row(height: :fixed(1), gap: 2, () => if screen.dialog is :closed {
+    ui.styled_text(
+      [
+        Run { text: "tab", style: Style { bold: true } },
+        Run { text: " next list", style: look.muted },
+      ],
+      wraps: false,
+    )
+    ui.key_help()
+  })
 }
 
 fn show_dialog(edit screen: Screen) {
   match edit screen.dialog {
     :closed => {}
+    :confirming_new_sample => new_sample_dialog(edit screen)
     :comparing(opened) => if not opened.show(screen.app) { screen.dialog = :closed }
     :picking(choice) => {
       outcome = choice.show(edit screen.app)
@@ -51,6 +70,19 @@ fn show_dialog(edit screen: Screen) {
       if outcome is not :open { screen.dialog = :closed }
     }
   }
+}
+
+fn new_sample_dialog(edit screen: Screen) {
+  ui.dialog("new sample", "Clear every result?", () => {
+    if ui.is_pressed(:char('y'), help: "clear") {
+      screen.app.start_new_sample()
+      screen = Screen(screen.app)
+      ui.focus("tests")
+    }
+
+    if ui.is_pressed(:escape, help: "keep") or ui.is_pressed(:char('n')) { screen.dialog = :closed }
+    ui.key_help()
+  })
 }
 
 // A change reorders both lists, so the rows that were selected no longer mean anything.
@@ -62,20 +94,27 @@ const test_columns = [
   ui.TableColumn { title: "Tells apart" },
 ]
 
+// Unavailable markers are listed below the ranked ones, since a result may come from another lab.
 fn tests_panel(edit screen: Screen) {
   state = screen.app
   ranked = state.findings.suggestions
+  markers = ranked.map(suggestion => suggestion.marker) + state.entered.unavailable()
   ui.panel("Next test, best first", width: :weighted(3), () => {
     screen.test_row = ui.table_list(
       "tests",
       test_columns,
-      ranked.size,
+      markers.size,
       screen.test_row,
-      (row, column) => test_cell(state, row, column),
+      (row, column) => {
+        if row < ranked.size { return test_cell(state, row, column) }
+        cells = [state.known.markers[markers[row]].name, "", "unavailable"]
+        ui.label(cells[column], style: look.muted)
+      },
     )
-    if ranked.get(screen.test_row) is some(chosen) and ui.is_pressed(:enter, help: "result") {
-      screen.dialog = :picking(Picker(state, chosen.marker))
-    }
+    marker = markers.get(screen.test_row) else return
+    if ui.is_pressed(:enter, help: "result") { screen.dialog = :picking(Picker(state, marker)) }
+    toggle_help = if state.entered.can_run[marker] { "unavailable" } else { "available" }
+    if ui.is_pressed(:char('x'), help: toggle_help) { screen.app.toggle_available(marker) }
   })
 }
 
@@ -135,7 +174,8 @@ fn candidates_panel(edit screen: Screen) {
   found = state.findings.candidates
   counts =
     "{found.matches.size} matching, {found.near_misses.size} near, {found.ruled_out.size} out"
-  ui.panel("Candidates: {counts}", height: :weighted(5), () => {
+  mistakes = state.tolerance.with_noun("mistake", "mistakes")
+  ui.panel("Candidates: {counts}. Tolerating {mistakes} (+/-)", height: :weighted(5), () => {
     screen.candidate_row = ui.table_list(
       "candidates",
       candidate_columns,

@@ -107,3 +107,26 @@ test "a marker that would separate look-alikes is shown as unavailable, and a bl
 test "the only variety in a table can be opened" {
   expect screen_after("\t\t\r", table_of("v,M1\nAsh,A")).contains("It conflicts with no result.")
 }
+
+test "an unavailable marker drops to the end, and no longer separates varieties" {
+  shown = screen_after("\r{down}\rx")
+  expect shown.contains("No available marker can separate these: Cedar, Elm.")
+  expect shown.lines()[4].contains("M3 unavailable")
+  expect screen_after("\r{down}\rx{down}x").contains("2 of 5 varieties match.")
+}
+
+test "an unavailable marker can still be given a result" {
+  expect screen_after("\r{down}\rx{down}\r\r").contains("Only Elm matches.")
+}
+
+test "+ and - change the tolerance, from one mistake up to one for each marker" {
+  expect screen_after("\r\r\r{down}\r").contains("2 matching, 2 near, 1 out. Tolerating 1 mistake")
+  expect screen_after("\r\r\r{down}\r+").contains("2 matching, 3 near, 0 out. Tolerating 2")
+  expect screen_after("+++++").contains("Tolerating 3 mistakes")
+  expect screen_after("+---") == screen_after("")
+}
+
+test "a new sample clears the results after y, and keeps the lab's settings" {
+  expect screen_after("x+\r\rny") == screen_after("x+")
+  expect screen_after("\r\rn{escape}") == screen_after("\r\r")
+}

@@ -3,12 +3,18 @@ import extra/term_ui as ui
 import extra/tui { Color, Run, Style }
 import ./app { App }
 import ./comparison { Comparison }
+import ./finder { Finder }
 import ./look
 import ./picker { Picker }
 import ./verdict { Verdict }
 import ./wording
 
-type Dialog = closed | picking(Picker) | comparing(Comparison) | confirming_new_sample
+type Dialog =
+  | closed
+  | picking(Picker)
+  | comparing(Comparison)
+  | finding(Finder)
+  | confirming_new_sample
 
 pub type Screen {
   pub readonly app: App,
@@ -43,6 +49,10 @@ pub fn show(edit screen: Screen) {
 fn general_keys(edit screen: Screen) {
   if ui.is_pressed(:char('+')) { screen.app.set_tolerance(screen.app.tolerance + 1) }
   if ui.is_pressed(:char('-')) { screen.app.set_tolerance(screen.app.tolerance - 1) }
+  if ui.is_pressed(:char('/'), help: "find") {
+    screen.dialog = :finding(Finder(screen.app.known.value))
+  }
+
   if ui.is_pressed(:char('n'), help: "new sample") { screen.dialog = :confirming_new_sample }
   if ui.is_pressed(:char('q'), help: "quit") { ui.quit() }
 
@@ -64,6 +74,12 @@ fn show_dialog(edit screen: Screen) {
     :closed => {}
     :confirming_new_sample => new_sample_dialog(edit screen)
     :comparing(opened) => if not opened.show(screen.app) { screen.dialog = :closed }
+    :finding(search) => match search.show(screen.app.known.value) {
+      :open => {}
+      :canceled => screen.dialog = :closed
+      :chosen(:marker(at)) => screen.dialog = :picking(Picker(screen.app, at))
+      :chosen(:variety(at)) => screen.dialog = :comparing(Comparison(screen.app, at))
+    }
     :picking(choice) => {
       outcome = choice.show(edit screen.app)
       if outcome is :recorded { screen.scroll_to_best() }

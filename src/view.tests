@@ -130,3 +130,14 @@ test "a new sample clears the results after y, and keeps the lab's settings" {
   expect screen_after("x+\r\rny") == screen_after("x+")
   expect screen_after("\r\rn{escape}") == screen_after("\r\r")
 }
+
+test "finding a variety opens it, and finding a marker asks for its result" {
+  expect screen_after("/ced\r").contains("Marker Cedar Elm Sample")
+  expect screen_after("/b{down}\r").contains("What separates it from Birch")
+  expect screen_after("/m3\r\r").contains("Only Elm matches.")
+  expect screen_after("/m1\r", table_of("v,M10,M1\nAsh,A,A")).contains("Result for M1 ")
+}
+
+test "a search that finds nothing does nothing" {
+  expect screen_after("/quince\r{escape}") == screen_after("")
+}

@@ -1,6 +1,7 @@
 // Loads a reference table, and runs the identification key on the terminal.
 import cli
 import io
+import printf
 import screen_io { ScreenIo }
 import system
 import terminal
@@ -8,6 +9,7 @@ import extra/term_ui as ui
 import ./app { App }
 import ./reference_csv
 import ./view { Screen }
+import ./wording
 
 // Narrows down a sample's crop variety from its marker results.
 data Options {
@@ -42,6 +44,11 @@ fn main() -> u8 {
   var state = Screen(App(known))
   ending = run_on_screen(edit state) catch e {
     return io.report(1, "which-variety: can't use the terminal: {e}")
+  }
+
+  // Nothing is saved, so the work is left in the terminal, however the program ended.
+  if not state.app.entered.tested().is_empty() {
+    for line in wording.summary(state.app) { Console.print(printf.replace_control_chars(line)) }
   }
 
   match ending {

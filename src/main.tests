@@ -53,3 +53,25 @@ test "a missing table is reported" {
   Fs.files.clear()
   expect main() == 1 and Log.lines.any(line => line.contains("no such file"))
 }
+
+test "the findings are printed at the end, even after Ctrl-C" {
+  run_as_written()
+  Stdin.after(1s, "\r\r")
+  Stdin.after(2s, each("q", "\x03"))
+  _ = main()
+  summary = """
+    Only Ash matches. 1 near miss remains.
+    Result: M1 = A
+    Match: Ash
+    Near miss: Elm. It conflicts at M1 (has B, sample has A).
+    """
+  expect Stdout.out.ends_with("{summary}\n")
+}
+
+test "a name can't send commands to the terminal" {
+  run_as_written()
+  Fs.files["trees.csv"] = copy "variety,M1\nAsh\x1b]0;owned\x07,A\n".bytes
+  Stdin.after(1s, "\r\r")
+  Stdin.after(2s, "q")
+  expect main() == 0 and Stdout.out.contains("owned") and not Stdout.out.contains("\x1b]0;")
+}

@@ -114,3 +114,23 @@ pub fn fit(state: App, variety: Size) -> Text {
 
   "It conflicts at {details}.{blanks_warning(state, variety)}"
 }
+
+// A record of the identification, in lines. It names every match and every near miss.
+pub fn summary(state: App) -> List<Text> {
+  found = state.findings.candidates
+  var lines: List<Text> = [headline(state)]
+  for at in state.entered.tested() {
+    lines.push("Result: {state.known.markers[at].name} = {sample_at(state, at)}")
+  }
+
+  for at in state.entered.unavailable() {
+    lines.push("Unavailable: {state.known.markers[at].name}")
+  }
+
+  for variety in found.matches { lines.push("Match: {state.known.varieties[variety].name}") }
+  for variety in found.near_misses {
+    lines.push("Near miss: {state.known.varieties[variety].name}. {fit(state, variety)}")
+  }
+
+  lines
+}

@@ -53,8 +53,24 @@ pub fn narrow(varieties: [Variety], results: [Value?], tolerance: Size) -> Candi
   }
 }
 
+// A variety that agrees with the results wherever it isn't blank is a match.
+pub proof fn a_blank_never_eliminates(
+  varieties: [Variety],
+  results: [Value?],
+  tolerance: Size,
+  variety: Size,
+) {
+  require every each in varieties { each.profile.size == results.size }
+  require variety < varieties.size
+  require every marker, known in varieties[variety].profile {
+    known is none or results[marker] is none or results[marker] == known
+  }
+
+  claim narrow(varieties, results, tolerance).matches.has(variety)
+}
+
 // Rubbing out a cell of the table never counts against its variety.
-pub proof fn a_blank_never_eliminates(profile: [Value?], results: [Value?], marker: Size) {
+pub proof fn a_blank_adds_no_conflict(profile: [Value?], results: [Value?], marker: Size) {
   require marker < profile.size
 
   claim distance(profile.with_item_at(marker, none), results) <= distance(profile, results)

@@ -1,6 +1,6 @@
 // A Session runs the view with no terminal.
 import ./reference { Reference }
-import ./worlds { grove, table_of }
+import ./worlds { World, grove, table_of }
 
 const down = "\x1b[B"
 const escape = "\x1b"
@@ -140,4 +140,24 @@ test "finding a variety opens it, and finding a marker asks for its result" {
 
 test "a search that finds nothing does nothing" {
   expect screen_after("/quince\r{escape}") == screen_after("")
+}
+
+type Extent = Int where 1 <= it <= 100
+
+test "no keys or clicks, at any size, lose a variety" (
+  world: World,
+  choices: [u8; 30],
+  size: (Extent, Extent),
+) {
+  set_time_limit(120s)
+  var screen = Screen(App(world.reference())), session = ui.Session.new(size)
+  _ = render(edit session, edit screen)
+  for choice in choices {
+    events = session.active_events().filter(event => event is not :key(:char('q'), _))
+    session.send_event(events[choice % events.size])
+    _ = render(edit session, edit screen)
+    found = screen.app.findings.candidates
+    listed = List.filled_by(world.rows().size, row => found.at_row(row).0)
+    expect Set.of(listed).size == world.rows().size
+  }
 }

@@ -1,9 +1,8 @@
 // Types into the built program, PROGRAM, on a terminal of its own, and checks what it draws.
-//
-// Keep this to starting, a key or two and quitting. Test whole screens with a ui.Session.
 import exec
 import io
 import net
+import random
 import settings
 import tasks
 import extra/tui
@@ -16,7 +15,8 @@ fn wait_for(terminal: net.Conn, edit screen: tui.Pane, text: Str) {
   }
 }
 
-fn main() {
+// Each step has the keys to type, and the text to wait for after them.
+fn identify(table: Str, steps: [(Str, Str)]) {
   program = settings.program("PROGRAM") else panic("PROGRAM isn't set")
   options = exec.Start {
     input: :terminal,
@@ -26,16 +26,45 @@ fn main() {
     input_permit: exec.any_input(),
   }
 
-  io.save("trees.csv", "variety,M1\nAsh,A\nElm,B\n")
-  :started(child) = exec.start("{program} trees.csv", options) else panic("it didn't start")
+  io.save("table.csv", table)
+  :started(child) = exec.start("{program} table.csv", options) else panic("it didn't start")
   terminal = Exec.stream(child, :input) else panic("it has no terminal")
   var screen = tui.Pane.new(80, 24, 0)
-  wait_for(terminal, edit screen, "2 of 2 varieties match.")
-  terminal.add("\r\r".bytes)
-  wait_for(terminal, edit screen, "Only Ash matches.")
+  for (keys, text) in steps {
+    terminal.add(keys.bytes)
+    wait_for(terminal, edit screen, text)
+  }
+
   terminal.add("q".bytes)
 
   // Read to the end, since it can't end while the terminal's buffer is full.
   while tasks.limit_waits(10s, () => terminal.next()) is not none {}
   if not exec.wait_for_end(child) is :exited(0) { panic("it didn't end cleanly") }
+}
+
+fn large_table(varieties: Size, markers: Size) -> Text {
+  cells = ["A", "G", "A/G", ""]
+  var rng = random.new(1), table = "variety"
+  for marker in 0..markers { table.add(",M{marker}") }
+  for variety in 0..varieties {
+    table.add("\nV{variety}")
+    for _ in 0..markers { table.add(",{cells[rng.below(cells.size)]}") }
+  }
+
+  table
+}
+
+fn main() {
+  identify("variety,M1\nAsh,A\nElm,B\n", [
+    ("", "2 of 2 varieties match."),
+    ("\r\r", "Only Ash matches."),
+  ])
+
+  // This is the size of a gene bank's collection.
+  identify(large_table(10_000, 300), [
+    ("", "10000 of 10000 varieties match."),
+    ("\r\r", "Results: 1"),
+    ("/V9999\r", "Closest rivals"),
+    ("\x1b", "Next test"),
+  ])
 }

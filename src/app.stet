@@ -47,7 +47,9 @@ pub fn App.record(edit self, marker: Size, value: Value?) {
   @findings = Frozen.of(analyze(@known.value, @entered, @tolerance))
 }
 
+// A marker that the table calls unavailable stays so, since it has no cost to be ranked by.
 pub fn App.toggle_available(edit self, marker: Size) {
+  if @known.markers[marker].cost is none { return }
   @entered.toggle_available(marker)
   @findings = Frozen.of(analyze(@known.value, @entered, @tolerance))
 }

@@ -88,7 +88,7 @@ fn score(known: Reference, marker: Size, survivors: [Size], rest: [Size]) -> Sug
   among_survivors = tally(known, marker, survivors)
   Suggestion {
     marker,
-    cost: known.markers[marker].cost,
+    cost: known.markers[marker].cost else panic("a test that can be run has a cost"),
     pairs: unequal_pairs(among_survivors, among_survivors) / 2,
     checks: unequal_pairs(among_survivors, tally(known, marker, rest)),
   }

@@ -7,7 +7,8 @@ pub type Value = Size
 pub type Amount = Decimal(4)
 pub type Cost = Amount where it >= 0
 
-pub data Marker { name: Text, cost: Cost, is_available: Bool, values: List<Text> }
+// A marker has no cost if the table says that it's unavailable.
+pub data Marker { name: Text, cost: Cost?, values: List<Text> }
 pub data Variety { name: Text, profile: List<Value?> }
 
 pub data Reference { markers: List<Marker>, varieties: List<Variety> }

@@ -24,7 +24,7 @@ pub fn parse(text: Str) -> Reference {
   check_header(header)
   check_rows(rows, header.cells.size)
 
-  var markers = header.cells.map(name => Marker { name, cost: 1, is_available: true, values: [] })
+  var markers = header.cells.map(name => Marker { name, cost: 1, values: [] })
   if rows.find_where(row => row.is_costs()) is some(at) {
     read_costs(edit markers, rows.remove(at), has_decimal_comma: separator == ';')
   }
@@ -76,7 +76,7 @@ fn read_costs(edit markers: List<Marker>, row: Row, has_decimal_comma: Bool) {
   for at, cell in row.cells {
     edit marker = markers[at]
     if cell.equals_no_case_ascii("unavailable") {
-      marker.is_available = false
+      marker.cost = none
       continue
     }
 

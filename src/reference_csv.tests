@@ -6,8 +6,8 @@ fn refusal(text: Str) -> Text {
 test "a table has markers, costs, varieties and blanks" {
   loaded = parse("variety,M1,M2\ncost,2.5,Unavailable\nAsh,104,G/A\nBirch,98,\n")
   expect loaded.markers == [
-    Marker { name: "M1", cost: 2.5, is_available: true, values: ["98", "104"] },
-    Marker { name: "M2", cost: 1, is_available: false, values: ["A/G"] },
+    Marker { name: "M1", cost: 2.5, values: ["98", "104"] },
+    Marker { name: "M2", cost: none, values: ["A/G"] },
   ]
   expect loaded.varieties
     == [Variety { name: "Ash", profile: [1, 0] }, Variety { name: "Birch", profile: [0, none] }]
@@ -24,7 +24,7 @@ test "the costs may come last, and name their unit" {
 
 test "a spreadsheet's export is read" {
   loaded = parse("\u{feff}Sorte;M1;M2\r\ncost;1,25;3\r\n\"Ash; late\"; A ;B\r\n;;\r\n")
-  expect loaded.markers[0] == Marker { name: "M1", cost: 1.25, is_available: true, values: ["A"] }
+  expect loaded.markers[0] == Marker { name: "M1", cost: 1.25, values: ["A"] }
   expect loaded.varieties == [Variety { name: "Ash; late", profile: [0, 0] }]
   expect parse("\tM1\tM2\nAsh\t\tB\n").varieties[0].profile == [none, 0]
 }

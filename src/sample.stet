@@ -10,7 +10,7 @@ pub fn Sample.new(markers: [Marker]) -> Sample {
 
   Sample {
     results: List.filled(markers.size, none),
-    can_run: markers.map(marker => marker.is_available),
+    can_run: markers.map(marker => marker.cost is not none),
   }
 }
 

@@ -129,6 +129,7 @@ fn tests_panel(edit screen: Screen) {
     )
     marker = markers.get(screen.test_row) else return
     if ui.is_pressed(:enter, help: "result") { screen.dialog = :picking(Picker(state, marker)) }
+    if state.known.markers[marker].cost is none { return }
     toggle_help = if state.entered.can_run[marker] { "unavailable" } else { "available" }
     if ui.is_pressed(:char('x'), help: toggle_help) { screen.app.toggle_available(marker) }
   })
@@ -140,7 +141,7 @@ fn test_cell(state: App, row: Size, column: Size) {
   style = Style { dim: suggestion.pairs == 0 and suggestion.checks == 0 }
   match column {
     0 => ui.label(marker.name, style: style)
-    1 => ui.label(wording.cost(marker), style: style, align: :right)
+    1 => ui.label(wording.price(suggestion.cost), style: style, align: :right)
     else => ui.label(wording.benefit(state, suggestion), style: style)
   }
 }

@@ -115,6 +115,11 @@ test "an unavailable marker drops to the end, and no longer separates varieties"
   expect screen_after("\r{down}\rx{down}x").contains("2 of 5 varieties match.")
 }
 
+test "a marker that the table calls unavailable stays so" {
+  known = table_of("v,M1\ncost,unavailable\nAsh,A\nElm,B")
+  expect screen_after("x", known) == screen_after("", known)
+}
+
 test "an unavailable marker can still be given a result" {
   expect screen_after("\r{down}\rx{down}\r\r").contains("Only Elm matches.")
 }

@@ -2,7 +2,7 @@
 import ./app { App }
 import ./next_test { Suggestion }
 import ./profile { differences }
-import ./reference { Marker, Value }
+import ./reference { Cost, Marker, Value }
 import ./verdict { look_alikes }
 
 // More names than this would crowd out the rest of a line.
@@ -39,10 +39,11 @@ pub fn headline(state: App) -> Text {
     :undecided => "{found.matches.size} of {state.known.varieties.size} varieties match."
     :tied => "No available marker can separate these: {some_names(state, found.matches)}."
     :unconfirmed(variety, others) => {
-      "No available marker can separate {some_names(state, [variety])}, which matches only through a blank, from {some_names(state, others)}."
+      survivor = "{state.known.varieties[variety].name}, which matches only through a blank"
+      "No available marker can separate {survivor}, from {some_names(state, others)}."
     }
     :only(variety) => "Only {some_names(state, [variety])} matches.{doubts(state, variety)}"
-    :no_match => "No variety matches. A result may be mistaken, or the table may lack this variety."
+    :no_match => "No variety matches. A result may be mistaken, or the table incomplete."
   }
 }
 
@@ -67,7 +68,7 @@ pub fn remarks(state: App, variety: Size) -> Text {
   var parts = List<Text>()
   conflicts = differences(state.known.varieties[variety].profile, state.entered.results)
   if not conflicts.is_empty() {
-    parts.push("conflicts at {conflicts.map(at => state.known.markers[at].name).join(", ")}")
+    parts.push("conflicts at {short_list(conflicts, at => state.known.markers[at].name)}")
   }
 
   others = look_alikes(state.known.varieties, state.entered, variety)
@@ -90,13 +91,17 @@ pub fn benefit(state: App, suggestion: Suggestion) -> Text {
   "{suggestion.pairs} of {all_pairs.with_noun("pair", "pairs")}"
 }
 
-pub fn cost(marker: Marker) -> Text { marker.cost.text().without_trailing_zeros() }
+pub fn price(cost: Cost) -> Text { cost.text().without_trailing_zeros() }
 
 // The sample's result for a marker, or else what it would take to get one.
 pub fn sample_at(state: App, at: Size) -> Text {
   marker = state.known.markers[at]
   if state.entered.results[at] is some(value) { return value_name(marker, value) }
-  if state.entered.can_run[at] { "untested, costs {cost(marker)}" } else { "unavailable" }
+  if state.entered.can_run[at] and marker.cost is some(cost) {
+    return "untested, costs {price(cost)}"
+  }
+
+  "unavailable"
 }
 
 // How an opened variety compares with the results so far.

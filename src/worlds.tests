@@ -40,14 +40,17 @@ pub type Price = Int where 0 <= it <= 3
 pub data Column { price: Price, is_available: Bool, found: Cell? }
 pub data World { columns: [Column; 4], first: [Cell?; 4], others: List<[Cell?; 4]> }
 
+fn Column.cost(self) -> Cost? {
+  if @is_available { Cost(Amount.units(@price * 5000)) } else { none }
+}
+
 pub fn World.rows(self) -> List<[Cell?; 4]> { [@first] + @others.first_items(8) }
 
 pub fn World.reference(self) -> Reference {
   Reference {
     markers: List.filled_by(4, at => Marker {
       name: "M{at}",
-      cost: Cost(Amount.units(@columns[at].price * 5000)),
-      is_available: @columns[at].is_available,
+      cost: @columns[at].cost(),
       values: ["A", "B", "C"],
     }),
     varieties: List.filled_by(@rows().size, at => Variety {

@@ -18,3 +18,26 @@
 5. The test at the top of the list is one that I can run and haven't, and no other divides the
    survivors better for its cost.
 6. A marker that's shown as separating two varieties really does, and none that does is left out.
+
+## Other rules
+- These cells are blanks too: `?`, `.`, `--`, `NA`, `N/A`, `#N/A`, and a half-known genotype such as
+  `A/?`. So is `-`, unless its column also has `+`.
+- `G/A` is the same value as `A/G`, and `A/A` is the same as `A`. `A/G` conflicts with `A`.
+- A table is refused, with the line and exit code 1, if a name is missing or repeated in any case, a
+  row has the wrong number of cells, or a cost is blank, negative or has more than four decimals.
+- The row of costs may be anywhere below the header, and may be named like `Costs (EUR)`. Between
+  semicolons, a cost may have a decimal comma.
+- A result may be "another value", which no variety has. It conflicts with all but the blanks.
+- The tolerance is at least 1. Varieties beyond it stay at the bottom of the list, and can be opened.
+- Varieties with as many conflicts as each other stay in the table's order, which implies no ranking.
+- The survivors are the matches, or if there are none, the near misses with the fewest conflicts.
+- A free test that divides the survivors at all comes first. Between equal scores, more pairs wins,
+  and then the test that best sets the survivors apart from the near misses for its cost.
+- A marker that the table calls unavailable can't be switched on, since it has no cost. Any
+  unavailable marker can still be given a result, as from another lab.
+- The only match isn't named the winner if it outlasted a look-alike just by having a blank.
+- An opened variety's rivals start with its look-alikes. The rest go by fewest conflicts with the
+  results, and then by fewest available markers that separate them from it.
+- A sentence names four varieties or markers at most, and counts the rest.
+- A new sample keeps the tolerance and the unavailable markers.
+- The summary is printed if there's any result, even after Ctrl-C, which exits with 130.

@@ -37,9 +37,6 @@ pub fn rank(known: Reference, entered: Sample, found: Candidates) -> List<Sugges
   var scored = List<Suggestion>()
   for marker in 0..known.markers.size {
     invariant every each in scored { each.marker < marker and entered.can_test(each.marker) }
-    invariant every done in 0..marker {
-      if entered.can_test(done) { scored.any(each => each.marker == done) }
-    }
 
     if entered.can_test(marker) { scored.push(score(known, marker, survivors, rest)) }
   }

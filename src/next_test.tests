@@ -1,13 +1,13 @@
 import ./candidates { narrow }
 import ./worlds { World, grove, sample_of, table_of }
 
-fn ranking(known: Reference, entered: Sample) -> List<Suggestion> {
-  rank(known, entered, narrow(known.varieties, entered.results, 1))
+fn ranking(known: Reference, entered: Sample, tolerance: Size) -> List<Suggestion> {
+  rank(known, entered, narrow(known.varieties, entered.results, tolerance))
 }
 
 // Returns each suggested marker, with the pairs that it tells apart.
-fn order(known: Reference, results: Str = "") -> Text {
-  ranked = ranking(known, sample_of(known, results))
+fn order(known: Reference, results: Str = "", tolerance: Size = 1) -> Text {
+  ranked = ranking(known, sample_of(known, results), tolerance)
   ranked.map(each => "{known.markers[each.marker].name}:{each.pairs}").join(" ")
 }
 
@@ -37,6 +37,11 @@ test "with no match left, the near misses are the survivors" {
   expect order(table_of("v,M1,M2,M3\nAsh,A,A,A\nElm,B,A,B"), "M1=new") == "M3:1 M2:0"
 }
 
+test "with no match left, only the nearest misses are the survivors" {
+  known = table_of("v,M1,M2,M3,M4\nAsh,A,A,A,A\nElm,A,A,A,B\nOak,B,B,A,A\nYew,B,B,B,A")
+  expect order(known, "M1=new M2=A", tolerance: 2) == "M4:1 M3:0"
+}
+
 fn pairs_told_apart(world: World, marker: Size, firsts: [Size], seconds: [Size]) -> Int {
   rows = world.rows()
   firsts.sum(a => seconds.count(b => {
@@ -45,10 +50,12 @@ fn pairs_told_apart(world: World, marker: Size, firsts: [Size], seconds: [Size])
 }
 
 test "the scores are those found by looking at every pair" (world: World) {
-  matches = world.with_conflicts(0, 0)
-  near = world.with_conflicts(1, 1)
-  (survivors, rest) = if matches.is_empty() { (near, matches) } else { (matches, near) }
-  for each in ranking(world.reference(), world.sample()) {
+  tolerance = each(1..=4)
+  var fewest = 0
+  while fewest < tolerance and world.with_conflicts(fewest, fewest).is_empty() { fewest += 1 }
+  survivors = world.with_conflicts(fewest, fewest)
+  rest = world.with_conflicts(fewest + 1, tolerance)
+  for each in ranking(world.reference(), world.sample(), tolerance) {
     expect each.cost == world.reference().markers[each.marker].cost
     expect 2 * each.pairs == pairs_told_apart(world, each.marker, survivors, survivors)
     expect each.checks == pairs_told_apart(world, each.marker, survivors, rest)

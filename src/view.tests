@@ -1,5 +1,5 @@
 // A Session runs the view with no terminal.
-import ./reference { Reference }
+import ./reference { Reference, Value }
 import ./worlds { World, grove, table_of }
 
 const down = "\x1b[B"
@@ -15,6 +15,13 @@ fn screen_after(keys: Str, known: Reference = grove()) -> Text {
   session.send_keys(keys, uses_alt: false)
   frame = render(edit session, edit screen)
   frame.text().lines().map(line => line.words().list().join(" ")).join("\n")
+}
+
+fn results_after(keys: Str) -> List<Value?> {
+  var screen = Screen(App(grove())), session = ui.Session.new((80, 24))
+  session.send_keys(keys, uses_alt: false)
+  _ = render(edit session, edit screen)
+  screen.app.entered.results
 }
 
 test "every variety starts as a match, and look-alikes name each other" {
@@ -68,6 +75,15 @@ test "a result can be canceled, changed or deleted" {
   expect screen_after("\r\r\td") == screen_after("\t")
 }
 
+test "changing or deleting acts on the selected result, and on no other" {
+  entered = "/m1\r\r/m2\r\r/m3\r\r\t"
+  expect results_after(entered) == [0, 0, 0]
+  expect results_after("{entered}{down}\r{down}\r") == [0, 1, 0]
+  expect results_after("{entered}{down}{down}\r{down}\r") == [0, 0, 1]
+  expect results_after("{entered}{down}{each("d", "\x1b[3~")}") == [0, none, 0]
+  expect results_after("{entered}{down}{down}d") == [0, 0, none]
+}
+
 test "the screen is the same whichever result is entered first" {
   known = table_of("v,M1,M2\nAsh,A,A\nElm,B,B\nOak,A,B\nYew,B,A")
   expect screen_after("\r\r\r{down}\r", known) == screen_after("{down}\r{down}\r\r\r", known)
@@ -85,6 +101,20 @@ test "opening a variety shows what separates it from each rival" {
   expect shown.contains("M2 C D untested, costs 1") and shown.contains("M3 X Y untested, costs 10")
   expect screen_after("\t\t\r{down}").contains("M1 A B untested")
   expect screen_after("\t\t\r{escape}") == screen_after("\t\t")
+}
+
+test "every marker that separates two varieties can be scrolled to" {
+  names = List.filled_by(30, at => "K{at}")
+  known = table_of("v,{names.join(",")}\nAsh{",A".repeat(30)}\nElm{",B".repeat(30)}")
+  for at, name in names {
+    expect screen_after("\t\t\r\t{down.repeat(at)}", known).contains("{name} A B untested")
+  }
+}
+
+test "each rival is labeled by how it fits the results" {
+  shown = screen_after("/m1\r\r/m2\r{down}\r/birch\r")
+  expect shown.contains("● match Beech") and shown.contains("· ruled out Cedar")
+  expect shown.contains("○ near miss Ash") and shown.contains("○ near miss Elm")
 }
 
 test "an opened near miss shows the result that it conflicts with" {

@@ -33,22 +33,42 @@ pub type App {
   claim @findings.value == analyze(@known.value, @entered, @tolerance)
   // One mistaken result is always tolerated.
   claim @tolerance >= 1
+  // The sample has a place for each marker, and every test that can be run has a cost.
+  claim @entered.results.size == @known.markers.size
+    and every at, marker in @known.markers { marker.cost is not none or not @entered.can_run[at] }
 
 const usual_tolerance = 1
 
 pub fn App.new(take known: Reference) -> App {
+  claim result.known.value == old known and result.tolerance == 1
+  claim result.entered.results.all(value => value is none)
+  claim every at, marker in (old known).markers {
+    result.entered.can_run[at] == (marker.cost is not none)
+  }
+
   entered = Sample(known.markers)
   findings = Frozen.of(analyze(known, entered, usual_tolerance))
   App { known: Frozen.of(known), entered, tolerance: usual_tolerance, findings }
 }
 
 pub fn App.record(edit self, marker: Size, value: Value?) {
+  claim @entered.results == (old @entered.results).with_item_at(marker, value)
+  claim @entered.can_run == old @entered.can_run
+  claim @known.value == old @known.value and @tolerance == old @tolerance
+
   @entered.record(marker, value)
   @findings = Frozen.of(analyze(@known.value, @entered, @tolerance))
 }
 
 // A marker that the table calls unavailable stays so, since it has no cost to be ranked by.
 pub fn App.toggle_available(edit self, marker: Size) {
+  claim @entered.can_run == (old @entered.can_run).with_item_at(
+    marker,
+    @known.markers[marker].cost is not none and not (old @entered.can_run)[marker],
+  )
+  claim @entered.results == old @entered.results
+  claim @known.value == old @known.value and @tolerance == old @tolerance
+
   if @known.markers[marker].cost is none { return }
   @entered.toggle_available(marker)
   @findings = Frozen.of(analyze(@known.value, @entered, @tolerance))
@@ -56,6 +76,9 @@ pub fn App.toggle_available(edit self, marker: Size) {
 
 // Does nothing below 1, or above the number of markers, where no variety is ruled out any more.
 pub fn App.set_tolerance(edit self, tolerance: Int) {
+  claim @tolerance == if 1 <= tolerance <= @known.markers.size { tolerance } else { old @tolerance }
+  claim @known.value == old @known.value and @entered == old @entered
+
   if not 1 <= tolerance <= @known.markers.size { return }
   @tolerance = tolerance
   @findings = Frozen.of(analyze(@known.value, @entered, @tolerance))
@@ -63,6 +86,38 @@ pub fn App.set_tolerance(edit self, tolerance: Int) {
 
 // The tolerance and the available markers belong to the lab, so they stay.
 pub fn App.start_new_sample(edit self) {
+  claim @entered.results.all(value => value is none)
+  claim @entered.can_run == old @entered.can_run
+  claim @known.value == old @known.value and @tolerance == old @tolerance
+
   @entered.clear_results()
   @findings = Frozen.of(analyze(@known.value, @entered, @tolerance))
+}
+
+// The next two functions are here to be proved, and are never called.
+
+// Whatever was entered before, two more results give the same findings in either order. Any
+// reordering is a series of such swaps.
+pub fn order_is_ignored(start: App, a: (Size, Value?), b: (Size, Value?)) -> Bool {
+  require a.0 != b.0
+
+  claim result
+
+  var forward = copy start, backward = copy start
+  forward.record(a.0, a.1)
+  forward.record(b.0, b.1)
+  backward.record(b.0, b.1)
+  backward.record(a.0, a.1)
+  forward == backward
+}
+
+// A result that was changed or deleted leaves no trace.
+pub fn a_correction_is_complete(start: App, marker: Size, wrong: Value?, right: Value?) -> Bool {
+  claim result
+
+  var corrected = copy start, direct = copy start
+  corrected.record(marker, wrong)
+  corrected.record(marker, right)
+  direct.record(marker, right)
+  corrected == direct
 }

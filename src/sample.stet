@@ -7,6 +7,7 @@ pub type Sample { pub readonly results: List<Value?>, pub readonly can_run: List
 
 pub fn Sample.new(markers: [Marker]) -> Sample {
   claim result.results.size == markers.size and result.results.all(value => value is none)
+  claim every at, marker in markers { result.can_run[at] == (marker.cost is not none) }
 
   Sample {
     results: List.filled(markers.size, none),
@@ -23,10 +24,17 @@ pub fn Sample.record(edit self, marker: Size, value: Value?) {
   @results[marker] = value
 }
 
-pub fn Sample.clear_results(edit self) { @results = List.filled(@results.size, none) }
+pub fn Sample.clear_results(edit self) {
+  claim @results.all(value => value is none) and @can_run == old @can_run
+
+  @results = List.filled(@results.size, none)
+}
 
 pub fn Sample.toggle_available(edit self, marker: Size) {
   require marker < @can_run.size
+
+  claim @can_run == (old @can_run).with_item_at(marker, not (old @can_run)[marker])
+  claim @results == old @results
 
   @can_run[marker] = not @can_run[marker]
 }
@@ -38,9 +46,20 @@ pub fn Sample.is_available(self, marker: Size) -> Bool {
   @can_run[marker] or @results[marker] is not none
 }
 
-pub fn Sample.tested(self) -> List<Size> { @markers_where(marker => @results[marker] is not none) }
+pub fn Sample.tested(self) -> List<Size> {
+  claim every marker: Size {
+    result.has(marker) == (@results.get(marker) is some(some(_)))
+  }
+
+  @markers_where(marker => @results[marker] is not none)
+}
 
 pub fn Sample.unavailable(self) -> List<Size> {
+  claim every marker: Size {
+    result.has(marker)
+      == (marker < @results.size and @results[marker] is none and not @can_run[marker])
+  }
+
   @markers_where(marker => not @is_available(marker))
 }
 

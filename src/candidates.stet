@@ -14,16 +14,32 @@ pub data Candidates {
 pub type Standing = matching | near_miss | ruled_out
 
 pub fn Candidates.standing(self, variety: Size) -> Standing {
+  claim (result is :matching) == @matches.has(variety)
+  claim (result is :near_miss) == (@near_misses.has(variety) and not @matches.has(variety))
+
   if @matches.has(variety) { return :matching }
   if @near_misses.has(variety) { :near_miss } else { :ruled_out }
 }
 
 // Returns the variety in this row of the whole list, which runs from the best fit to the worst.
 pub fn Candidates.at_row(self, row: Size) -> (Size, Standing) {
+  claim result.0 == (@matches + @near_misses + @ruled_out)[row]
+  claim (result.1 is :matching) == (row < @matches.size)
+  claim (result.1 is :ruled_out) == (row >= @matches.size + @near_misses.size)
+
   if row < @matches.size { return (@matches[row], :matching) }
   below = row - @matches.size
   if below < @near_misses.size { return (@near_misses[below], :near_miss) }
   (@ruled_out[below - @near_misses.size], :ruled_out)
+}
+
+// The fewest conflicts come first, and equals are in the table's order. So none is listed twice.
+pub spec fn Candidates.is_in_order(self, tier: [Size]) -> Bool {
+  tier.all(at => at < @conflicts.size) and every later in 0..tier.size {
+    every earlier in 0..later {
+      (@conflicts[tier[earlier]], tier[earlier]) < (@conflicts[tier[later]], tier[later])
+    }
+  }
 }
 
 // `tolerance` is how many of the results may be mistaken.
@@ -42,15 +58,34 @@ pub fn narrow(varieties: [Variety], results: [Value?], tolerance: Size) -> Candi
     result.ruled_out.has(at) == (distance(variety.profile, results) > tolerance)
   }
 
+  claim result.conflicts.size == varieties.size and every at, variety in varieties {
+    result.conflicts[at] == distance(variety.profile, results)
+  }
+
+  claim result.is_in_order(result.matches)
+  claim result.is_in_order(result.near_misses)
+  claim result.is_in_order(result.ruled_out)
+  claim result.matches.size + result.near_misses.size + result.ruled_out.size == varieties.size
+
   conflicts: List<Size> = varieties.map(variety => differences(variety.profile, results).size)
   everyone: List<Size> = List.filled_by(varieties.size, at => at)
   closest_first = everyone.sorted_by(at => conflicts[at])
+  proof tiers_add_up(closest_first, conflicts, tolerance)
   Candidates {
     matches: closest_first.filter(at => conflicts[at] == 0),
     near_misses: closest_first.filter(at => 1 <= conflicts[at] <= tolerance),
     ruled_out: closest_first.filter(at => conflicts[at] > tolerance),
     conflicts,
   }
+}
+
+proof fn tiers_add_up(listed: [Size], conflicts: [Size], tolerance: Size) {
+  require every at in listed { at < conflicts.size }
+
+  claim listed.filter(at => conflicts[at] == 0).size
+      + listed.filter(at => 1 <= conflicts[at] <= tolerance).size
+      + listed.filter(at => conflicts[at] > tolerance).size
+    == listed.size
 }
 
 // A variety that agrees with the results wherever it isn't blank is a match.

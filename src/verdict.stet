@@ -13,10 +13,17 @@ pub type Verdict =
   | unconfirmed(variety: Size, look_alikes: List<Size>)
   | only(Size)
 
-spec fn separable(entered: Sample, a: Variety, b: Variety) -> Bool {
+pub spec fn separable(entered: Sample, a: Variety, b: Variety) -> Bool {
   any marker in 0..entered.results.size {
     (entered.can_run[marker] or entered.results[marker] is not none)
       and differ_at(a.profile, b.profile, marker)
+  }
+}
+
+// An available marker separates this variety from every other one in the table.
+pub spec fn is_distinct(varieties: [Variety], entered: Sample, variety: Int) -> Bool {
+  0 <= variety < varieties.size and every other in 0..varieties.size {
+    other == variety or separable(entered, varieties[variety], varieties[other])
   }
 }
 
@@ -53,10 +60,20 @@ pub fn decide(varieties: [Variety], entered: Sample, matches: [Size]) -> Verdict
   require every at in matches { at < varieties.size }
   require every variety in varieties { variety.profile.size == entered.results.size }
 
-  // A winner is the one match, and can be separated from every other variety in the table.
+  claim (result is :no_match) == matches.is_empty()
+
+  // A lone match wins exactly if it has no look-alike. Otherwise all of those are named beside it.
+  claim (result is :only(_) | :unconfirmed(_, _)) == (matches.size == 1)
   claim if result is :only(winner) {
-    matches == [winner] and every other in 0..varieties.size {
-      other == winner or separable(entered, varieties[winner], varieties[other])
+    matches == [winner] and is_distinct(varieties, entered, winner)
+  }
+
+  claim if result is :unconfirmed(variety, others) {
+    matches == [variety] and not is_distinct(varieties, entered, variety) and every other: Size {
+      others.has(other)
+        == (other < varieties.size
+          and other != variety
+          and not separable(entered, varieties[variety], varieties[other]))
     }
   }
 

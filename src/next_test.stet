@@ -1,6 +1,9 @@
 // Ranks the untested markers by how well they divide the survivors for their cost.
+part proofs/pairs
+
 import ./candidates { Candidates }
-import ./reference { Cost, Reference, Value }
+import ./profile { differ_at }
+import ./reference { Cost, Reference, Value, Variety }
 import ./sample { Sample }
 
 pub data Suggestion {
@@ -10,9 +13,39 @@ pub data Suggestion {
   checks: Size,  // pairs of a survivor and a near miss that it tells apart
 }
 
-// The survivors are the matches, or if there are none, the nearest of the near misses. Returns
-// them, and the near misses that are left.
+// The survivors are the matches, or if there are none, the nearest of the near misses.
+pub spec fn survivors_of(found: Candidates) -> [Size] {
+  if found.matches.size > 0 { return found.matches }
+  found.near_misses.filter(at => every other in found.near_misses {
+    found.conflicts.get(at) is some(ours)
+      and found.conflicts.get(other) is some(theirs)
+      and ours <= theirs
+  })
+}
+
+spec fn separates(varieties: [Variety], marker: Int, a: Int, b: Int) -> Bool {
+  varieties.get(a) is some(first)
+    and varieties.get(b) is some(second)
+    and differ_at(first.profile, second.profile, marker)
+}
+
+// Counts the ways to take one variety from each group so that this marker separates the two.
+pub spec fn told_apart(varieties: [Variety], marker: Int, firsts: [Size], seconds: [Size]) -> Int {
+  firsts.sum(a => seconds.count(b => separates(varieties, marker, a, b)))
+}
+
+// Returns the survivors, and the near misses that are left.
 pub fn survivors_and_rest(found: Candidates) -> (List<Size>, List<Size>) {
+  require every at in found.near_misses { at < found.conflicts.size }
+
+  claim result.0 == survivors_of(found)
+  claim result.1
+    == if found.matches.is_empty() {
+      found.near_misses.filter(at => not result.0.has(at))
+    } else {
+      found.near_misses
+    }
+
   if not found.matches.is_empty() { return (found.matches, found.near_misses) }
   fewest = found.near_misses.map(at => found.conflicts[at]).min()
   (
@@ -31,6 +64,14 @@ pub fn rank(known: Reference, entered: Sample, found: Candidates) -> List<Sugges
 
   claim every later in 0..result.size {
     every earlier in 0..later { not buys_more(result[later], result[earlier]) }
+  }
+
+  // Each pair of survivors is met from both of its ends, hence the half.
+  claim every each in result {
+    each.marker < known.markers.size
+      and each.cost == known.markers[each.marker].cost
+      and each.pairs
+        == told_apart(known.varieties, each.marker, survivors_of(found), survivors_of(found)) / 2
   }
 
   (survivors, rest) = survivors_and_rest(found)
@@ -80,19 +121,35 @@ fn is_better_value(gain: Size, cost: Cost, other_gain: Size, other_cost: Cost) -
 }
 
 fn score(known: Reference, marker: Size, survivors: [Size], rest: [Size]) -> Suggestion {
-  claim result.marker == marker
+  claim result.marker == marker and result.cost == known.markers[marker].cost
+  claim result.pairs == told_apart(known.varieties, marker, survivors, survivors) / 2
+  claim result.checks == told_apart(known.varieties, marker, survivors, rest)
 
   among_survivors = tally(known, marker, survivors)
+  among_rest = tally(known, marker, rest)
+  proof pairs_by_value(known.varieties, marker, survivors, survivors, among_survivors)
+  proof pairs_by_value(known.varieties, marker, survivors, rest, among_rest)
   Suggestion {
     marker,
     cost: known.markers[marker].cost else panic("a test that can be run has a cost"),
     pairs: unequal_pairs(among_survivors, among_survivors) / 2,
-    checks: unequal_pairs(among_survivors, tally(known, marker, rest)),
+    checks: unequal_pairs(among_survivors, among_rest),
+  }
+}
+
+spec fn value_at(varieties: [Variety], variety: Int, marker: Int) -> Value? {
+  if varieties.get(variety) is some(found) and found.profile.get(marker) is some(value) {
+    value
+  } else {
+    none
   }
 }
 
 // Returns how many of these varieties have each of the marker's values. Blanks aren't counted.
 pub fn tally(known: Reference, marker: Size, varieties: [Size]) -> List<Size> {
+  claim result.size == known.markers[marker].values.size
+  claim is_tally(result, known.varieties, marker, varieties)
+
   var counts: List<Size> = List.filled(known.markers[marker].values.size, 0)
   for at in varieties {
     if known.varieties[at].profile[marker] is some(value) { counts[value] += 1 }
@@ -103,6 +160,11 @@ pub fn tally(known: Reference, marker: Size, varieties: [Size]) -> List<Size> {
 
 // Counts the ways to take one variety from each tally so that their values differ.
 fn unequal_pairs(first: [Size], second: [Size]) -> Size {
+  require first.size == second.size
+
+  claim result
+    == range_list(0, first.size).sum(value => first[value] * (second.sum() - second[value]))
+
   total = second.sum()
   var pairs = 0
   for value, count in first { pairs += count * (total - second[value]) }

@@ -1,9 +1,11 @@
 // One identification in progress. This module knows nothing about the screen.
+part proofs/rules
+
 import ./candidates { Candidates }
-import ./next_test { Suggestion }
+import ./next_test { Suggestion, is_ranking, pairs_at, survivors_of }
 import ./reference { Reference, Value }
 import ./sample { Sample }
-import ./verdict { Verdict }
+import ./verdict { Verdict, are_alike, is_distinct, separable }
 
 pub data Findings {
   candidates: Candidates,
@@ -12,7 +14,16 @@ pub data Findings {
   suggestions: List<Suggestion>,
 }
 
+spec fn Findings.are_right_for(self, known: Reference, entered: Sample, tolerance: Int) -> Bool {
+  @candidates.are_right_for(known.varieties, entered.results, tolerance)
+    and @verdict.is_right_for(known.varieties, entered, @candidates.matches)
+    and @survivor_count == survivors_of(@candidates).size
+    and is_ranking(@suggestions, known, entered, @candidates)
+}
+
 fn analyze(known: Reference, entered: Sample, tolerance: Size) -> Findings {
+  claim result.are_right_for(known, entered, tolerance)
+
   found = candidates.narrow(known.varieties, entered.results, tolerance)
   Findings {
     verdict: verdict.decide(known.varieties, entered, found.matches),
@@ -31,6 +42,8 @@ pub type App {
 }
   // The findings are never stale, and owe nothing to how this state was reached.
   claim @findings.value == analyze(@known.value, @entered, @tolerance)
+  // They are right, too. proofs/rules.stet derives the rules in NOTES.md from this.
+  claim @findings.value.are_right_for(@known.value, @entered, @tolerance)
   // One mistaken result is always tolerated.
   claim @tolerance >= 1
   // The sample has a place for each marker, and every test that can be run has a cost.
@@ -92,32 +105,4 @@ pub fn App.start_new_sample(edit self) {
 
   @entered.clear_results()
   @findings = Frozen.of(analyze(@known.value, @entered, @tolerance))
-}
-
-// The next two functions are here to be proved, and are never called.
-
-// Whatever was entered before, two more results give the same findings in either order. Any
-// reordering is a series of such swaps.
-pub fn order_is_ignored(start: App, a: (Size, Value?), b: (Size, Value?)) -> Bool {
-  require a.0 != b.0
-
-  claim result
-
-  var forward = copy start, backward = copy start
-  forward.record(a.0, a.1)
-  forward.record(b.0, b.1)
-  backward.record(b.0, b.1)
-  backward.record(a.0, a.1)
-  forward == backward
-}
-
-// A result that was changed or deleted leaves no trace.
-pub fn a_correction_is_complete(start: App, marker: Size, wrong: Value?, right: Value?) -> Bool {
-  claim result
-
-  var corrected = copy start, direct = copy start
-  corrected.record(marker, wrong)
-  corrected.record(marker, right)
-  direct.record(marker, right)
-  corrected == direct
 }

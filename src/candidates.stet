@@ -34,42 +34,47 @@ pub fn Candidates.at_row(self, row: Size) -> (Size, Standing) {
 }
 
 // The fewest conflicts come first, and equals are in the table's order. So none is listed twice.
-pub spec fn Candidates.is_in_order(self, tier: [Size]) -> Bool {
-  tier.all(at => at < @conflicts.size) and every later in 0..tier.size {
+spec fn is_in_order(tier: [Size], conflicts: [Size]) -> Bool {
+  tier.all(at => at < conflicts.size) and every later in 0..tier.size {
     every earlier in 0..later {
-      (@conflicts[tier[earlier]], tier[earlier]) < (@conflicts[tier[later]], tier[later])
+      (conflicts[tier[earlier]], tier[earlier]) < (conflicts[tier[later]], tier[later])
     }
   }
+}
+
+// Each variety is listed once, in the tier that its conflicts put it in.
+pub spec fn Candidates.are_right_for(
+  self,
+  varieties: [Variety],
+  results: [Value?],
+  tolerance: Int,
+) -> Bool {
+  @conflicts.size == varieties.size
+    and @matches.size + @near_misses.size + @ruled_out.size == varieties.size
+    and is_in_order(@matches, @conflicts)
+    and is_in_order(@near_misses, @conflicts)
+    and is_in_order(@ruled_out, @conflicts)
+    and every at, variety in varieties {
+      @conflicts[at] == distance(variety.profile, results)
+        and @matches.has(at) == (@conflicts[at] == 0)
+        and @near_misses.has(at) == (1 <= @conflicts[at] <= tolerance)
+        and @ruled_out.has(at) == (@conflicts[at] > tolerance)
+    }
 }
 
 // `tolerance` is how many of the results may be mistaken.
 pub fn narrow(varieties: [Variety], results: [Value?], tolerance: Size) -> Candidates {
   require every variety in varieties { variety.profile.size == results.size }
 
-  claim every at, variety in varieties {
-    result.matches.has(at) == (distance(variety.profile, results) == 0)
-  }
-
-  claim every at, variety in varieties {
-    result.near_misses.has(at) == (1 <= distance(variety.profile, results) <= tolerance)
-  }
-
-  claim every at, variety in varieties {
-    result.ruled_out.has(at) == (distance(variety.profile, results) > tolerance)
-  }
-
-  claim result.conflicts.size == varieties.size and every at, variety in varieties {
-    result.conflicts[at] == distance(variety.profile, results)
-  }
-
-  claim result.is_in_order(result.matches)
-  claim result.is_in_order(result.near_misses)
-  claim result.is_in_order(result.ruled_out)
-  claim result.matches.size + result.near_misses.size + result.ruled_out.size == varieties.size
+  claim result.are_right_for(varieties, results, tolerance)
 
   conflicts: List<Size> = varieties.map(variety => differences(variety.profile, results).size)
   everyone: List<Size> = List.filled_by(varieties.size, at => at)
   closest_first = everyone.sorted_by(at => conflicts[at])
+
+  // The sort is stable, so each tier inherits this order, and between them they have everyone.
+  prove is_in_order(closest_first, conflicts)
+  prove every at in 0..varieties.size { closest_first.has(at) }
   proof tiers_add_up(closest_first, conflicts, tolerance)
   Candidates {
     matches: closest_first.filter(at => conflicts[at] == 0),

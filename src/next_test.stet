@@ -30,7 +30,7 @@ spec fn separates(varieties: [Variety], marker: Int, a: Int, b: Int) -> Bool {
 }
 
 // Counts the ways to take one variety from each group so that this marker separates the two.
-pub spec fn told_apart(varieties: [Variety], marker: Int, firsts: [Size], seconds: [Size]) -> Int {
+spec fn told_apart(varieties: [Variety], marker: Int, firsts: [Size], seconds: [Size]) -> Int {
   firsts.sum(a => seconds.count(b => separates(varieties, marker, a, b)))
 }
 
@@ -54,25 +54,37 @@ pub fn survivors_and_rest(found: Candidates) -> (List<Size>, List<Size>) {
   )
 }
 
+// Each pair of survivors is met from both of its ends, hence the half.
+pub spec fn pairs_at(known: Reference, found: Candidates, marker: Int) -> Int {
+  told_apart(known.varieties, marker, survivors_of(found), survivors_of(found)) / 2
+}
+
+// These are the untested markers that can be run, with their true costs and pairs, best first.
+pub spec fn is_ranking(
+  ranked: [Suggestion],
+  known: Reference,
+  entered: Sample,
+  found: Candidates,
+) -> Bool {
+  entered.results.size == known.markers.size
+    and (every marker in 0..known.markers.size {
+      ranked.any(each => each.marker == marker)
+        == (entered.results[marker] is none and entered.can_run[marker])
+    })
+    and (every each in ranked {
+      each.marker < known.markers.size
+        and each.cost == known.markers[each.marker].cost
+        and each.pairs == pairs_at(known, found, each.marker)
+    })
+    and every later in 0..ranked.size {
+      every earlier in 0..later { not buys_more(ranked[later], ranked[earlier]) }
+    }
+}
+
 pub fn rank(known: Reference, entered: Sample, found: Candidates) -> List<Suggestion> {
   require entered.results.size == known.markers.size
 
-  claim every marker in 0..known.markers.size {
-    result.any(each => each.marker == marker)
-      == (entered.results[marker] is none and entered.can_run[marker])
-  }
-
-  claim every later in 0..result.size {
-    every earlier in 0..later { not buys_more(result[later], result[earlier]) }
-  }
-
-  // Each pair of survivors is met from both of its ends, hence the half.
-  claim every each in result {
-    each.marker < known.markers.size
-      and each.cost == known.markers[each.marker].cost
-      and each.pairs
-        == told_apart(known.varieties, each.marker, survivors_of(found), survivors_of(found)) / 2
-  }
+  claim is_ranking(result, known, entered, found)
 
   (survivors, rest) = survivors_and_rest(found)
   var scored = List<Suggestion>()

@@ -27,6 +27,17 @@ pub spec fn is_distinct(varieties: [Variety], entered: Sample, variety: Int) -> 
   }
 }
 
+// No available marker separates any two of this group.
+pub spec fn are_alike(varieties: [Variety], entered: Sample, group: [Size]) -> Bool {
+  every a in group {
+    every b in group {
+      a < varieties.size
+        and b < varieties.size
+        and not separable(entered, varieties[a], varieties[b])
+    }
+  }
+}
+
 fn can_separate(entered: Sample, a: Variety, b: Variety) -> Bool {
   require a.profile.size == entered.results.size and b.profile.size == entered.results.size
 
@@ -56,31 +67,35 @@ pub fn look_alikes(varieties: [Variety], entered: Sample, variety: Size) -> List
   })
 }
 
+// No two of these cases can hold at once, so this says exactly which verdict is due.
+pub spec fn Verdict.is_right_for(
+  self,
+  varieties: [Variety],
+  entered: Sample,
+  matches: [Size],
+) -> Bool {
+  match self {
+    :no_match => matches.size == 0
+    :undecided => matches.size > 1 and not are_alike(varieties, entered, matches)
+    :tied => matches.size > 1 and are_alike(varieties, entered, matches)
+    :only(winner) => matches == [winner] and is_distinct(varieties, entered, winner)
+    :unconfirmed(variety, others) => matches == [variety]
+      and variety < varieties.size
+      and others.size > 0
+      and every other: Size {
+        others.has(other)
+          == (other < varieties.size
+            and other != variety
+            and not separable(entered, varieties[variety], varieties[other]))
+      }
+  }
+}
+
 pub fn decide(varieties: [Variety], entered: Sample, matches: [Size]) -> Verdict {
   require every at in matches { at < varieties.size }
   require every variety in varieties { variety.profile.size == entered.results.size }
 
-  claim (result is :no_match) == matches.is_empty()
-
-  // A lone match wins exactly if it has no look-alike. Otherwise all of those are named beside it.
-  claim (result is :only(_) | :unconfirmed(_, _)) == (matches.size == 1)
-  claim if result is :only(winner) {
-    matches == [winner] and is_distinct(varieties, entered, winner)
-  }
-
-  claim if result is :unconfirmed(variety, others) {
-    matches == [variety] and not is_distinct(varieties, entered, variety) and every other: Size {
-      others.has(other)
-        == (other < varieties.size
-          and other != variety
-          and not separable(entered, varieties[variety], varieties[other]))
-    }
-  }
-
-  claim (result is :tied)
-    == (matches.size > 1 and every a in matches {
-      every b in matches { not separable(entered, varieties[a], varieties[b]) }
-    })
+  claim result.is_right_for(varieties, entered, matches)
 
   if matches.is_empty() { return :no_match }
   if matches is [variety] {

@@ -1,0 +1,115 @@
+// The rules in NOTES.md, as they apply to the findings of any state that the app can reach. Nothing
+// here is run.
+part of app
+
+// At every marker but `except`, the variety is blank, or there's no result, or the two are equal.
+spec fn App.agrees(self, variety: Int, except: Int?) -> Bool {
+  @known.varieties.get(variety) is some(row) and every marker, cell in row.profile {
+    marker == except
+      or cell is none
+      or @entered.results.get(marker) is some(found) and (found is none or found == cell)
+  }
+}
+
+// Rule 1. A variety is a match exactly if it agrees with the results wherever it isn't blank.
+pub proof fn a_blank_never_eliminates(state: App, variety: Size) {
+  claim state.findings.candidates.matches.has(variety) == state.agrees(variety, except: none)
+}
+
+// Rule 2. Whatever was entered before, two more results give the same findings in either order. Any
+// reordering is a series of such swaps.
+pub fn order_is_ignored(start: App, a: (Size, Value?), b: (Size, Value?)) -> Bool {
+  require a.0 != b.0
+
+  claim result
+
+  var forward = copy start, backward = copy start
+  forward.record(a.0, a.1)
+  forward.record(b.0, b.1)
+  backward.record(b.0, b.1)
+  backward.record(a.0, a.1)
+  forward == backward
+}
+
+// Rule 2. A result that was changed or deleted leaves no trace.
+pub fn a_correction_is_complete(start: App, marker: Size, wrong: Value?, right: Value?) -> Bool {
+  claim result
+
+  var corrected = copy start, direct = copy start
+  corrected.record(marker, wrong)
+  corrected.record(marker, right)
+  direct.record(marker, right)
+  corrected == direct
+}
+
+// Rule 3. A variety with a look-alike never wins, and isn't shown as the only match without it.
+pub proof fn a_look_alike_never_wins(state: App, a: Size, b: Size) {
+  require a != b and a < state.known.varieties.size and b < state.known.varieties.size
+  require not separable(state.entered, state.known.varieties[a], state.known.varieties[b])
+
+  claim state.findings.verdict != :only(a)
+  claim if state.findings.candidates.matches == [a] {
+    state.findings.verdict is :unconfirmed(variety, others) and variety == a and others.has(b)
+  }
+}
+
+// Rule 3. Look-alikes stand together, unless just one of them is blank at a tested marker.
+pub proof fn look_alikes_stand_together(state: App, a: Size, b: Size) {
+  require a < state.known.varieties.size and b < state.known.varieties.size
+  require not separable(state.entered, state.known.varieties[a], state.known.varieties[b])
+  require every marker, found in state.entered.results {
+    found is none
+      or (state.known.varieties[a].profile[marker] is none)
+        == (state.known.varieties[b].profile[marker] is none)
+  }
+
+  claim state.findings.candidates.standing(a) == state.findings.candidates.standing(b)
+}
+
+// Rule 3. The matches are called tied exactly if there are several, and all are look-alikes.
+pub proof fn a_tie_is_reported(state: App) {
+  spec matches = state.findings.candidates.matches
+  claim (state.findings.verdict is :tied)
+    == (matches.size > 1 and are_alike(state.known.varieties, state.entered, matches))
+}
+
+// A lone match does win, if it has no look-alike.
+pub proof fn a_distinct_match_wins(state: App, variety: Size) {
+  require state.findings.candidates.matches == [variety]
+  require is_distinct(state.known.varieties, state.entered, variety)
+
+  claim state.findings.verdict == :only(variety)
+}
+
+// While the results are right, no other variety wins, and the key never says that none matches.
+pub proof fn right_results_never_mislead(state: App, truth: Size) {
+  require state.agrees(truth, except: none)
+
+  claim state.findings.verdict is not :no_match
+  claim if state.findings.verdict is :only(winner) { winner == truth }
+}
+
+// Rule 4.
+pub proof fn one_mistake_is_tolerated(state: App, truth: Size, mistaken: Size) {
+  require state.agrees(truth, except: mistaken)
+
+  claim state.findings.candidates.matches.has(truth)
+    or state.findings.candidates.near_misses.has(truth)
+}
+
+// Rule 5. If any test can be run, the top one can, and the other doesn't divide the survivors
+// better for its cost.
+pub proof fn the_top_test_is_the_best(state: App, other: Size) {
+  require other < state.known.markers.size
+  require state.entered.can_run[other] and state.entered.results[other] is none
+
+  claim state.findings.suggestions.first()?.marker is some(top)
+    and state.entered.can_run[top]
+    and state.entered.results[top] is none
+    and state.known.markers[top].cost is some(top_cost)
+    and state.known.markers[other].cost is some(other_cost)
+    and pairs_at(state.known.value, state.findings.candidates, top) * other_cost.units
+      >= pairs_at(state.known.value, state.findings.candidates, other) * top_cost.units
+    and (pairs_at(state.known.value, state.findings.candidates, top) > 0
+      or pairs_at(state.known.value, state.findings.candidates, other) == 0)
+}

@@ -18,6 +18,7 @@ pub fn differences(a: [Value?], b: [Value?]) -> List<Size> {
 
   claim every marker: Size { result.has(marker) == differ_at(a, b, marker) }
   claim result.size == distance(a, b)
+  claim result == range_list(0, a.size).filter(marker => differ_at(a, b, marker))
 
   var markers = List<Size>()
   for marker in 0..a.size {

@@ -122,6 +122,21 @@ pub fn fit(state: App, variety: Size) -> Text {
 
 // A record of the identification, in lines. It names every match and every near miss.
 pub fn summary(state: App) -> List<Text> {
+  claim result.first() == headline(state)
+  claim every at, variety in state.known.varieties {
+    if state.findings.candidates.matches.has(at) { result.has("Match: {variety.name}") }
+  }
+
+  claim every at, variety in state.known.varieties {
+    if state.findings.candidates.near_misses.has(at) {
+      result.has("Near miss: {variety.name}. {fit(state, at)}")
+    }
+  }
+
+  claim every at, marker in state.known.markers {
+    if not state.entered.is_available(at) { result.has("Unavailable: {marker.name}") }
+  }
+
   found = state.findings.candidates
   var lines: List<Text> = [headline(state)]
   for at in state.entered.tested() {

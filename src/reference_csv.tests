@@ -1,3 +1,6 @@
+import random
+import ./sheets { draw_sheet }
+
 fn refusal(text: Str) -> Text {
   _ = parse(text) catch e { return e.message }
   "accepted"
@@ -46,4 +49,23 @@ test "a table that can't be trusted is refused, with the reason" {
 test "a cost isn't guessed" {
   cost = each("", "-1", "cheap", "0.00001", "99999999999999999999", "\"1,000\"")
   expect refusal("variety,M1\ncost,{cost}\nAsh,A").starts_with("line 2: the cost of M1 must be")
+}
+
+test "however a table is spelled, each cell is read as it was meant" (seed: u32) {
+  var rng = random.new(seed)
+  sheet = draw_sheet(edit rng)
+  loaded = parse(sheet.text)
+  expect loaded.markers.map(
+    marker => (marker.name, marker.cost.map(cost => cost.units), marker.values)
+  )
+    == sheet.assays.map(
+      assay => (assay.name, assay.tenths.map(tenths => tenths * 1000), assay.values)
+    )
+  expect loaded.varieties.map(variety => variety.name) == sheet.lines.map(line => line.name)
+  for at, line in sheet.lines {
+    for column, cell in line.cells {
+      value = loaded.varieties[at].profile[column]
+      expect value.map(position => loaded.markers[column].values[position]) == cell
+    }
+  }
 }

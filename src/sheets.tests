@@ -1,0 +1,101 @@
+// Draws a reference table, and writes it as CSV in one of the ways that a lab might.
+import random { Rng }
+
+// A cost is in tenths. `values` are those that the column has, in the order that they're offered.
+pub data Assay { name: Text, tenths: Int?, values: List<Text> }
+pub data Line { name: Text, cells: List<Text?> }
+
+// `text` is the file, and the rest is what it means.
+pub data Sheet { text: Text, assays: List<Assay>, lines: List<Line> }
+
+// Each kind of marker has three values. Their spellings are between bars, with the plain one first.
+const kinds: List<List<Text>> = [
+  ["A|A/A| A ", "A/G|G/A|G / A", "G|G/G"],
+  ["98|98/98", "104|104/104", "104/110|110/104"],
+  ["R|R/R", "R/r|r/R", "r|r/r"],
+  ["+|+/+", "+/-|-/+", "-|-/-"],
+]
+
+const blanks: List<Text> = ["", "", " ", "?", ".", "--", "NA", "n/a", "#N/A", "./.", "A/?", "/98"]
+const names: List<Text> = ["Ash", "Red, late", "Öland", "Costa", "NA", "Elm; dwarf", "174", "Yew"]
+
+fn pick<T: Copy>(edit rng: Rng, choices: [T]) -> T { choices[rng.below(choices.size)] }
+
+// A cell as it's written, and its value.
+data Written { spelling: Text, value: Text? }
+
+// Some columns are mostly blank or have one value, so that ties and look-alikes are common.
+fn draw_column(edit rng: Rng, kind: [Text], size: Size) -> List<Written> {
+  blank_percent = pick(edit rng, [0, 20, 20, 60])
+  choices = kind.last_items(pick(edit rng, [1, 2, 3, 3]))
+  var cells = List<Written>()
+  for _ in 0..size {
+    spellings = pick(edit rng, choices).split('|').map(each => Text(each))
+    cells.push(
+      if rng.below(100) < blank_percent {
+        Written { spelling: pick(edit rng, blanks), value: none }
+      } else {
+        Written { spelling: pick(edit rng, spellings), value: spellings[0] }
+      }
+    )
+  }
+
+  // Without a plus in its column, a dash is one more way to write a blank.
+  if not cells.any(cell => cell.spelling.has('+')) {
+    for edit cell in cells {
+      if cell.value == "-" { cell.value = none }
+    }
+  }
+
+  cells
+}
+
+fn cost_cell(tenths: Int?, point: Str) -> Text {
+  amount = tenths else return "unavailable"
+  "{amount / 10}{point}{amount % 10}0"
+}
+
+pub fn draw_sheet(edit rng: Rng) -> Sheet {
+  has_costs = rng.below(5) > 0
+  var lines = names.first_items(1 + rng.below(names.size)).map(name => Line { name, cells: [] })
+  var rows: List<List<Text>> = lines.map(line => [line.name]), assays = List<Assay>()
+  for column in 0..1 + rng.below(6) {
+    kind = pick(edit rng, kinds)
+    cells = draw_column(edit rng, kind, lines.size)
+    for at, cell in cells {
+      rows[at].push(cell.spelling)
+      lines[at].cells.push(cell.value)
+    }
+
+    prices: List<Int?> = [none, 0, 5, 10, 10, 20, 100]
+    values = kind.map(spellings => Text(spellings.cut('|').0))
+    assays.push(Assay {
+      name: "M{column}",
+      tenths: if has_costs { pick(edit rng, prices) } else { 10 },
+      values: values.filter(value => cells.any(cell => cell.value == value)),
+    })
+  }
+
+  separator = pick(edit rng, [",", ";", "\t"])
+  if has_costs {
+    point = if separator == ";" { pick(edit rng, [".", ","]) } else { "." }
+    var costs: List<Text> = [pick(edit rng, ["cost", "Costs (EUR)"])]
+    costs += assays.map(assay => cost_cell(assay.tenths, point))
+    rows.insert(rng.below(rows.size + 1), costs)
+  }
+
+  var header: List<Text> = [pick(edit rng, ["variety", "", "\u{feff}Sorte"])]
+  header += assays.map(assay => assay.name)
+  rows.insert(0, header)
+  Sheet { text: write_csv(edit rng, rows, separator), assays, lines }
+}
+
+fn write_csv(edit rng: Rng, rows: [List<Text>], separator: Str) -> Text {
+  line_end = pick(edit rng, ["\n", "\r\n"])
+  lines = rows.map(row => {
+    row.map(cell => if cell.contains(separator) { "\"{cell}\"" } else { cell }).join(separator)
+  })
+
+  endings: List<Text> = ["", line_end, "{line_end}{separator.repeat(rows[0].size - 1)}{line_end}"]
+  lines.join(line_end) + pick(edit rng, endings)
+}

@@ -1,0 +1,218 @@
+// A slow, plain model of the whole key, written from README.md and NOTES.md. It works on the cells'
+// text, and calls none of the program's code. It gives each list as the rows that should be shown.
+import ./sheets { Sheet }
+
+pub const unlisted = "another value"
+
+pub data Model { sheet: Sheet, results: List<Text?>, can_run: List<Bool>, tolerance: Int = 1 }
+
+pub fn Model.new(take sheet: Sheet) -> Model {
+  Model {
+    results: sheet.assays.map(_ => none),
+    can_run: sheet.assays.map(assay => assay.tenths is not none),
+    sheet,
+  }
+}
+
+fn counted(count: Int, noun: Str) -> Text {
+  if count == 1 { "1 {noun}" } else { "{count} {noun}s" }
+}
+
+fn sentence(names: [Text]) -> Text {
+  if names.size <= 4 {
+    names.join(", ")
+  } else {
+    "{names[..4].join(", ")} and {names.size - 4} more"
+  }
+}
+
+fn Model.markers(self) -> List<Int> { List.filled_by(@results.size, at => at) }
+fn Model.varieties(self) -> List<Int> { List.filled_by(@sheet.lines.size, at => at) }
+pub fn Model.marker_name(self, marker: Int) -> Text { @sheet.assays[marker].name }
+pub fn Model.name(self, variety: Int) -> Text { @sheet.lines[variety].name }
+fn Model.names(self, varieties: [Int]) -> Text { sentence(varieties.map(at => @name(at))) }
+fn Model.cells(self, variety: Int) -> [Text?] { @sheet.lines[variety].cells }
+pub fn Model.tested(self) -> List<Int> { @markers().filter(at => @results[at] is not none) }
+fn Model.is_available(self, marker: Int) -> Bool { @can_run[marker] or @tested().has(marker) }
+fn Model.unavailable(self) -> List<Int> { @markers().filter(at => not @is_available(at)) }
+
+fn Model.unequal(self, a: [Text?], b: [Text?]) -> List<Int> {
+  @markers().filter(at => a[at] is some(first) and b[at] is some(second) and first != second)
+}
+
+fn Model.conflicts(self, variety: Int) -> List<Int> { @unequal(@cells(variety), @results) }
+
+fn Model.separators(self, a: Int, b: Int) -> Int {
+  @unequal(@cells(a), @cells(b)).count(marker => @is_available(marker))
+}
+
+fn Model.look_alikes(self, variety: Int) -> List<Int> {
+  @varieties().filter(other => other != variety and @separators(variety, other) == 0)
+}
+
+fn Model.blanks(self, variety: Int) -> Int { @tested().count(at => @cells(variety)[at] is none) }
+
+fn Model.with_conflicts(self, fewest: Int, most: Int) -> List<Int> {
+  var found = List<Int>()
+  for count in fewest..=most {
+    found += @varieties().filter(at => @conflicts(at).size == count)
+  }
+
+  found
+}
+
+fn Model.matches(self) -> List<Int> { @with_conflicts(0, 0) }
+fn Model.near_misses(self) -> List<Int> { @with_conflicts(1, @tolerance) }
+pub fn Model.candidates(self) -> List<Int> { @with_conflicts(0, @results.size) }
+
+fn Model.standing(self, variety: Int) -> Text {
+  count = @conflicts(variety).size
+  if count == 0 { "● match" } else if count <= @tolerance { "○ near miss" } else { "· ruled out" }
+}
+
+fn Model.blanks_warning(self, variety: Int) -> Text {
+  if @blanks(variety) == 0 {
+    ""
+  } else {
+    " It's blank at {counted(@blanks(variety), "tested marker")}."
+  }
+}
+
+pub fn Model.headline(self) -> Text {
+  matches = @matches()
+  first = matches.first()
+    else return "No variety matches. A result may be mistaken, or the table incomplete."
+  if matches.any(a => matches.any(b => @separators(a, b) > 0)) {
+    return "{matches.size} of {@sheet.lines.size} varieties match."
+  }
+
+  if matches.size > 1 {
+    return "No available marker can separate these: {@names(matches)}."
+  }
+
+  if not @look_alikes(first).is_empty() {
+    return "No available marker can separate {@name(first)}, which matches only through a blank, "
+      + "from {@names(@look_alikes(first))}."
+  }
+
+  near = match @near_misses().size {
+    0 => ""
+    1 => " 1 near miss remains."
+    else => " {@near_misses().size} near misses remain."
+  }
+
+  "Only {@name(first)} matches.{@blanks_warning(first)}{near}"
+}
+
+pub fn Model.candidates_title(self) -> Text {
+  (matching, near) = (@matches().size, @near_misses().size)
+  "Candidates: {matching} matching, {near} near, {@sheet.lines.size - matching - near} out. "
+    + "Tolerating {counted(@tolerance, "mistake")} (+/-)"
+}
+
+pub fn Model.candidate_rows(self) -> List<Text> {
+  @candidates().map(variety => {
+    var remarks = List<Text>()
+    conflicts = @conflicts(variety).map(marker => @marker_name(marker))
+    if not conflicts.is_empty() { remarks.push("conflicts at {sentence(conflicts)}") }
+    others = @look_alikes(variety)
+    if not others.is_empty() { remarks.push("inseparable from {@names(others)}") }
+    if @blanks(variety) > 0 {
+      remarks.push("blank at {counted(@blanks(variety), "tested marker")}")
+    }
+
+    Text("{@standing(variety)} {@name(variety)} {remarks.join("; ")}".trim())
+  })
+}
+
+fn Model.sample_at(self, marker: Int) -> Text {
+  @results[marker]
+    else if @can_run[marker] { "untested, costs {@price(marker)}" } else { "unavailable" }
+}
+
+pub fn Model.result_rows(self) -> List<Text> {
+  @tested().map(at => "{@marker_name(at)} {@sample_at(at)}")
+}
+
+fn Model.fit(self, variety: Int) -> Text {
+  details = @conflicts(variety).map(at => {
+    "{@marker_name(at)} (has {@cells(variety)[at] else ""}, sample has {@sample_at(at)})"
+  })
+
+  conflicts = if details.is_empty() { "with no result" } else { "at {sentence(details)}" }
+  "It conflicts {conflicts}.{@blanks_warning(variety)}"
+}
+
+pub fn Model.summary(self) -> List<Text> {
+  var lines: List<Text> = [@headline()]
+  lines += @tested().map(at => "Result: {@marker_name(at)} = {@sample_at(at)}")
+  lines += @unavailable().map(at => "Unavailable: {@marker_name(at)}")
+  lines += @matches().map(at => "Match: {@name(at)}")
+  lines + @near_misses().map(at => "Near miss: {@name(at)}. {@fit(at)}")
+}
+
+// The ranking.
+
+fn Model.tenths(self, marker: Int) -> Int {
+  @sheet.assays[marker].tenths else panic("it has no cost")
+}
+
+fn Model.price(self, marker: Int) -> Text { "{F64(@tenths(marker)) / 10.0}" }
+
+fn Model.survivors(self) -> List<Int> {
+  for count in 0..=@tolerance {
+    group = @with_conflicts(count, count)
+    if not group.is_empty() { return group }
+  }
+
+  []
+}
+
+fn Model.tells_apart(self, marker: Int, a: Int, b: Int) -> Bool {
+  @unequal(@cells(a), @cells(b)).has(marker)
+}
+
+fn Model.pairs(self, marker: Int) -> Int {
+  survivors = @survivors()
+  survivors.sum(a => survivors.count(b => a < b and @tells_apart(marker, a, b)))
+}
+
+fn Model.checks(self, marker: Int) -> Int {
+  survivors = @survivors()
+  rest = @near_misses().filter(at => not survivors.has(at))
+  survivors.sum(a => rest.count(b => @tells_apart(marker, a, b)))
+}
+
+// Each price that's drawn divides 100, so this is exact. A free test beats any that's paid for.
+fn Model.worth(self, marker: Int, gain: Int) -> Int {
+  if gain == 0 {
+    0
+  } else if @tenths(marker) == 0 {
+    Int.max_value()
+  } else {
+    gain * 100 / @tenths(marker)
+  }
+}
+
+pub fn Model.tests(self) -> List<Int> {
+  untested = @markers().filter(at => @can_run[at] and @results[at] is none)
+  untested.sorted_by(at => (-@worth(at, @pairs(at)), -@pairs(at), -@worth(at, @checks(at)), at))
+    + @unavailable()
+}
+
+pub fn Model.test_rows(self) -> List<Text> {
+  survivors = @survivors()
+  all_pairs = survivors.sum(a => survivors.count(b => a < b))
+  @tests().map(at => {
+    if not @can_run[at] { return "{@marker_name(at)} unavailable" }
+    benefit = if @pairs(at) > 0 {
+      "{@pairs(at)} of {counted(all_pairs, "pair")}"
+    } else if @checks(at) > 0 {
+      "near misses"
+    } else {
+      "nothing"
+    }
+
+    "{@marker_name(at)} {@price(at)} {benefit}"
+  })
+}

@@ -2,7 +2,7 @@
 // text, and calls none of the program's code. It gives each list as the rows that should be shown.
 import ./sheets { Sheet }
 
-pub const unlisted = "another value"
+const unlisted = "another value"
 
 pub data Model { sheet: Sheet, results: List<Text?>, can_run: List<Bool>, tolerance: Int = 1 }
 
@@ -134,7 +134,7 @@ pub fn Model.result_rows(self) -> List<Text> {
   @tested().map(at => "{@marker_name(at)} {@sample_at(at)}")
 }
 
-fn Model.fit(self, variety: Int) -> Text {
+pub fn Model.fit(self, variety: Int) -> Text {
   details = @conflicts(variety).map(at => {
     "{@marker_name(at)} (has {@cells(variety)[at] else ""}, sample has {@sample_at(at)})"
   })
@@ -215,4 +215,55 @@ pub fn Model.test_rows(self) -> List<Text> {
 
     "{@marker_name(at)} {@price(at)} {benefit}"
   })
+}
+
+// The dialogs.
+
+pub fn Model.choices(self, marker: Int) -> List<Text> {
+  @sheet.assays[marker].values + [Text(unlisted)]
+}
+
+pub fn Model.choice_rows(self, marker: Int) -> List<Text> {
+  @choices(marker).map(choice => {
+    supposed = Model {
+      ..self,
+      results: @markers().map(at => if at == marker { choice } else { @results[at] }),
+    }
+
+    "{choice} {supposed.matches().size}"
+  })
+}
+
+pub fn Model.rivals(self, opened: Int) -> List<Int> {
+  others = @varieties().filter(at => at != opened)
+  others.sorted_by(
+    at => (not @look_alikes(opened).has(at), @conflicts(at).size, @separators(opened, at), at)
+  )
+}
+
+pub fn Model.rival_rows(self, opened: Int) -> List<Text> {
+  @rivals(opened).map(rival => {
+    count = @separators(opened, rival)
+    separated_by = if count == 0 {
+      "no available marker"
+    } else {
+      counted(count, "available marker")
+    }
+
+    "{@standing(rival)} {@name(rival)} {separated_by}"
+  })
+}
+
+// If nothing separates the two, a sentence says so in place of the heading.
+pub fn Model.separator_rows(self, opened: Int, rival: Int) -> List<Text> {
+  (ours, theirs) = (@cells(opened), @cells(rival))
+  rows = @unequal(ours, theirs).map(at => {
+    "{@marker_name(at)} {ours[at] else ""} {theirs[at] else ""} {@sample_at(at)}"
+  })
+
+  if rows.is_empty() {
+    return ["Nothing. They agree at every marker where the table has a value for both."]
+  }
+
+  ["Marker {@name(opened)} {@name(rival)} Sample"] + rows
 }

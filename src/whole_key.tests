@@ -2,7 +2,7 @@
 import random { Rng }
 import extra/term_ui as ui
 import ./app { App }
-import ./model { Model, unlisted }
+import ./model { Model }
 import ./sheets { draw_sheet }
 import ./view { Screen }
 import ./wording
@@ -40,15 +40,16 @@ fn Terminal.select(edit self, list: Str, row: Int) {
   @press(home + down.repeat(row))
 }
 
-// Returns the rows below the first in the box with this title, with each run of spaces made into
+// Returns the rows in the box with this title, with each run of spaces made into
 // one.
-fn Terminal.rows(self, title: Str) -> List<Text> {
-  corner = "╭ {title} ─"
+fn Terminal.rows(self, title: Str) -> List<Text> { @rows_under("╭ {title} ─") }
+
+fn Terminal.rows_under(self, corner: Str) -> List<Text> {
   top = @lines.find_where(line => line.contains(corner))
-    else panic("no {title} in {@lines.join("\n")}")
+    else panic("no {corner} in {@lines.join("\n")}")
   left = @lines[top].cut_text(corner).0.char_count()
   var rows = List<Text>()
-  for line in @lines[top + 2..] {
+  for line in @lines[top + 1..] {
     chars = line.char_list()
     if chars[left] == '╰' { break }
     var row = ""
@@ -65,18 +66,33 @@ fn Terminal.rows(self, title: Str) -> List<Text> {
 
 fn check_main_screen(terminal: Terminal, model: Model) {
   expect terminal.lines[0].trim() == model.headline()
-  expect terminal.rows("Next test, best first") == model.test_rows()
-  expect terminal.rows("Results: {model.tested().size}") == model.result_rows()
-  expect terminal.rows(model.candidates_title()) == model.candidate_rows()
+  expect terminal.rows("Next test, best first")[1..] == model.test_rows()
+  expect terminal.rows("Results: {model.tested().size}")[1..] == model.result_rows()
+  expect terminal.rows(model.candidates_title())[1..] == model.candidate_rows()
   expect wording.summary(terminal.screen.app) == model.summary()
 }
 
 // Picks a result in the dialog that has just been opened.
 fn pick_result(edit terminal: Terminal, edit model: Model, edit rng: Rng, marker: Int) {
-  choices = model.sheet.assays[marker].values + [Text(unlisted)]
+  choices = model.choices(marker)
+  shown = terminal.rows("Result for {model.marker_name(marker)}")
+  expect shown[1..shown.size - 1] == model.choice_rows(marker)
   row = min(rng.below(choices.size), rng.below(choices.size))
   terminal.press("{home}{down.repeat(row)}\r")
   model.results[marker] = choices[row]
+}
+
+// Goes through the rivals of the variety that has just been opened, and then closes it.
+fn check_comparison(edit terminal: Terminal, model: Model, opened: Int) {
+  expect terminal.rows(model.name(opened))[0] == model.fit(opened)
+  expect terminal.rows("Closest rivals")[1..] == model.rival_rows(opened)
+  for rival in model.rivals(opened) {
+    expect terminal.rows("What separates it from {model.name(rival)}")
+      == model.separator_rows(opened, rival)
+    terminal.press(down)
+  }
+
+  terminal.press("\x1b")
 }
 
 // Selects one of these items in a list on the main screen, and returns it.
@@ -87,7 +103,7 @@ fn select_any(edit terminal: Terminal, edit rng: Rng, list: Str, items: [Int]) -
   items[row]
 }
 
-type Action = enter | find | change | delete | toggle | loosen | tighten | start_again
+type Action = enter | find | change | delete | toggle | open | loosen | tighten | start_again
 
 // Entering is the commonest, so that samples get far enough to have a verdict.
 const actions: List<Action> = [:enter, :enter, :enter, :enter, :enter, :enter] + Action.all
@@ -117,6 +133,11 @@ fn act(edit terminal: Terminal, edit model: Model, edit rng: Rng) {
         model.can_run[marker] = not model.can_run[marker]
       }
     }
+    :open => if select_any(edit terminal, edit rng, "candidates", model.candidates())
+        is some(variety) {
+      terminal.press("\r")
+      check_comparison(edit terminal, model, variety)
+    }
     :loosen => {
       terminal.press("+")
       model.tolerance = min(model.tolerance + 1, model.results.size)
@@ -141,4 +162,41 @@ test "the screen and the summary are the model's after every action" (seed: u32)
     act(edit terminal, edit model, edit rng)
     check_main_screen(terminal, model)
   }
+}
+
+// This asks the model for no answers, so it would catch a mistake that the model shared.
+test "a variety's own results, in any order, leave it a match, or a near miss if one is wrong" (
+  seed: u32,
+) {
+  set_time_limit(120s)
+  var rng = random.new(seed)
+  sheet = draw_sheet(edit rng)
+  truth = sheet.lines[rng.below(sheet.lines.size)]
+  mistaken = rng.below(2 * sheet.assays.size)  // Half of the samples have no mistake.
+
+  // Where the table is blank, the sample may show anything.
+  var entries = List<Text>()
+  for marker, assay in sheet.assays {
+    right_row = assay.values.find_where(value => value == truth.cells[marker])
+    row = if marker != mistaken and right_row is some(at) {
+      at
+    } else {
+      rng.below(assay.values.size + 1)
+    }
+
+    entries.push("/{assay.name}\r{down.repeat(row)}\r")
+  }
+
+  var terminal = Terminal(sheet.text), reordered = Terminal(sheet.text)
+  for keys in entries {
+    terminal.press(keys)
+    shown = terminal.rows_under("╭ Candidates: ")
+    is_match = shown.any(row => row.starts_with("● match {truth.name}"))
+    is_near = shown.any(row => row.starts_with("○ near miss {truth.name}"))
+    expect is_match or (is_near and mistaken < sheet.assays.size)
+  }
+
+  rng.shuffle(edit entries)
+  reordered.press(entries.join(""))
+  expect reordered.lines == terminal.lines
 }

@@ -3,18 +3,32 @@ import ./reference { Reference, Value }
 import ./worlds { World, grove, table_of }
 
 const down = "\x1b[B"
+const home = "\x1b[H"
+const end = "\x1b[F"
 const escape = "\x1b"
 
 fn render(edit session: ui.Session, edit screen: Screen) -> tui.Frame {
   session.render((edit provider) => with ui.View = edit provider { show(edit screen) })
 }
 
-// Returns the screen after these keys, with each run of spaces made into one.
-fn screen_after(keys: Str, known: Reference = grove()) -> Text {
+fn frame_after(keys: Str, known: Reference = grove()) -> tui.Frame {
   var screen = Screen(App(known)), session = ui.Session.new((80, 24))
   session.send_keys(keys, uses_alt: false)
-  frame = render(edit session, edit screen)
-  frame.text().lines().map(line => line.words().list().join(" ")).join("\n")
+  render(edit session, edit screen)
+}
+
+fn squeezed(text: Str) -> Text {
+  text.lines().map(line => line.words().list().join(" ")).join("\n")
+}
+
+// Returns the screen after these keys, with each run of spaces made into one.
+fn screen_after(keys: Str, known: Reference = grove()) -> Text {
+  squeezed(frame_after(keys, known).text())
+}
+
+// Returns the row that Enter would act on.
+fn selected_after(keys: Str, known: Reference = grove()) -> Text {
+  squeezed(ui.highlighted_text(frame_after(keys, known)))
 }
 
 fn results_after(keys: Str) -> List<Value?> {
@@ -100,7 +114,7 @@ test "opening a variety shows what separates it from each rival" {
   expect shown.contains("What separates it from Birch") and not shown.contains("M1")
   expect shown.contains("M2 C D untested, costs 1") and shown.contains("M3 X Y untested, costs 10")
   expect screen_after("\t\t\r{down}").contains("M1 A B untested")
-  expect screen_after("\t\t\r{escape}") == screen_after("\t\t")
+  expect screen_after("\t\t\r{each(escape, "q")}") == screen_after("\t\t")
 }
 
 test "every marker that separates two varieties can be scrolled to" {
@@ -142,6 +156,8 @@ test "an unavailable marker drops to the end, and no longer separates varieties"
   shown = screen_after("\r{down}\rx")
   expect shown.contains("No available marker can separate these: Cedar, Elm.")
   expect shown.lines()[4].contains("M3 unavailable")
+  expect shown.contains("x unavailable")
+    and screen_after("\r{down}\rx{down}").contains("x available")
   expect screen_after("\r{down}\rx{down}x").contains("2 of 5 varieties match.")
 }
 
@@ -163,18 +179,81 @@ test "+ and - change the tolerance, from one mistake up to one for each marker" 
 
 test "a new sample clears the results after y, and keeps the lab's settings" {
   expect screen_after("x+\r\rny") == screen_after("x+")
-  expect screen_after("\r\rn{escape}") == screen_after("\r\r")
+  expect selected_after("\r\r\t\tny") == "M1 1 6 of 10 pairs"
+  expect screen_after("\r\rn{each(escape, "n")}") == screen_after("\r\r")
 }
 
 test "finding a variety opens it, and finding a marker asks for its result" {
   expect screen_after("/ced\r").contains("Marker Cedar Elm Sample")
   expect screen_after("/b{down}\r").contains("What separates it from Birch")
+  expect screen_after("/ ced \r") == screen_after("/ced\r")
+  expect screen_after("/{down}m\r").contains("Result for M1")
   expect screen_after("/m3\r\r").contains("Only Elm matches.")
   expect screen_after("/m1\r", table_of("v,M10,M1\nAsh,A,A")).contains("Result for M1 ")
 }
 
 test "a search that finds nothing does nothing" {
   expect screen_after("/quince\r{escape}") == screen_after("")
+}
+
+// Each of its 30 varieties has its own value at each of its 30 markers.
+fn long_table() -> Reference {
+  rows = List.filled_by(30, at => "V{at}" + ",{at}".repeat(30))
+  table_of("v,{List.filled_by(30, at => "M{at}").join(",")}\n{rows.join("\n")}")
+}
+
+test "a list that's longer than the screen can be scrolled to its last row" {
+  known = long_table()
+  expect selected_after(end, known) == "M29 1 435 of 435 pairs"
+  expect selected_after("\r{end}", known) == "another value 0"
+  expect selected_after("{"\r\r".repeat(30)}\t{end}", known) == "M29 0"
+  expect selected_after("\t\t{end}", known) == "● match V29"
+  expect selected_after("\t\t\r{end}", known) == "● match V29 30 available markers"
+  expect selected_after("\t\t\r{end}\t{end}", known) == "M29 0 29 untested, costs 1"
+  expect screen_after("/{down.repeat(59)}\r", known).contains("Marker V29 V0 Sample")
+}
+
+test "another rival's markers are shown from the first" {
+  expect screen_after("\t\t\r\t{end}\t{down}", long_table()).contains("M0 0 2 untested")
+}
+
+test "after a change, the best test and the best candidate are selected again" {
+  known = long_table()
+  scrolled = "\r\r{end}\t\t{end}\t"
+  (change, back_to_tests) =
+    each(("\r\r", ""), ("\t\r{down}\r", "\t\t"), ("\td", "\t\t"), ("\tny", ""))
+  keys = "{scrolled}{change}{back_to_tests}"
+  expect selected_after(keys, known) == selected_after("{keys}{home}", known)
+  expect selected_after("{keys}\t\t", known) == selected_after("{keys}\t\t{home}", known)
+}
+
+test "a result that's being changed starts at its present value" {
+  expect selected_after("\r{down}\r\t\r") == "B 2"
+}
+
+test "long names wrap, and don't push a look-alike off the screen" {
+  first = "Lincolnshire-Red-Winter-Landrace"
+  known = table_of("v,M1\n{first},A\n{first}-B,A\n{first}-C,A")
+  shown = screen_after("", known)
+  expect shown.cut_text("╭").0.words().list().join(" ")
+    == "No available marker can separate these: {first}, {first}-B, {first}-C."
+  expect selected_after("\t\t", known).replace("\n", "").contains("{first}-C")
+}
+
+test "an opened variety's conflicts wrap" {
+  shown = screen_after("{"\r\r".repeat(5)}/v1\r", long_table())
+  expect shown.contains("and 1 more.")
+}
+
+fn headline_color(keys: Str, known: Reference = grove()) -> Color? {
+  frame_after(keys, known).runs()[0].first_where(run => not run.text.is_blank())?.style.color
+}
+
+test "only a winner is announced in green" {
+  expect headline_color("") == :usual and headline_color("\r\r\r\r") == :green
+  expect headline_color("\r\r\r{down}\r") == :yellow
+  expect headline_color("\r{down}\r", table_of("v,M1\nAsh,\nElm,B")) == :yellow
+  expect headline_color("\r{down}{down}\r") == :red
 }
 
 type Extent = Int where 1 <= it <= 100

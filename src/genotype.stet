@@ -28,6 +28,7 @@ pub fn read_column(cells: [Text]) -> List<Text?> {
 }
 
 test "the order and the repeats of alleles don't matter, but their case does" {
+  expect read_column(["G\u{a0}/\u{a0}A"]) == ["A/G"]
   expect read_column(["G/A", " A / G ", "A/A", "A", "a"]) == ["A/G", "A/G", "A", "A", "a"]
 }
 
@@ -38,4 +39,8 @@ test "the usual ways to write missing data are blanks" {
 
 test "a dash is a result where there's also a plus" {
   expect read_column(["+", "-", "", "-/+"]) == ["+", "-", none, "+/-"]
+}
+
+test "a plus that's part of a longer value doesn't make a dash a result" {
+  expect read_column(["2+12", "-"]) == ["2+12", none]
 }

@@ -25,6 +25,12 @@ test "q quits, and the terminal is put back" {
   expect Stdout.out.contains("2 of 2 varieties match.")
 }
 
+test "without a result, there's no summary" {
+  run_as_written()
+  Stdin.after(1s, each("q", "\r\r\tdq"))
+  expect main() == 0 and not Stdout.out.contains("Match: ")
+}
+
 test "Ctrl-C isn't a success" {
   run_as_written()
   Stdin.after(1s, "\x03")
@@ -49,6 +55,11 @@ test "a faulty table is reported before the screen opens" {
   expect Log.lines == ["which-variety: line 3: Ash is listed twice"]
 }
 
+test "a table that isn't UTF-8 is refused, and not read with its names garbled" {
+  Fs.files["trees.csv"] = concat(["variety,M1\n", [0xd6], "land,A\n"])
+  expect main() == 1 and Stdout.out.is_empty() and Log.lines.any(line => line.contains("UTF-8"))
+}
+
 test "a missing table is reported" {
   Fs.files.clear()
   expect main() == 1 and Log.lines.any(line => line.contains("no such file"))
@@ -66,6 +77,16 @@ test "the findings are printed at the end, even after Ctrl-C" {
     Near miss: Elm. It conflicts at M1 (has B, sample has A).
     """
   expect Stdout.out.ends_with("{summary}\n")
+}
+
+test "a long summary is printed whole, even after SIGTERM" {
+  run_as_written()
+  names = List.filled_by(40, at => "V{at}")
+  Fs.files["trees.csv"] = copy "variety,M1\n{names.join(",A\n")},A\n".bytes
+  Stdin.after(1s, "\r\r")
+  Signals.after(2s, :term)
+  _ = main()
+  expect Stdout.out.ends_with("Result: M1 = A\nMatch: {names.join("\nMatch: ")}\n")
 }
 
 test "a name can't send commands to the terminal" {

@@ -24,6 +24,16 @@ test "a free test comes first, unless it's useless, and an unavailable one is le
   expect order(known) == "Free:1 Paid:1 Useless:0"
 }
 
+test "between equal scores, more pairs wins" {
+  known = table_of("v,M1,M2\ncost,2,3\nAsh,A,A\nElm,A,B\nOak,B,C")
+  expect order(known) == "M2:3 M1:2"
+}
+
+test "between equal pairs, the cheaper check on the near misses wins" {
+  known = table_of("v,M1,M2,M3\ncost,1,3,1\nAsh,A,A,A\nElm,B,B,A\nOak,B,B,B")
+  expect order(known, "M1=A") == "M3:0 M2:0"
+}
+
 test "costs at both ends of the range are compared exactly" {
   costs = "cost,922337203685477.5807,922337203685477.5806,0.0001"
   expect order(table_of("v,M1,M2,M3\n{costs}\nAsh,A,A,A\nElm,B,B,B\nOak,C,C,C")) == "M3:3 M2:3 M1:3"

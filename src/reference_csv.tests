@@ -39,6 +39,8 @@ test "a table that can't be trusted is refused, with the reason" {
   expect refusal("variety,M1,\nAsh,A,B") == "line 1: column 3 has no marker name"
   expect refusal("variety,M1,m1\nAsh,A,B") == "line 1: m1 is listed twice"
   expect refusal("variety,M1\nAsh,A\n\nASH,B") == "line 4: ASH is listed twice"
+  expect refusal("variety,M1\nÖland,A\nöland,B") == "line 3: öland is listed twice"
+  expect refusal("variety,M1\n\u{a0},A") == "line 2: the variety has no name"
   expect refusal("variety,M1\n,A") == "line 2: the variety has no name"
   expect refusal("variety,M1,M2\nAsh,A") == "line 2: expected 3 cells, but found 2"
   expect refusal("variety,M1\nAsh,A,B") == "line 2: expected 2 cells, but found 3"

@@ -93,18 +93,42 @@ fn read_cost(text: Str) -> Cost? { Cost.of(try Amount.read(text)) }
 fn read_varieties(edit markers: List<Marker>, rows: [Row]) -> List<Variety> {
   var varieties = rows.map(row => Variety { name: row.name, profile: [] })
   for column in 0..markers.size {
-    genotypes = genotype.read_column(rows.map(row => row.cells[column]))
-    values = distinct_values(genotypes)
-    var positions = Map<Text, Value>()
-    for at, value in values { positions[value] = at }
-    for at, cell in genotypes {
-      varieties[at].profile.push(cell.map(text => positions[text]))
-    }
-
+    (values, cells) = number_values(genotype.read_column(rows.map(row => row.cells[column])))
+    for at, cell in cells { varieties[at].profile.push(cell) }
     markers[column].values = values
   }
 
   varieties
+}
+
+// Returns a column's values, and each of its cells as a position among them.
+fn number_values(genotypes: [Text?]) -> (List<Text>, List<Value?>) {
+  claim result.1.size == genotypes.size
+  claim every at, cell in result.1 {
+    if cell is some(value) {
+      value < result.0.size and genotypes[at] == result.0[value]
+    } else {
+      genotypes[at] is none
+    }
+  }
+
+  // So two cells never differ in number alone.
+  claim every a in 0..genotypes.size {
+    every b in 0..genotypes.size {
+      (result.1[a] == result.1[b]) == (genotypes[a] == genotypes[b])
+    }
+  }
+
+  values = distinct_values(genotypes)
+  var positions = Map<Text, Value>()
+  for at, value in values {
+    invariant every text, position in positions { position < at and values[position] == text }
+
+    positions[value] = at
+  }
+
+  cells = genotypes.map(cell => cell.map(text => positions[text]))
+  (values, cells)
 }
 
 // Fragment sizes are sorted as numbers, so that 98 comes before 104.

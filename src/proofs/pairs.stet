@@ -43,9 +43,6 @@ proof fn pairs_by_value(
   earlier = firsts[..firsts.size - 1]
   pairs_by_value(varieties, marker, earlier, seconds, counts)
   one_against_a_group(varieties, marker, last, seconds)
-  prove told_apart(varieties, marker, firsts, seconds)
-    == told_apart(varieties, marker, earlier, seconds)
-      + seconds.count(other => separates(varieties, marker, last, other))
   prove every value in 0..counts.size {
     with_value(varieties, marker, firsts, value)
       == with_value(varieties, marker, earlier, value)
@@ -56,12 +53,6 @@ proof fn pairs_by_value(
     sum_differs_at(
       range_list(0, counts.size),
       added,
-      value => with_value(varieties, marker, firsts, value) * (counts.sum() - counts[value]),
-      value => with_value(varieties, marker, earlier, value) * (counts.sum() - counts[value]),
-    )
-  } else {
-    sum_same(
-      range_list(0, counts.size),
       value => with_value(varieties, marker, firsts, value) * (counts.sum() - counts[value]),
       value => with_value(varieties, marker, earlier, value) * (counts.sum() - counts[value]),
     )

@@ -39,5 +39,6 @@
 - An opened variety's rivals start with its look-alikes. The rest go by fewest conflicts with the
   results, and then by fewest available markers that separate them from it.
 - A sentence names four varieties or markers at most, and counts the rest.
+- A list cuts a name that's too long for its column, but a sentence wraps.
 - A new sample keeps the tolerance and the unavailable markers.
 - The summary is printed if there's any result, even after Ctrl-C, which exits with 130.

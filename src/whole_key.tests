@@ -11,13 +11,14 @@ import ./worlds { table_of }
 const down = "\x1b[B"
 const home = "\x1b[H"
 
-// `lines` is what the screen shows, which is large enough that nothing is cut or scrolled.
+// `lines` is what the screen shows, which is large enough that nothing is wrapped or scrolled. The
+// longest line has four conflicts and a warning about blanks, in some 240 columns.
 data Terminal { screen: Screen, session: ui.Session, lines: List<Text> = [] }
 
 fn Terminal.new(table: Str) -> Terminal {
   var terminal = Terminal {
     screen: Screen(App(table_of(table))),
-    session: ui.Session.new((200, 32)),
+    session: ui.Session.new((260, 32)),
   }
 
   terminal.press("")

@@ -32,6 +32,22 @@ test "a spreadsheet's export is read" {
   expect parse("\tM1\tM2\nAsh\t\tB\n").varieties[0].profile == [none, 0]
 }
 
+test "a cell that looks blank is blank" {
+  cell = each("\u{200b}", " \u{feff} ", "NA\u{200e}", "\u{2013}", "\u{2014}")
+  expect parse("variety,M1\nAsh,{cell}\nElm,A").varieties[0].profile == [none]
+}
+
+test "cells that look the same are one value" {
+  (plain, odd) = each(
+    ("A", "A\u{200b}"),
+    ("dor\u{e9}", "dore\u{301}"),
+    ("pale red", "pale\u{a0} red"),
+    ("pale red", "\"pale\nred\""),
+    ("+/-", "\u{2212}/+"),
+  )
+  expect parse("variety,M1\nAsh,{plain}\nElm,{odd}").markers[0].values == [Text(plain)]
+}
+
 test "a table that can't be trusted is refused, with the reason" {
   expect refusal("") == "the table is empty"
   expect refusal("variety\nAsh") == "line 1: the header names no markers"

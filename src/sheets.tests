@@ -14,6 +14,7 @@ const kinds: List<List<Text>> = [
   ["98|98/98", "104|104/104", "104/110|110/104"],
   ["R|R/R", "R/r|r/R", "r|r/r"],
   ["+|+/+", "+/-|-/+", "-|-/-"],
+  ["doré", "pale red", "red-brown"],
 ]
 
 const blanks: List<Text> = ["", "", " ", "?", ".", "--", "NA", "n/a", "#N/A", "./.", "A/?", "/98"]
@@ -90,12 +91,36 @@ pub fn draw_sheet(edit rng: Rng) -> Sheet {
   Sheet { text: write_csv(edit rng, rows, separator), assays, lines }
 }
 
+// Other ways to write a character, which look the same in a spreadsheet.
+table disguises(char: Char) -> List<Text> {
+  ' '  => ["  ", "\u{a0}", "\u{2009}", "\n", " \r\n"]
+  '-'  => ["\u{2010}", "\u{2011}", "\u{2013}", "\u{2014}", "\u{2212}"]
+  'é'  => ["e\u{301}"]
+  'Ö'  => ["O\u{308}"]
+  else => ["{char}"]
+}
+
+const unseen: List<Text> = ["", "", "", "\u{200b}", "\u{feff}", "\u{200e}", "\u{2060}", "\u{ad}"]
+
+// Writes a cell as it might be if it was pasted from a web page or a paper.
+fn disguise(edit rng: Rng, cell: Str) -> Text {
+  var text = pick(edit rng, unseen)
+  for char in cell.chars {
+    text.add(pick(edit rng, disguises(char)))
+    text.add(pick(edit rng, unseen))
+  }
+
+  text
+}
+
+fn write_cell(edit rng: Rng, cell: Str, separator: Str) -> Text {
+  text = if rng.below(4) == 0 { disguise(edit rng, cell) } else { Text(cell) }
+  if text.contains(separator) or text.has('\n') { "\"{text}\"" } else { text }
+}
+
 fn write_csv(edit rng: Rng, rows: [List<Text>], separator: Str) -> Text {
   line_end = pick(edit rng, ["\n", "\r\n"])
-  lines = rows.map(row => {
-    row.map(cell => if cell.contains(separator) { "\"{cell}\"" } else { cell }).join(separator)
-  })
-
+  lines = rows.map(row => row.map(cell => write_cell(edit rng, cell, separator)).join(separator))
   endings: List<Text> = ["", line_end, "{line_end}{separator.repeat(rows[0].size - 1)}{line_end}"]
   lines.join(line_end) + pick(edit rng, endings)
 }

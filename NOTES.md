@@ -20,6 +20,8 @@
 6. A marker that's shown as separating two varieties really does, and none that does is left out.
 
 ## Other rules
+- A cell or a search is read as it looks. Invisible characters are dropped, spaces and line breaks
+  count as one space, any dash is `-`, and it doesn't matter how an accent was typed.
 - These cells are blanks too: `?`, `.`, `--`, `NA`, `N/A`, `#N/A`, and a half-known genotype such as
   `A/?`. So is `-`, unless its column also has `+`.
 - `G/A` is the same value as `A/G`, and `A/A` is the same as `A`. `A/G` conflicts with `A`.

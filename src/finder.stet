@@ -3,6 +3,7 @@ import text_search
 import extra/term_ui as ui
 import ./look
 import ./reference { Reference }
+import ./visible { as_seen }
 
 pub type Item = marker(Size) | variety(Size)
 pub type Outcome = open | canceled | chosen(Item)
@@ -32,7 +33,7 @@ pub fn Finder.show(edit self, known: Reference) -> Outcome {
   ui.dialog("finder", "Find a marker or a variety", height: :fixed(14), () => {
     is_submitted = ui.text_input("query", edit @query, placeholder: "Type part of its name")
     if ui.has_changed("typed", @query) {
-      (@found, @row) = (Frozen.of(search(known, @query.trim())), 0)
+      (@found, @row) = (Frozen.of(search(known, as_seen(@query))), 0)
     }
 
     found = @found.value

@@ -3,6 +3,7 @@ import csv
 import unicode
 import ./genotype
 import ./reference { Amount, Cost, Marker, Reference, Value, Variety }
+import ./visible { as_seen }
 
 pub data BadTable { message: Text }
 
@@ -42,7 +43,7 @@ pub fn parse(text: Str) -> Reference {
 fn read_rows(text: Str, separator: csv.Separator) -> List<Row> {
   var reader = csv.reader(text, separator), rows = List<Row>()
   while reader.next() {
-    var cells = reader.row.map(cell => Text(unicode.trim(cell)))
+    var cells = reader.row.map(cell => as_seen(cell))
     if cells.all(cell => cell.is_empty()) { continue }
     name = cells.remove(0)
     rows.push(Row { line: reader.line, name, cells })

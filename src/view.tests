@@ -192,6 +192,12 @@ test "finding a variety opens it, and finding a marker asks for its result" {
   expect screen_after("/m1\r", table_of("v,M10,M1\nAsh,A,A")).contains("Result for M1 ")
 }
 
+test "a name is found whether it's typed as it looks, or as the table has it" {
+  name = "Red\u{a0}Fife\u{2013}\u{200c}2"
+  shown = screen_after("/{each(name, "Red Fife-2")}\r", table_of("v,M1\nAsh,A\n{name},B"))
+  expect shown.contains("Marker Red Fife-2 Ash Sample")
+}
+
 test "a search that finds nothing does nothing" {
   expect screen_after("/quince\r{escape}") == screen_after("")
 }

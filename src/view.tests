@@ -246,6 +246,17 @@ test "long names wrap, and don't push a look-alike off the screen" {
   expect selected_after("\t\t", known).replace("\n", "").contains("{first}-C")
 }
 
+test "markers and values that differ only at their ends can be told apart" {
+  known = table_of("""
+    v,wsnp_Ex_c10657_17376448,wsnp_Ex_c10657_17376086
+    Ash,174/180/192/204/210,A
+    Elm,174/180/192/204/216,G
+    """)
+  expect selected_after("\r\r\r\r\t", known).contains("448")
+  expect selected_after("\t\t\r\t", known).contains("448")
+  expect selected_after("\t\t\r\t", known).contains("216")
+}
+
 test "an opened variety's conflicts wrap" {
   shown = screen_after("{"\r\r".repeat(5)}/v1\r", long_table())
   expect shown.contains("and 1 more.")

@@ -257,6 +257,45 @@ test "markers and values that differ only at their ends can be told apart" {
   expect selected_after("\t\t\r\t", known).contains("216")
 }
 
+// All of a table's markers, varieties and values start with this, and end in a letter of their own.
+data Stem { size: StemSize, gap: StemSize }
+type StemSize = Int where 0 <= it <= 44
+
+fn Stem.text(self) -> Text {
+  List.filled_by(@size, at => Text(if at == @gap and at > 0 { " " } else { "x" })).join("")
+}
+
+test "whatever she chooses between can be read to its end" (
+  marker: Stem,
+  variety: Stem,
+  value: Stem,
+) {
+  (m, v, a) = (marker.text(), variety.text(), value.text())
+  known = table_of("v,{m}α,{m}β\n{v}γ,{a}ε,{a}η\n{v}δ,{a}ζ,{a}θ")
+  for (keys, endings) in [
+    ("", "α"),
+    (down, "β"),
+    ("x{down}", "α"),
+    ("\r", "ε"),
+    ("\r{down}", "ζ"),
+    ("\r\r\r\r\t", "αε"),
+    ("\r\r\r\r\t{down}", "βη"),
+    ("\t\t", "γ"),
+    ("\t\t{down}", "δ"),
+    ("\t\t\r", "δ"),
+    ("\t\t\r\t", "αεζ"),
+    ("\r\r\r\r\t\t\r\t{down}", "βηθ"),
+  ] {
+    row = selected_after(keys, known)
+    expect endings.char_list().all(ending => row.contains("{ending}")) and not row.contains("…")
+  }
+
+  // Nor is anything cut in the picker, in the finder, or in the headings of two varieties.
+  expect not screen_after("\r", known).contains("…") and not screen_after("/", known).contains("…")
+  headings = screen_after("\t\t\r", known).lines().filter(line => line.contains("Sample"))
+  expect headings.size == 1 and not headings[0].contains("…")
+}
+
 test "an opened variety's conflicts wrap" {
   shown = screen_after("{"\r\r".repeat(5)}/v1\r", long_table())
   expect shown.contains("and 1 more.")

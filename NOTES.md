@@ -41,6 +41,7 @@
 - An opened variety's rivals start with its look-alikes. The rest go by fewest conflicts with the
   results, and then by fewest available markers that separate them from it.
 - A sentence names four varieties or markers at most, and counts the rest.
-- A list cuts a name that's too long for its column, but a sentence wraps.
+- Long names and values wrap, and only a box's title is cut. Where two varieties are compared, one
+  with a name of over 16 columns is headed "This variety" or "Rival".
 - A new sample keeps the tolerance and the unavailable markers.
 - The summary is printed if there's any result, even after Ctrl-C, which exits with 130.

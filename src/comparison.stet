@@ -1,4 +1,5 @@
 // The dialog for an opened variety: its closest rivals, and what separates it from each.
+import unicode
 import extra/term_ui as ui
 import extra/tui { Style }
 import ./app { App }
@@ -51,13 +52,21 @@ fn Comparison.rival_list(edit self, state: App) {
     rival = closest[row]
     match column {
       0 => look.standing_label(state.findings.candidates.standing(rival.variety))
-      1 => ui.label(state.known.varieties[rival.variety].name)
-      _ if rival.separators == 0 => ui.label("no available marker")
-      else => ui.label(rival.separators.with_noun("available marker", "available markers"))
+      1 => ui.text(state.known.varieties[rival.variety].name)
+      _ if rival.separators == 0 => ui.text("no available marker")
+      else => ui.text(rival.separators.with_noun("available marker", "available markers"))
     }
   })
 
   if selected != @rival_row { (@rival_row, @marker_row) = (selected, 0) }
+}
+
+// A heading can't wrap, and has room for this much at 80 columns.
+const heading_width = 16
+
+// Two names that were cut might look the same, so a long one gives way to its role.
+fn heading(name: Str, role: Str) -> Text {
+  if unicode.display_width(name) <= heading_width { name } else { role }
 }
 
 fn Comparison.marker_list(edit self, state: App, rival: Size) {
@@ -70,8 +79,8 @@ fn Comparison.marker_list(edit self, state: App, rival: Size) {
 
   columns = [
     ui.TableColumn { title: "Marker" },
-    ui.TableColumn { title: ours.name },
-    ui.TableColumn { title: theirs.name },
+    ui.TableColumn { title: heading(ours.name, "This variety") },
+    ui.TableColumn { title: heading(theirs.name, "Rival") },
     ui.TableColumn { title: "Sample", width: :fixed(22) },
   ]
   @marker_row = ui.table_list("markers", columns, separating.size, @marker_row, (row, column) => {
@@ -84,6 +93,6 @@ fn Comparison.marker_list(edit self, state: App, rival: Size) {
       else => wording.sample_at(state, at)
     }
 
-    ui.label(text, style: Style { dim: not state.entered.is_available(at) })
+    ui.text(text, style: Style { dim: not state.entered.is_available(at) })
   })
 }

@@ -49,7 +49,7 @@ pub fn Finder.show(edit self, known: Reference) -> Outcome {
 
 fn item_row(known: Reference, item: Item) {
   ui.row(gap: 1, () => {
-    ui.label(name_of(known, item), width: :fill)
+    ui.text(name_of(known, item), width: :fill)
     ui.label(if item is :marker(_) { "marker" } else { "variety" }, style: look.muted)
   })
 }

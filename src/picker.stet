@@ -1,5 +1,6 @@
 // The dialog in which a marker's result is picked.
 import extra/term_ui as ui
+import extra/tui { Style }
 import ./app { App }
 import ./next_test { tally }
 import ./reference { Value }
@@ -33,18 +34,18 @@ pub fn Picker.show(edit self, edit state: App) -> Outcome {
   var outcome = Outcome.open
   known = copy state.known
   marker = known.markers[@marker]
-  ui.dialog("picker", "Result for {marker.name}", () => {
-    height = ui.Length.fixed(min(@remaining.size, 12) + 1)
+  ui.dialog("picker", "Pick one", () => {
+    ui.text("Result for {marker.name}", style: Style { bold: true })
     @selected = ui.table_list(
       "values",
       columns,
       @remaining.size,
       @selected,
-      height: height,
+      height: :at_most(13),
       (value, column) => {
         match column {
-          0 => ui.label(wording.value_name(marker, value))
-          else => ui.label("{@remaining[value]}", align: :right)
+          0 => ui.text(wording.value_name(marker, value))
+          else => ui.text("{@remaining[value]}", align: :right)
         }
       },
     )

@@ -124,7 +124,7 @@ fn tests_panel(edit screen: Screen) {
       (row, column) => {
         if row < ranked.size { return test_cell(state, row, column) }
         cells = [state.known.markers[markers[row]].name, "", "unavailable"]
-        ui.label(cells[column], style: look.muted)
+        ui.text(cells[column], style: look.muted)
       },
     )
     marker = markers.get(screen.test_row) else return
@@ -140,9 +140,9 @@ fn test_cell(state: App, row: Size, column: Size) {
   marker = state.known.markers[suggestion.marker]
   style = Style { dim: suggestion.pairs == 0 and suggestion.checks == 0 }
   match column {
-    0 => ui.label(marker.name, style: style)
-    1 => ui.label(wording.price(suggestion.cost), style: style, align: :right)
-    else => ui.label(wording.benefit(state, suggestion), style: style)
+    0 => ui.text(marker.name, style: style)
+    1 => ui.text(wording.price(suggestion.cost), style: style, align: :right)
+    else => ui.text(wording.benefit(state, suggestion), style: style)
   }
 }
 
@@ -175,7 +175,7 @@ fn results_panel(edit screen: Screen) {
 
 fn result_cell(state: App, at: Size, column: Size) {
   marker = state.known.markers[at]
-  ui.label(
+  ui.text(
     if column == 0 { marker.name } else { wording.value_name(marker, state.entered.results[at]) }
   )
 }
@@ -211,7 +211,7 @@ fn candidate_cell(state: App, row: Size, column: Size) {
   style = Style { dim: standing is :ruled_out }
   match column {
     0 => look.standing_label(standing)
-    1 => ui.label(state.known.varieties[variety].name, style: style)
+    1 => ui.text(state.known.varieties[variety].name, style: style)
     else => ui.text(wording.remarks(state, variety), style: style)
   }
 }

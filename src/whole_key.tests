@@ -76,8 +76,9 @@ fn check_main_screen(terminal: Terminal, model: Model) {
 // Picks a result in the dialog that has just been opened.
 fn pick_result(edit terminal: Terminal, edit model: Model, edit rng: Rng, marker: Int) {
   choices = model.choices(marker)
-  shown = terminal.rows("Result for {model.marker_name(marker)}")
-  expect shown[1..shown.size - 1] == model.choice_rows(marker)
+  shown = terminal.rows("Pick one")
+  expect shown[0] == "Result for {model.marker_name(marker)}"
+  expect shown[2..shown.size - 1] == model.choice_rows(marker)
   row = min(rng.below(choices.size), rng.below(choices.size))
   terminal.press("{home}{down.repeat(row)}\r")
   model.results[marker] = choices[row]

@@ -36,6 +36,13 @@ test "the summary lists a tie that's too large for its first line" {
   ]
 }
 
+test "the summary names each look-alike of a lone match, even one that's ruled out" {
+  known = table_of("v,M1,M2\nOld,,\nV1,A,A\nV2,A,A\nV3,A,A\nV4,A,A\nV5,A,A")
+  lines = summary_for(known, "M1=new M2=new")
+  name = "V{each(1..=5)}"
+  expect lines.any(line => line.contains(name))
+}
+
 test "the summary has each result, even from another lab, and leaves out what's ruled out" {
   known = table_of("v,M1,M2,M3\ncost,1,unavailable,unavailable\nAsh,A,,A\nElm,B,B,B")
   expect summary_for(known, "M1=new M2=new") == [

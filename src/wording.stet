@@ -3,7 +3,7 @@ import ./app { App }
 import ./next_test { Suggestion }
 import ./profile { differences }
 import ./reference { Cost, Marker, Value }
-import ./verdict { look_alikes }
+import ./verdict { look_alikes, separable }
 
 // More names than this would crowd out the rest of a line.
 const names_per_line = 4
@@ -120,7 +120,8 @@ pub fn fit(state: App, variety: Size) -> Text {
   "It conflicts at {details}.{blanks_warning(state, variety)}"
 }
 
-// A record of the identification, in lines. It names every match and every near miss.
+// A record of the identification, in lines. It names every match and every near miss, and all that
+// a lone match can't be separated from.
 pub fn summary(state: App) -> List<Text> {
   claim result.first() == headline(state)
   claim every at, variety in state.known.varieties {
@@ -130,6 +131,14 @@ pub fn summary(state: App) -> List<Text> {
   claim every at, variety in state.known.varieties {
     if state.findings.candidates.near_misses.has(at) {
       result.has("Near miss: {variety.name}. {fit(state, at)}")
+    }
+  }
+
+  claim if state.findings.candidates.matches is [lone] {
+    every at, variety in state.known.varieties {
+      at == lone
+        or separable(state.entered, state.known.varieties[lone], variety)
+        or result.has("Look-alike: {variety.name}")
     }
   }
 

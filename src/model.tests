@@ -148,6 +148,10 @@ pub fn Model.summary(self) -> List<Text> {
   lines += @tested().map(at => "Result: {@marker_name(at)} = {@sample_at(at)}")
   lines += @unavailable().map(at => "Unavailable: {@marker_name(at)}")
   lines += @matches().map(at => "Match: {@name(at)}")
+  if @matches() is [lone] {
+    lines += @look_alikes(lone).map(at => "Look-alike: {@name(at)}")
+  }
+
   lines + @near_misses().map(at => "Near miss: {@name(at)}. {@fit(at)}")
 }
 

@@ -157,9 +157,22 @@ pub fn summary(state: App) -> List<Text> {
   }
 
   for variety in found.matches { lines.push("Match: {state.known.varieties[variety].name}") }
+  lines += look_alike_lines(state)
   for variety in found.near_misses {
     lines.push("Near miss: {state.known.varieties[variety].name}. {fit(state, variety)}")
   }
 
   lines
+}
+
+// The headline may only count some of them, and they may be ruled out.
+fn look_alike_lines(state: App) -> List<Text> {
+  claim if state.findings.verdict is :unconfirmed(_, others) {
+    every at, variety in state.known.varieties {
+      if others.has(at) { result.has("Look-alike: {variety.name}") }
+    }
+  }
+
+  :unconfirmed(_, others) = state.findings.verdict else return []
+  others.map(at => "Look-alike: {state.known.varieties[at].name}")
 }

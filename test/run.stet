@@ -9,10 +9,13 @@ import extra/tui
 
 // Plays the program's output on `screen`, which is a terminal emulator, until that shows `text`.
 fn wait_for(terminal: net.Conn, edit screen: tui.Pane, text: Str) {
-  while not screen.frame(0).text().contains(text) {
-    output = tasks.limit_waits(10s, () => terminal.next()) catch _ { none }
-    _ = screen.push(output else panic("it didn't show {text}, but {screen.frame(0).text()}"))
-  }
+  tasks.limit_waits(
+    10s,
+    () => while not screen.frame(0).text().contains(text) {
+      output = terminal.next() catch _ { none }
+      _ = screen.push(output else panic("it didn't show {text}, but {screen.frame(0).text()}"))
+    },
+  )
 }
 
 // Each step has the keys to type, and the text to wait for after them.
@@ -42,10 +45,15 @@ fn identify(table: Str, steps: [(Str, Str)]) {
   if not exec.wait_for_end(child) is :exited(0) { panic("it didn't end cleanly") }
 }
 
-fn large_table(varieties: Size, markers: Size) -> Text {
+fn large_table(varieties: Size, markers: Size, can_run: fn(Size) -> Bool) -> Text {
   cells = ["A", "G", "A/G", ""]
   var rng = random.new(1), table = "variety"
   for marker in 0..markers { table.add(",M{marker}") }
+  table.add("\ncost")
+  for marker in 0..markers {
+    table.add(if can_run(marker) { ",1" } else { ",unavailable" })
+  }
+
   for variety in 0..varieties {
     table.add("\nV{variety}")
     for _ in 0..markers { table.add(",{cells[rng.below(cells.size)]}") }
@@ -61,10 +69,16 @@ fn main() {
   ])
 
   // This is the size of a gene bank's collection.
-  identify(large_table(10_000, 300), [
+  identify(large_table(10_000, 300, _ => true), [
     ("", "10000 of 10000 varieties match."),
     ("\r\r", "Results: 1"),
     ("/V9999\r", "Closest rivals"),
     ("\x1b", "Next test"),
+  ])
+
+  // The list keeps up with a key that's held down, in a lab that can run few of the markers.
+  identify(large_table(10_000, 300, marker => marker >= 280), [
+    ("", "Next test"),
+    ("\t\t{"\x1b[B".repeat(100)}\r", "╭ V100 ─"),
   ])
 }

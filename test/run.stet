@@ -76,9 +76,11 @@ fn main() {
     ("\x1b", "Next test"),
   ])
 
-  // The list keeps up with a key that's held down, in a lab that can run few of the markers.
-  identify(large_table(10_000, 300, marker => marker >= 280), [
-    ("", "Next test"),
-    ("\t\t{"\x1b[B".repeat(100)}\r", "╭ V100 ─"),
-  ])
+  // The list keeps up with a key that's held down, whichever of the markers the lab can run.
+  for (first, end) in [(0, 0), (0, 8), (280, 300), (0, 300)] {
+    identify(large_table(10_000, 300, marker => first <= marker < end), [
+      ("", "Next test"),
+      ("\t\t{"\x1b[B".repeat(100)}\r", "╭ V100 ─"),
+    ])
+  }
 }

@@ -54,6 +54,15 @@ pub fn Sample.tested(self) -> List<Size> {
   @markers_where(marker => @results[marker] is not none)
 }
 
+pub fn Sample.available(self) -> List<Size> {
+  claim every marker: Size {
+    result.has(marker)
+      == (marker < @results.size and (@results[marker] is not none or @can_run[marker]))
+  }
+
+  @markers_where(marker => @is_available(marker))
+}
+
 pub fn Sample.unavailable(self) -> List<Size> {
   claim every marker: Size {
     result.has(marker)

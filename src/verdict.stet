@@ -38,16 +38,12 @@ pub spec fn are_alike(varieties: [Variety], entered: Sample, group: [Size]) -> B
   }
 }
 
-fn can_separate(entered: Sample, a: Variety, b: Variety) -> Bool {
-  require a.profile.size == entered.results.size and b.profile.size == entered.results.size
+fn differ_among(markers: [Size], a: Variety, b: Variety) -> Bool {
+  require a.profile.size == b.profile.size
 
-  claim result == separable(entered, a, b)
+  claim result == any marker in markers { differ_at(a.profile, b.profile, marker) }
 
-  for marker in 0..entered.results.size {
-    if differ(a.profile[marker], b.profile[marker]) and entered.is_available(marker) { return true }
-  }
-
-  false
+  markers.any(marker => differ(a.profile[marker], b.profile[marker]))
 }
 
 // Returns the other varieties that no available marker separates from this one.
@@ -61,9 +57,11 @@ pub fn look_alikes(varieties: [Variety], entered: Sample, variety: Size) -> List
 
   claim every other in result { other < varieties.size }
 
+  // This runs for each row on the screen, at each key, so it reads no marker that can't count.
+  available = entered.available()
   everyone: List<Size> = List.filled_by(varieties.size, at => at)
   everyone.filter(other => {
-    other != variety and not can_separate(entered, varieties[variety], varieties[other])
+    other != variety and not differ_among(available, varieties[variety], varieties[other])
   })
 }
 

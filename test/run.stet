@@ -81,6 +81,7 @@ fn main() {
     identify(large_table(10_000, 300, marker => first <= marker < end), [
       ("", "Next test"),
       ("\t\t{"\x1b[B".repeat(100)}\r", "╭ V100 ─"),
+      ("\x1b", "Next test"),
     ])
   }
 }

@@ -32,6 +32,11 @@ test "a spreadsheet's export is read" {
   expect parse("\tM1\tM2\nAsh\t\tB\n").varieties[0].profile == [none, 0]
 }
 
+test "fragment sizes are in order, both within a genotype and in a marker's values" {
+  loaded = parse("variety,M1\nAsh,98/104\nElm,100\nOak,98\nYew,99/98")
+  expect loaded.markers[0].values == ["98", "98/99", "98/104", "100"]
+}
+
 test "a cell that looks blank is blank" {
   cell = each("\u{200b}", " \u{feff} ", "NA\u{200e}", "\u{2013}", "\u{2014}")
   expect parse("variety,M1\nAsh,{cell}\nElm,A").varieties[0].profile == [none]

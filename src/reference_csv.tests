@@ -37,6 +37,20 @@ test "fragment sizes are in order, both within a genotype and in a marker's valu
   expect loaded.markers[0].values == ["98", "98/99", "98/104", "100"]
 }
 
+test "any genotypes of fragment sizes are offered in numerical order" (
+  first: (u8, u8),
+  others: List<(u8, u8)>,
+) {
+  pairs = [first] + others
+  var text = "variety,M1"
+  for at, (a, b) in pairs { text.add("\nV{at},{a}/{b}") }
+
+  var in_order = pairs.map(((a, b)) => (min(a, b), max(a, b))).sorted()
+  in_order.dedup()
+  expect parse(text).markers[0].values
+    == in_order.map(((low, high)) => if low == high { "{low}" } else { "{low}/{high}" })
+}
+
 test "a cell that looks blank is blank" {
   cell = each("\u{200b}", " \u{feff} ", "NA\u{200e}", "\u{2013}", "\u{2014}")
   expect parse("variety,M1\nAsh,{cell}\nElm,A").varieties[0].profile == [none]

@@ -10,13 +10,19 @@ fn is_blank(text: Str) -> Bool {
 
 fn alleles_of(cell: Str) -> List<Text> { cell.split('/').map(part => Text(unicode.trim(part))) }
 
+// Fragment sizes are sorted as numbers, so that 98 comes before 104.
+fn allele_order(allele: Str) -> (Int, Str) { (allele.to_int() else Int.max_value(), allele) }
+
+// A key that sorts genotypes by their first allele, and then by their next.
+pub fn order(genotype: Str) -> List<(Int, Str)> { genotype.split('/').map(allele_order) }
+
 // Returns one spelling for all the ways to write a genotype, or none for a blank. A genotype that's
 // only half known is a blank too, since its missing half could be anything.
 fn normalize(cell: Str, is_dash_blank: Bool) -> Text? {
   if is_blank(unicode.trim(cell)) { return none }
   var alleles = alleles_of(cell)
   if alleles.any(allele => is_blank(allele) or (is_dash_blank and allele == "-")) { return none }
-  alleles.sort()
+  alleles.sort_by(allele => allele_order(allele))
   alleles.dedup()
   alleles.join("/")
 }

@@ -132,9 +132,8 @@ fn number_values(genotypes: [Text?]) -> (List<Text>, List<Value?>) {
   (values, cells)
 }
 
-// Fragment sizes are sorted as numbers, so that 98 comes before 104.
 fn distinct_values(genotypes: [Text?]) -> List<Text> {
   var values = Set.of(genotypes.filter_map(cell => cell)).keys()
-  values.sort_by(value => (value.cut('/').0.to_int() else Int.max_value(), value[..]))
+  values.sort_by(value => genotype.order(value))
   values
 }

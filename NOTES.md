@@ -8,6 +8,20 @@
   reported with its own look-alikes, and not in a group that would also tie A to C.
 - **Does case matter in a marker's value?** Here it does, since `R` and `r` are often different
   alleles. A table that has both `Red` and `red` offers them as two results.
+- **Do `N`, `NN`, `0`, `-9`, `---` or `NaN` mean "no data" in your tables?** Here they are values,
+  since `N` and `0` are also real scores. If they stand for missing data, they do eliminate
+  varieties, without warning. They could be added to the blanks that are listed below.
+- **Are genotypes always written with a slash?** Here only `/` divides alleles, so `AG`, `GA` and
+  `A:G` are three values, and `AA` isn't `A`. A table that mixes them separates equal varieties.
+- **Does the dose of an allele matter?** Here it doesn't, so `A/A/A/G` and `A/G/G/G` are both `A/G`,
+  and two potatoes that differ only in dose are called inseparable. Repeats could be kept instead.
+- **Between semicolons, is a cost of `1.200` more than a thousand?** Here it's 1.2, so that test is
+  ranked as a cheap one. Such a cost could be refused as ambiguous instead.
+- **What else may the row of costs be called?** Here a row named `Price` or `Cost per test` is read
+  as a variety, and every test then costs 1. More names could be accepted, or refused.
+- **Should a tie include look-alikes that the results count against?** Here it doesn't. If Ash and
+  Oak match only through blanks, and Elm conflicts at those markers, the headline ties Ash and Oak.
+  Only their remarks name Elm as inseparable, and the summary doesn't. It would for a lone match.
 
 ## Rules that must always hold
 1. A blank in the reference table never eliminates a variety.

@@ -43,6 +43,8 @@ proof fn pairs_by_value(
   earlier = firsts[..firsts.size - 1]
   pairs_by_value(varieties, marker, earlier, seconds, counts)
   one_against_a_group(varieties, marker, last, seconds)
+
+  // The last variety adds one to the count of its own value, and to no other.
   prove every value in 0..counts.size {
     with_value(varieties, marker, firsts, value)
       == with_value(varieties, marker, earlier, value)

@@ -1,4 +1,5 @@
-// Follows drawn tables from their CSV text to the screen and the summary, through drawn actions.
+// Follows tables from their CSV text to the screen and the summary. Drawn tables and actions come
+// first, and then examples of what labs write.
 import random { Rng }
 import extra/term_ui as ui
 import ./app { App }
@@ -201,4 +202,42 @@ test "a variety's own results, in any order, leave it a match, or a near miss if
   rng.shuffle(edit entries)
   reordered.press(entries.join(""))
   expect reordered.lines == terminal.lines
+}
+
+// Returns the rows of a marker's picker, each with a value and the matches that it would leave.
+fn offered(table: Str, marker: Str = "M1") -> List<Text> {
+  var terminal = Terminal(table)
+  terminal.press("/{marker}\r")
+  shown = terminal.rows("Pick one")
+  shown[2..shown.size - 1]
+}
+
+fn summary_after(table: Str, keys: Str) -> List<Text> {
+  var terminal = Terminal(table)
+  terminal.press(keys)
+  wording.summary(terminal.screen.app)
+}
+
+test "a failed call among bases doesn't count against its variety" {
+  table = "variety,M1\nAsh,NN\nOak,AA\nElm,GG\nFir,---\nYew,NaN\nBox,AN"
+  lines = summary_after(table, "\r\r")
+  expect lines.filter(line => line.starts_with("Match: "))
+    == ["Match: Ash", "Match: Oak", "Match: Fir", "Match: Yew", "Match: Box"]
+  expect lines.any(line => line.starts_with("Near miss: Elm."))
+}
+
+test "a failed call among fragment sizes is a blank, but 0 is a value" {
+  table = "variety,M1\nAsh,174/180\nOak,-9/-9\nElm,174/-9\nFir,No Call\nYew,0"
+  expect offered(table) == ["0 4", "174/180 4", "another value 3"]
+  expect summary_after(table, "\r{down}\r")[0]
+    == "No available marker can separate these: Ash, Oak, Elm, Fir."
+}
+
+test "each column decides for itself what its letters mean" {
+  table = "variety,M1,M2,M3,M4,M5\nAsh,Y,NN,A,AA,A\nOak,N,Nn,AT,AB,R\nElm,N,nn,A/AT,BB,N"
+  expect offered(table, "M1") == ["N 2", "Y 1", "another value 0"]
+  expect offered(table, "M2") == ["NN 1", "Nn 1", "nn 1", "another value 0"]
+  expect offered(table, "M3") == ["A 1", "A/AT 1", "AT 1", "another value 0"]
+  expect offered(table, "M4") == ["AA 1", "AB 1", "BB 1", "another value 0"]
+  expect offered(table, "M5") == ["A 2", "R 2", "another value 1"]
 }

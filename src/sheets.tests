@@ -9,15 +9,24 @@ pub data Line { name: Text, cells: List<Text?> }
 pub data Sheet { text: Text, assays: List<Assay>, lines: List<Line> }
 
 // Each kind of marker has three values. Their spellings are between bars, with the plain one first.
-const kinds: List<List<Text>> = [
-  ["A|A/A| A ", "A/G|G/A|G / A", "G|G/G"],
-  ["98|98/98", "104|104/104", "104/110|110/104"],
-  ["R|R/R", "R/r|r/R", "r|r/r"],
-  ["+|+/+", "+/-|-/+", "-|-/-"],
-  ["doré", "pale red", "red-brown"],
+data Kind { values: List<Text>, is_bases: Bool = false }
+
+const kinds: List<Kind> = [
+  Kind { values: ["A|A/A| A ", "A/G|G/A|G / A", "G|G/G"], is_bases: true },
+  Kind { values: ["ATG|ATG/ATG", "C/GTA|GTA/C", "GTA"], is_bases: true },
+  Kind { values: ["98|98/98", "104|104/104", "104/110|110/104"] },
+  Kind { values: ["-90", "0|0/0", "0/9|9/0"] },
+  Kind { values: ["R|R/R", "R/r|r/R", "r|r/r"] },
+  Kind { values: ["N|N/N", "N/Y|Y/N", "NN"] },
+  Kind { values: ["+|+/+", "+/-|-/+", "-|-/-"] },
+  Kind { values: ["doré", "pale red", "red-brown"] },
 ]
 
-const blanks: List<Text> = ["", "", " ", "?", ".", "--", "NA", "n/a", "#N/A", "./.", "A/?", "/98"]
+const blank_words: List<Text> = [
+  "", " ", "?", ".", "--", "---", "NA", "NaN", "-9", "NoCall", "No Call",
+]
+
+const unknown_bases: List<Text> = ["N", "NN", "AN", "NG", "ANT"]
 const names: List<Text> = ["Ash", "Red, late", "Öland", "Costa", "NA", "Elm; dwarf", "174", "Yew"]
 
 fn pick<T: Copy>(edit rng: Rng, choices: [T]) -> T { choices[rng.below(choices.size)] }
@@ -25,16 +34,42 @@ fn pick<T: Copy>(edit rng: Rng, choices: [T]) -> T { choices[rng.below(choices.s
 // A cell as it's written, and its value.
 data Written { spelling: Text, value: Text? }
 
+fn in_any_case(edit rng: Rng, word: Str) -> Text {
+  pick(edit rng, [Text(word), word.lower_ascii(), word.upper_ascii()])
+}
+
+// A blank may stand for the whole genotype, or for either or both of its alleles.
+fn draw_blank(edit rng: Rng, is_among_bases: Bool) -> Text {
+  blank = if is_among_bases and rng.below(2) == 0 {
+    pick(edit rng, unknown_bases)
+  } else {
+    in_any_case(edit rng, pick(edit rng, blank_words))
+  }
+
+  allele = pick(edit rng, ["G", "98"])
+  match rng.below(8) {
+    0 => "{blank}/{allele}"
+    1 => "{allele}/{blank}"
+    2 => "{blank}/{blank}"
+    3 => in_any_case(edit rng, pick(edit rng, ["N/A", "#N/A"]))
+    else => blank
+  }
+}
+
 // Some columns are mostly blank or have one value, so that ties and look-alikes are common.
-fn draw_column(edit rng: Rng, kind: [Text], size: Size) -> List<Written> {
+fn draw_column(edit rng: Rng, kind: Kind, size: Size) -> List<Written> {
   blank_percent = pick(edit rng, [0, 20, 20, 60])
-  choices = kind.last_items(pick(edit rng, [1, 2, 3, 3]))
+  choices = kind.values.last_items(pick(edit rng, [1, 2, 3, 3]))
+  are_blank = List.filled_by(size, _ => rng.below(100) < blank_percent)
   var cells = List<Written>()
-  for _ in 0..size {
+  for is_blank in are_blank {
     spellings = pick(edit rng, choices).split('|').map(each => Text(each))
     cells.push(
-      if rng.below(100) < blank_percent {
-        Written { spelling: pick(edit rng, blanks), value: none }
+      if is_blank {
+        Written {
+          spelling: draw_blank(edit rng, kind.is_bases and are_blank.has(false)),
+          value: none,
+        }
       } else {
         Written { spelling: pick(edit rng, spellings), value: spellings[0] }
       }
@@ -69,7 +104,7 @@ pub fn draw_sheet(edit rng: Rng) -> Sheet {
     }
 
     prices: List<Int?> = [none, 0, 5, 10, 10, 20, 100]
-    values = kind.map(spellings => Text(spellings.cut('|').0))
+    values = kind.values.map(spellings => Text(spellings.cut('|').0))
     assays.push(Assay {
       name: "M{column}",
       tenths: if has_costs { pick(edit rng, prices) } else { 10 },

@@ -8,9 +8,6 @@
   reported with its own look-alikes, and not in a group that would also tie A to C.
 - **Does case matter in a marker's value?** Here it does, since `R` and `r` are often different
   alleles. A table that has both `Red` and `red` offers them as two results.
-- **Do `N`, `NN`, `0`, `-9`, `---` or `NaN` mean "no data" in your tables?** Here they are values,
-  since `N` and `0` are also real scores. If they stand for missing data, they do eliminate
-  varieties, without warning. They could be added to the blanks that are listed below.
 - **Are genotypes always written with a slash?** Here only `/` divides alleles, so `AG`, `GA` and
   `A:G` are three values, and `AA` isn't `A`. A table that mixes them separates equal varieties.
 - **Does the dose of an allele matter?** Here it doesn't, so `A/A/A/G` and `A/G/G/G` are both `A/G`,
@@ -24,7 +21,7 @@
   Only their remarks name Elm as inseparable, and the summary doesn't. It would for a lone match.
 
 ## Rules that must always hold
-1. A blank in the reference table never eliminates a variety.
+1. A blank in the reference table never eliminates a variety, in any spelling that README.md lists.
 2. The order in which I enter my results never changes the candidates.
 3. Varieties that no available marker can separate are reported together, and none of them is
    named the winner.
@@ -36,8 +33,6 @@
 ## Other rules
 - A cell or a search is read as it looks. Invisible characters are dropped, spaces and line breaks
   count as one space, any dash is `-`, and it doesn't matter how an accent was typed.
-- These cells are blanks too: `?`, `.`, `--`, `NA`, `N/A`, `#N/A`, and a half-known genotype such as
-  `A/?`. So is `-`, unless its column also has `+`.
 - `G/A` is the same value as `A/G`, and `A/A` is the same as `A`. `A/G` conflicts with `A`.
 - A table is refused, with the line and exit code 1, if a name is missing or repeated in any case, a
   row has the wrong number of cells, or a cost is blank, negative or has more than four decimals.

@@ -2,13 +2,24 @@
 import unicode
 
 // What spreadsheets and genotyping programs write where they have no data.
-const blank_spellings: List<Text> = ["", "?", ".", "--", "na", "n/a", "#n/a"]
+// 0 isn't one of them, since it's often a real score.
+const blank_spellings: List<Text> = [
+  "", "?", ".", "--", "---", "-9", "na", "n/a", "#n/a", "nan", "nocall", "no call",
+]
 
 fn is_blank(text: Str) -> Bool {
   blank_spellings.any(spelling => text.equals_no_case_ascii(spelling))
 }
 
-fn alleles_of(cell: Str) -> List<Text> { cell.split('/').map(part => Text(unicode.trim(part))) }
+fn is_base(letter: u8) -> Bool { letter is 'A' | 'C' | 'G' | 'T' }
+
+fn is_bases(allele: Str) -> Bool { not allele.is_empty() and allele.bytes.all(is_base) }
+
+fn has_unknown_base(allele: Str) -> Bool {
+  allele.has('N') and allele.bytes.all(letter => letter == 'N' or is_base(letter))
+}
+
+fn alleles_of(cell: Str) -> List<Str> { cell.split('/').map(part => unicode.trim(part)) }
 
 // Fragment sizes are sorted as numbers, so that 98 comes before 104.
 fn allele_order(allele: Str) -> (Int, Str) { (allele.to_int() else Int.max_value(), allele) }
@@ -16,21 +27,36 @@ fn allele_order(allele: Str) -> (Int, Str) { (allele.to_int() else Int.max_value
 // A key that sorts genotypes by their first allele, and then by their next.
 pub fn order(genotype: Str) -> List<(Int, Str)> { genotype.split('/').map(allele_order) }
 
+// What a column's cells show about how its marker is scored.
+data Scoring { has_plus: Bool, has_bases: Bool }
+
+fn Scoring.new(cells: [Text]) -> Scoring {
+  Scoring {
+    has_plus: cells.any(cell => cell.has('+') and alleles_of(cell).has("+")),
+    has_bases: cells.any(cell => alleles_of(cell).all(is_bases)),
+  }
+}
+
+// A dash is a result where the marker is scored as + and -, and so is N where it isn't in bases.
+fn Scoring.is_unknown(self, allele: Str) -> Bool {
+  is_blank(allele) or (allele == "-" and not @has_plus) or (@has_bases and has_unknown_base(allele))
+}
+
 // Returns one spelling for all the ways to write a genotype, or none for a blank. A genotype that's
 // only half known is a blank too, since its missing half could be anything.
-fn normalize(cell: Str, is_dash_blank: Bool) -> Text? {
+fn normalize(cell: Str, scoring: Scoring) -> Text? {
   if is_blank(unicode.trim(cell)) { return none }
   var alleles = alleles_of(cell)
-  if alleles.any(allele => is_blank(allele) or (is_dash_blank and allele == "-")) { return none }
+  if alleles.any(allele => scoring.is_unknown(allele)) { return none }
   alleles.sort_by(allele => allele_order(allele))
   alleles.dedup()
   alleles.join("/")
 }
 
-// Reads one marker's cells. A dash is a blank, unless the marker is scored as + and -.
+// Reads one marker's cells.
 pub fn read_column(cells: [Text]) -> List<Text?> {
-  has_plus = cells.any(cell => cell.has('+') and alleles_of(cell).has("+"))
-  cells.map(cell => normalize(cell, is_dash_blank: not has_plus))
+  scoring = Scoring(cells)
+  cells.map(cell => normalize(cell, scoring))
 }
 
 test "the order and the repeats of alleles don't matter, but their case does" {
@@ -49,4 +75,17 @@ test "a dash is a result where there's also a plus" {
 
 test "a plus that's part of a longer value doesn't make a dash a result" {
   expect read_column(["2+12", "-"]) == ["2+12", none]
+}
+
+test "one cell of bases, even the last, makes N an unknown base" {
+  cell = each("N", "NN", "N/N", "AN", "G/N", "N/R")
+  expect read_column([cell, "R", each("T", "A/G", "ATG")])[0] is none
+}
+
+test "N is a result where no cell has only bases" {
+  expect read_column(["N", each("", "NA", "a", "AN", "A/R", "A/?")])[0] == "N"
+}
+
+test "a word with an N in it isn't an unknown base" {
+  expect read_column(["A", "GREEN", "Nn", "n"]) == ["A", "GREEN", "Nn", "n"]
 }

@@ -220,6 +220,7 @@ fn summary_after(table: Str, keys: Str) -> List<Text> {
 
 test "a failed call among bases doesn't count against its variety" {
   table = "variety,M1\nAsh,NN\nOak,AA\nElm,GG\nFir,---\nYew,NaN\nBox,AN"
+  expect offered(table) == ["A 5", "G 5", "another value 4"]
   lines = summary_after(table, "\r\r")
   expect lines.filter(line => line.starts_with("Match: "))
     == ["Match: Ash", "Match: Oak", "Match: Fir", "Match: Yew", "Match: Box"]
@@ -231,6 +232,14 @@ test "a failed call among fragment sizes is a blank, but 0 is a value" {
   expect offered(table) == ["0 4", "174/180 4", "another value 3"]
   expect summary_after(table, "\r{down}\r")[0]
     == "No available marker can separate these: Ash, Oak, Elm, Fir."
+}
+
+test "one genotype doesn't separate varieties by how it's written" {
+  table = "variety,M1\nAsh,AG\nOak,GA\nElm,A:G\nYew,G|A\nFir,AA\nBox,A/A"
+  expect offered(table) == ["A 2", "A/G 4", "another value 0"]
+  lines = summary_after(table, "\r{down}\r")
+  expect lines[0] == "No available marker can separate these: Ash, Oak, Elm, Yew."
+  expect not lines.any(line => line.starts_with("Look-alike:"))
 }
 
 test "each column decides for itself what its letters mean" {

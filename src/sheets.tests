@@ -9,12 +9,13 @@ pub data Line { name: Text, cells: List<Text?> }
 pub data Sheet { text: Text, assays: List<Assay>, lines: List<Line> }
 
 // Each kind of marker has three values. Their spellings are between bars, with the plain one first.
+// Any slash may be written as another divider.
 data Kind { values: List<Text>, is_bases: Bool = false }
 
 const kinds: List<Kind> = [
-  Kind { values: ["A|A/A| A ", "A/G|G/A|G / A", "G|G/G"], is_bases: true },
+  Kind { values: ["A|A/A| A |AA", "A/G|G/A|G / A|AG|GA", "G|G/G|GG"], is_bases: true },
   Kind { values: ["ATG|ATG/ATG", "C/GTA|GTA/C", "GTA"], is_bases: true },
-  Kind { values: ["98|98/98", "104|104/104", "104/110|110/104"] },
+  Kind { values: ["98|98/98", "104|104/104", "104/110|110/104|110/104/110"] },
   Kind { values: ["-90", "0|0/0", "0/9|9/0"] },
   Kind { values: ["R|R/R", "R/r|r/R", "r|r/r"] },
   Kind { values: ["N|N/N", "N/Y|Y/N", "NN"] },
@@ -38,6 +39,10 @@ fn in_any_case(edit rng: Rng, word: Str) -> Text {
   pick(edit rng, [Text(word), word.lower_ascii(), word.upper_ascii()])
 }
 
+fn with_any_divider(edit rng: Rng, genotype: Str) -> Text {
+  genotype.replace("/", pick(edit rng, ["/", "|", ":"]))
+}
+
 // A blank may stand for the whole genotype, or for either or both of its alleles.
 fn draw_blank(edit rng: Rng, is_among_bases: Bool) -> Text {
   blank = if is_among_bases and rng.below(2) == 0 {
@@ -48,9 +53,9 @@ fn draw_blank(edit rng: Rng, is_among_bases: Bool) -> Text {
 
   allele = pick(edit rng, ["G", "98"])
   match rng.below(8) {
-    0 => "{blank}/{allele}"
-    1 => "{allele}/{blank}"
-    2 => "{blank}/{blank}"
+    0 => with_any_divider(edit rng, "{blank}/{allele}")
+    1 => with_any_divider(edit rng, "{allele}/{blank}")
+    2 => with_any_divider(edit rng, "{blank}/{blank}")
     3 => in_any_case(edit rng, pick(edit rng, ["N/A", "#N/A"]))
     else => blank
   }
@@ -71,7 +76,8 @@ fn draw_column(edit rng: Rng, kind: Kind, size: Size) -> List<Written> {
           value: none,
         }
       } else {
-        Written { spelling: pick(edit rng, spellings), value: spellings[0] }
+        spelling = pick(edit rng, spellings)
+        Written { spelling: with_any_divider(edit rng, spelling), value: spellings[0] }
       }
     )
   }

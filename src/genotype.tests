@@ -1,0 +1,40 @@
+// Draws columns in which one cell may change how all the others are read.
+import random
+
+type Base = a | c | g | t
+
+fn Base.letter(self) -> Text { @name.upper_ascii() }
+
+test "bare pairs are two alleles, until any one cell isn't a blank or one or two bases" (
+  pairs: List<(Base, Base)>,
+  row: u8,
+) {
+  bare = pairs.map(((first, second)) => first.letter() + second.letter())
+  divided = pairs.map(((first, second)) => "{first.letter()}/{second.letter()}")
+  at = row % (pairs.size + 1)
+  for (others, expected) in [
+    (["", "-", "NN", "ATN", "No Call", "T", "C : T"], read_column(divided)),
+    (["ATG", "A/AT", "AT/AT", "A/A/G", "R", "ag", "0"], bare.map(pair => some(pair))),
+  ] {
+    for other in others {
+      var cells = copy bare
+      cells.insert(at, other)
+      var read = read_column(cells)
+      read.remove(at)
+      expect read == expected
+    }
+  }
+}
+
+// Each of these decides something about its column, or depends on it.
+const telling_cells: List<Text> = [
+  "A", "AA", "GA", "A|G", "A/AT", "ATG", "N", "NN", "AN", "G:N", "R", "+", "-", "-|+", "", "-9",
+]
+
+test "the order of the rows never changes how a cell is read" (choices: List<u8>, seed: u32) {
+  cells = choices.map(choice => telling_cells[choice % telling_cells.size])
+  var rng = random.new(seed), rows = List.filled_by(cells.size, at => at)
+  rng.shuffle(edit rows)
+  in_order = read_column(cells)
+  expect read_column(rows.map(at => cells[at])) == rows.map(at => in_order[at])
+}

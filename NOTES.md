@@ -8,8 +8,6 @@
   reported with its own look-alikes, and not in a group that would also tie A to C.
 - **Does case matter in a marker's value?** Here it does, since `R` and `r` are often different
   alleles. A table that has both `Red` and `red` offers them as two results.
-- **Are genotypes always written with a slash?** Here only `/` divides alleles, so `AG`, `GA` and
-  `A:G` are three values, and `AA` isn't `A`. A table that mixes them separates equal varieties.
 - **Does the dose of an allele matter?** Here it doesn't, so `A/A/A/G` and `A/G/G/G` are both `A/G`,
   and two potatoes that differ only in dose are called inseparable. Repeats could be kept instead.
 - **Between semicolons, is a cost of `1.200` more than a thousand?** Here it's 1.2, so that test is
@@ -29,11 +27,14 @@
 5. The test at the top of the list is one that I can run and haven't, and no other divides the
    survivors better for its cost.
 6. A marker that's shown as separating two varieties really does, and none that does is left out.
+7. Two spellings that README.md lists for one genotype never separate two varieties, and the order
+   of the table's rows never changes how a cell is read.
 
 ## Other rules
 - A cell or a search is read as it looks. Invisible characters are dropped, spaces and line breaks
   count as one space, any dash is `-`, and it doesn't matter how an accent was typed.
-- `G/A` is the same value as `A/G`, and `A/A` is the same as `A`. `A/G` conflicts with `A`.
+- `A/G` conflicts with `A`.
+- A cell's bases are counted as written, so a column with `A/A/G` or `AT/AT` has no bare pairs.
 - A table is refused, with the line and exit code 1, if a name is missing or repeated in any case, a
   row has the wrong number of cells, or a cost is blank, negative or has more than four decimals.
 - The row of costs may be anywhere below the header, and may be named like `Costs (EUR)`. Between

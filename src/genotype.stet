@@ -19,7 +19,13 @@ fn has_unknown_base(allele: Str) -> Bool {
   allele.has('N') and allele.bytes.all(letter => letter == 'N' or is_base(letter))
 }
 
-fn alleles_of(cell: Str) -> List<Str> { cell.split('/').map(part => unicode.trim(part)) }
+const dividers = ascii_set("/|:")
+
+fn alleles_of(cell: Str) -> List<Str> { cell.split_in(dividers).map(part => unicode.trim(part)) }
+
+fn is_one_or_two_bases(alleles: [Str]) -> Bool {
+  alleles.all(is_bases) and alleles.sum(allele => allele.size) <= 2
+}
 
 // Fragment sizes are sorted as numbers, so that 98 comes before 104.
 fn allele_order(allele: Str) -> (Int, Str) { (allele.to_int() else Int.max_value(), allele) }
@@ -42,21 +48,28 @@ fn Scoring.is_unknown(self, allele: Str) -> Bool {
   is_blank(allele) or (allele == "-" and not @has_plus) or (@has_bases and has_unknown_base(allele))
 }
 
-// Returns one spelling for all the ways to write a genotype, or none for a blank. A genotype that's
-// only half known is a blank too, since its missing half could be anything.
-fn normalize(cell: Str, scoring: Scoring) -> Text? {
+// Returns none for a blank. A genotype that's only half known is a blank too, since its missing
+// half could be anything.
+fn known_alleles(cell: Str, scoring: Scoring) -> List<Str>? {
   if is_blank(unicode.trim(cell)) { return none }
-  var alleles = alleles_of(cell)
-  if alleles.any(allele => scoring.is_unknown(allele)) { return none }
+  alleles = alleles_of(cell)
+  if alleles.any(allele => scoring.is_unknown(allele)) { none } else { alleles }
+}
+
+// Returns one spelling for all the ways to write a genotype.
+fn normalize(take alleles: List<Str>, is_in_pairs: Bool) -> Text {
+  if is_in_pairs and alleles is [pair] and pair.size == 2 { alleles = [pair[..1], pair[1..]] }
   alleles.sort_by(allele => allele_order(allele))
   alleles.dedup()
   alleles.join("/")
 }
 
-// Reads one marker's cells.
+// Reads one marker's cells. AG is two alleles, unless a longer or a different value in the column
+// shows that it may be one.
 pub fn read_column(cells: [Text]) -> List<Text?> {
   scoring = Scoring(cells)
-  cells.map(cell => normalize(cell, scoring))
+  is_in_pairs = cells.all(cell => known_alleles(cell, scoring).map(is_one_or_two_bases) else true)
+  cells.map(cell => known_alleles(cell, scoring).map(alleles => normalize(alleles, is_in_pairs)))
 }
 
 test "the order and the repeats of alleles don't matter, but their case does" {
@@ -88,4 +101,8 @@ test "N is a result where no cell has only bases" {
 
 test "a word with an N in it isn't an unknown base" {
   expect read_column(["A", "GREEN", "Nn", "n"]) == ["A", "GREEN", "Nn", "n"]
+}
+
+test "the dose of an allele doesn't matter" {
+  expect read_column(["A/A/A/G", "A|G|G|G", "G:A"]) == ["A/G", "A/G", "A/G"]
 }

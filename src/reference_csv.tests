@@ -80,6 +80,8 @@ test "a table that can't be trusted is refused, with the reason" {
   expect refusal("variety,M1,M2\nAsh,A") == "line 2: expected 3 cells, but found 2"
   expect refusal("variety,M1\nAsh,A,B") == "line 2: expected 2 cells, but found 3"
   expect refusal("variety,M1\ncost,1\ncosts,2\nAsh,A") == "line 3: the costs are given twice"
+  expect refusal("variety,M1,M2\nCost per test,9,2\nCosta,A,C\nPrice,G,T\ncost,1,1")
+    == "line 5: the costs are given twice"
   expect refusal("variety,M1\n\"Ash,A") == "line 2: a quote isn't closed"
 }
 

@@ -250,3 +250,10 @@ test "each column decides for itself what its letters mean" {
   expect offered(table, "M4") == ["AA 1", "AB 1", "BB 1", "another value 0"]
   expect offered(table, "M5") == ["A 2", "R 2", "another value 1"]
 }
+
+test "the row of costs may say what they are for, and Costa and Price are varieties" {
+  terminal =
+    Terminal("variety,M1,M2\n{each("Cost per test", "COSTS/sample")},9,2\nCosta,A,C\nPrice,G,T")
+  expect terminal.lines[0].trim() == "2 of 2 varieties match."
+  expect terminal.rows("Next test, best first")[1..] == ["M2 2 1 of 1 pair", "M1 9 1 of 1 pair"]
+}

@@ -25,6 +25,20 @@ test "the costs may come last, and name their unit" {
   expect loaded.markers[0].cost == 0 and loaded.varieties.map(each => each.name) == ["Costa"]
 }
 
+test "a row has the costs exactly if its name's first word is cost or costs" (ending: Text) {
+  word = each("cost", "Costs", "COST", "cOsTs")
+  rest = ending.replace("\"", "")
+  for next in " /(_-.:,;*€·".chars {
+    loaded = parse("variety,M1\n\"{word}{next}{rest}\",7\nAsh,A")
+    expect loaded.markers[0].cost == 7 and loaded.varieties.size == 1
+  }
+
+  for next in "aZ2éśя٣".chars {
+    loaded = parse("variety,M1\n\"{word}{next}{rest}\",7\n{next} {word},A")
+    expect loaded.markers[0].cost == 1 and loaded.varieties.size == 2
+  }
+}
+
 test "a spreadsheet's export is read" {
   loaded = parse("\u{feff}Sorte;M1;M2\r\ncost;1,25;3\r\n\"Ash; late\"; A ;B\r\n;;\r\n")
   expect loaded.markers[0] == Marker { name: "M1", cost: 1.25, values: ["A"] }

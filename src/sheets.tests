@@ -121,7 +121,9 @@ pub fn draw_sheet(edit rng: Rng) -> Sheet {
   separator = pick(edit rng, [",", ";", "\t"])
   if has_costs {
     point = if separator == ";" { pick(edit rng, [".", ","]) } else { "." }
-    var costs: List<Text> = [pick(edit rng, ["cost", "Costs (EUR)"])]
+    var costs: List<Text> = [
+      pick(edit rng, ["cost", "Costs (EUR)", "Cost per test", "COSTS/sample"]),
+    ]
     costs += assays.map(assay => cost_cell(assay.tenths, point))
     rows.insert(rng.below(rows.size + 1), costs)
   }

@@ -12,8 +12,6 @@
   and two potatoes that differ only in dose are called inseparable. Repeats could be kept instead.
 - **Between semicolons, is a cost of `1.200` more than a thousand?** Here it's 1.2, so that test is
   ranked as a cheap one. Such a cost could be refused as ambiguous instead.
-- **What else may the row of costs be called?** Here a row named `Price` or `Cost per test` is read
-  as a variety, and every test then costs 1. More names could be accepted, or refused.
 - **Should a tie include look-alikes that the results count against?** Here it doesn't. If Ash and
   Oak match only through blanks, and Elm conflicts at those markers, the headline ties Ash and Oak.
   Only their remarks name Elm as inseparable, and the summary doesn't. It would for a lone match.
@@ -37,8 +35,8 @@
 - A cell's bases are counted as written, so a column with `A/A/G` or `AT/AT` has no bare pairs.
 - A table is refused, with the line and exit code 1, if a name is missing or repeated in any case, a
   row has the wrong number of cells, or a cost is blank, negative or has more than four decimals.
-- The row of costs may be anywhere below the header, and may be named like `Costs (EUR)`. Between
-  semicolons, a cost may have a decimal comma.
+- The row of costs may be anywhere below the header, and a table with two is refused.
+- Between semicolons, a cost may have a decimal comma.
 - A result may be "another value", which no variety has. It conflicts with all but the blanks.
 - The tolerance is at least 1. Varieties beyond it stay at the bottom of the list, and can be opened.
 - Varieties with as many conflicts as each other stay in the table's order, which implies no ranking.

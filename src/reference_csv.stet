@@ -11,8 +11,12 @@ data Row { line: Size, name: Text, cells: List<Text> }
 
 fn Row.problem(self, reason: Str) -> BadTable { BadTable { message: "line {@line}: {reason}" } }
 
-// A unit may follow in brackets, as in "Cost (EUR)".
-fn Row.is_costs(self) -> Bool { unicode.name_key(@name.cut('(').0) is "cost" | "costs" }
+// Only the first word counts, so "Cost per test" has the costs, and "Costa" is a variety.
+fn Row.is_costs(self) -> Bool {
+  (word, _) =
+    unicode.split_prefix_where(@name, char => unicode.is_letter(char) or unicode.is_digit(char))
+  unicode.name_key(word) is "cost" | "costs"
+}
 
 pub fn parse(text: Str) -> Reference {
   separator = csv.guess_separator(text)

@@ -55,6 +55,17 @@ test "a faulty table is reported before the screen opens" {
   expect Log.lines == ["which-variety: line 3: Ash is listed twice"]
 }
 
+test "a cost that may or may not be in thousands is refused, with both ways to write it" {
+  (cost, whole, decimal) = each(("1.200", "1200", "1,200"), ("12.500", "12500", "12,500"))
+  Fs.files["trees.csv"] = copy "variety;M1;M2\ncost;{cost};50\nAsh;A;C\nOak;G;T\n".bytes
+  Stdin.after(1s, "q")
+  expect main() == 1 and Stdout.out.is_empty()
+  expect Log.lines == [
+    "which-variety: line 2: the cost of M1 is ambiguous: write {cost} as {whole} if the point "
+      + "marks thousands, or as {decimal} if it marks decimals",
+  ]
+}
+
 test "a table that isn't UTF-8 is refused, and not read with its names garbled" {
   Fs.files["trees.csv"] = concat(["variety,M1\n", [0xd6], "land,A\n"])
   expect main() == 1 and Stdout.out.is_empty() and Log.lines.any(line => line.contains("UTF-8"))

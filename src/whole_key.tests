@@ -257,3 +257,16 @@ test "the row of costs may say what they are for, and Costa and Price are variet
   expect terminal.lines[0].trim() == "2 of 2 varieties match."
   expect terminal.rows("Next test, best first")[1..] == ["M2 2 1 of 1 pair", "M1 9 1 of 1 pair"]
 }
+
+test "a cost that can only be read one way is ranked by that" {
+  (separator, cost, ranked) = each(
+    (";", "1200", ["M2 50", "M1 1200"]),
+    (";", "1,200", ["M1 1.2", "M2 50"]),
+    (";", "1.20", ["M1 1.2", "M2 50"]),
+    (";", "0.125", ["M1 0.125", "M2 50"]),
+    (",", "1.200", ["M1 1.2", "M2 50"]),
+    ("\t", "1.200", ["M1 1.2", "M2 50"]),
+  )
+  terminal = Terminal("variety;M1;M2\ncost;{cost};50\nAsh;A;C\nOak;G;T".replace(";", separator))
+  expect terminal.rows("Next test, best first")[1..] == ranked.map(row => "{row} 1 of 1 pair")
+}

@@ -104,6 +104,37 @@ test "a cost isn't guessed" {
   expect refusal("variety,M1\ncost,{cost}\nAsh,A").starts_with("line 2: the cost of M1 must be")
 }
 
+fn cost_between(separator: Str, cell: Str) -> Cost? {
+  loaded = parse("variety{separator}M1\ncost{separator}{cell}\nAsh{separator}A") catch _ {
+    return none
+  }
+
+  loaded.markers[0].cost
+}
+
+type Thousands = Int where 1000 <= it <= 999_999
+
+test "a cost with a point for thousands is refused, and both of the ways offered are read" (
+  amount: Thousands,
+) {
+  with_comma = amount.with_commas()
+  with_point = with_comma.replace(",", ".")
+  message = refusal("variety;M1\ncost;{with_point}\nAsh;A")
+  expect message.contains(" as {amount} ") and message.contains(" as {with_comma} ")
+  expect cost_between(";", "{amount}")?.units == amount * 10_000
+  expect cost_between(";", with_comma)?.units == amount * 10
+  expect cost_between(each(",", "\t"), with_point)?.units == amount * 10
+  expect cost_between(";", with_point + each(",50", ".000")) is none
+}
+
+test "a point that can't mark thousands is a decimal point" {
+  whole = each("", "0", "01", "1", "12", "999", "1000")
+  fraction = each("", "5", "50", "500", "5000", "5e1")
+  cell = "{whole}.{fraction}"
+  if cell is "1.500" | "12.500" | "999.500" { return }
+  expect cost_between(";", cell) == cost_between(",", cell)
+}
+
 test "however a table is spelled, each cell is read as it was meant" (seed: u32) {
   var rng = random.new(seed)
   sheet = draw_sheet(edit rng)

@@ -10,8 +10,6 @@
   alleles. A table that has both `Red` and `red` offers them as two results.
 - **Does the dose of an allele matter?** Here it doesn't, so `A/A/A/G` and `A/G/G/G` are both `A/G`,
   and two potatoes that differ only in dose are called inseparable. Repeats could be kept instead.
-- **Between semicolons, is a cost of `1.200` more than a thousand?** Here it's 1.2, so that test is
-  ranked as a cheap one. Such a cost could be refused as ambiguous instead.
 - **Should a tie include look-alikes that the results count against?** Here it doesn't. If Ash and
   Oak match only through blanks, and Elm conflicts at those markers, the headline ties Ash and Oak.
   Only their remarks name Elm as inseparable, and the summary doesn't. It would for a lone match.
@@ -36,7 +34,8 @@
 - A table is refused, with the line and exit code 1, if a name is missing or repeated in any case, a
   row has the wrong number of cells, or a cost is blank, negative or has more than four decimals.
 - The row of costs may be anywhere below the header, and a table with two is refused.
-- Between semicolons, a cost may have a decimal comma.
+- Between semicolons, a cost may have a decimal comma. There it's refused as ambiguous if it has one
+  to three digits, the first not 0, and then a point and exactly three digits.
 - A result may be "another value", which no variety has. It conflicts with all but the blanks.
 - The tolerance is at least 1. Varieties beyond it stay at the bottom of the list, and can be opened.
 - Varieties with as many conflicts as each other stay in the table's order, which implies no ranking.

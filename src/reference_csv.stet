@@ -85,11 +85,27 @@ fn read_costs(edit markers: List<Marker>, row: Row, has_decimal_comma: Bool) {
       continue
     }
 
+    if has_decimal_comma and may_be_thousands(cell) {
+      fail row.problem(
+        "the cost of {marker.name} is ambiguous: write {cell} as {cell.replace(".", "")} if the "
+          + "point marks thousands, or as {cell.replace(".", ",")} if it marks decimals"
+      )
+    }
+
     number = if has_decimal_comma { cell.replace(",", ".") } else { cell }
     marker.cost = read_cost(number) else fail row.problem(
       "the cost of {marker.name} must be 0 or more, with up to 4 decimals, or \"unavailable\""
     )
   }
+}
+
+// Those who write a decimal comma may write 1200 as 1.200.
+fn may_be_thousands(cost: Str) -> Bool {
+  (before, some(after)) = cost.cut('.') else return false
+  1 <= before.size <= 3
+    and before[0] != '0'
+    and after.size == 3
+    and (before + after).bytes.all(byte => byte.is_digit())
 }
 
 fn read_cost(text: Str) -> Cost? { Cost.of(try Amount.read(text)) }

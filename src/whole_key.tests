@@ -230,8 +230,10 @@ test "a failed call among bases doesn't count against its variety" {
 test "a failed call among fragment sizes is a blank, but 0 is a value" {
   table = "variety,M1\nAsh,174/180\nOak,-9/-9\nElm,174/-9\nFir,No Call\nYew,0"
   expect offered(table) == ["0 4", "174/180 4", "another value 3"]
-  expect summary_after(table, "\r{down}\r")[0]
-    == "No available marker can separate these: Ash, Oak, Elm, Fir."
+  lines = summary_after(table, "\r{down}\r")
+  expect lines[0] == "No available marker can separate these: Ash, Oak, Elm, Fir."
+  expect lines.last_items(2)
+    == ["Look-alike: Yew", "Near miss: Yew. It conflicts at M1 (has 0, sample has 174/180)."]
 }
 
 test "one genotype doesn't separate varieties by how it's written" {

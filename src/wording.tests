@@ -43,6 +43,20 @@ test "the summary names each look-alike of a lone match, even one that's ruled o
   expect lines.any(line => line.contains(name))
 }
 
+test "the summary of a tie names a look-alike that's ruled out" {
+  known = table_of("variety,M1,M2,M3\nAsh,,,C\nOak,,,C\nElm,G,G,C\nYew,A,A,T")
+  expect summary_for(known, "M1=A M2=A M3=C") == [
+    "No available marker can separate these: Ash, Oak.",
+    "Result: M1 = A",
+    "Result: M2 = A",
+    "Result: M3 = C",
+    "Match: Ash",
+    "Match: Oak",
+    "Look-alike: Elm",
+    "Near miss: Yew. It conflicts at M3 (has T, sample has C).",
+  ]
+}
+
 test "the summary has each result, even from another lab, and leaves out what's ruled out" {
   known = table_of("v,M1,M2,M3\ncost,1,unavailable,unavailable\nAsh,A,,A\nElm,B,B,B")
   expect summary_for(known, "M1=new M2=new") == [

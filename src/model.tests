@@ -78,11 +78,16 @@ fn Model.blanks_warning(self, variety: Int) -> Text {
   }
 }
 
+fn Model.is_undecided(self) -> Bool {
+  matches = @matches()
+  matches.any(a => matches.any(b => @separators(a, b) > 0))
+}
+
 pub fn Model.headline(self) -> Text {
   matches = @matches()
   first = matches.first()
     else return "No variety matches. A result may be mistaken, or the table incomplete."
-  if matches.any(a => matches.any(b => @separators(a, b) > 0)) {
+  if @is_undecided() {
     return "{matches.size} of {@sheet.lines.size} varieties match."
   }
 
@@ -148,8 +153,10 @@ pub fn Model.summary(self) -> List<Text> {
   lines += @tested().map(at => "Result: {@marker_name(at)} = {@sample_at(at)}")
   lines += @unavailable().map(at => "Unavailable: {@marker_name(at)}")
   lines += @matches().map(at => "Match: {@name(at)}")
-  if @matches() is [lone] {
-    lines += @look_alikes(lone).map(at => "Look-alike: {@name(at)}")
+  if not @is_undecided() {
+    others = @varieties().filter(at => not @matches().has(at))
+    alike = others.filter(other => @matches().any(at => @separators(at, other) == 0))
+    lines += alike.map(at => "Look-alike: {@name(at)}")
   }
 
   lines + @near_misses().map(at => "Near miss: {@name(at)}. {@fit(at)}")

@@ -3,7 +3,7 @@ import ./app { App }
 import ./next_test { Suggestion }
 import ./profile { differences }
 import ./reference { Cost, Marker, Value }
-import ./verdict { look_alikes, separable }
+import ./verdict { are_alike, look_alikes, separable }
 
 // More names than this would crowd out the rest of a line.
 const names_per_line = 4
@@ -134,11 +134,15 @@ pub fn summary(state: App) -> List<Text> {
     }
   }
 
-  claim if state.findings.candidates.matches is [lone] {
-    every at, variety in state.known.varieties {
-      at == lone
-        or separable(state.entered, state.known.varieties[lone], variety)
-        or result.has("Look-alike: {variety.name}")
+  // Unless a marker can still divide the matches, all that one can't be separated from are named.
+  spec matches = state.findings.candidates.matches
+  claim if are_alike(state.known.varieties, state.entered, matches) {
+    every kept in matches {
+      every at, variety in state.known.varieties {
+        matches.has(at)
+          or separable(state.entered, state.known.varieties[kept], variety)
+          or result.has("Look-alike: {variety.name}")
+      }
     }
   }
 

@@ -10,9 +10,6 @@
   alleles. A table that has both `Red` and `red` offers them as two results.
 - **Does the dose of an allele matter?** Here it doesn't, so `A/A/A/G` and `A/G/G/G` are both `A/G`,
   and two potatoes that differ only in dose are called inseparable. Repeats could be kept instead.
-- **Should a tie include look-alikes that the results count against?** Here it doesn't. If Ash and
-  Oak match only through blanks, and Elm conflicts at those markers, the headline ties Ash and Oak.
-  Only their remarks name Elm as inseparable, and the summary doesn't. It would for a lone match.
 
 ## Rules that must always hold
 1. A blank in the reference table never eliminates a variety, in any spelling that README.md lists.
@@ -25,6 +22,8 @@
 6. A marker that's shown as separating two varieties really does, and none that does is left out.
 7. Two spellings that README.md lists for one genotype never separate two varieties, and the order
    of the table's rows never changes how a cell is read.
+8. When the key ends in a tie or a lone match, the summary names every variety that can't be
+   separated from a match.
 
 ## Other rules
 - A cell or a search is read as it looks. Invisible characters are dropped, spaces and line breaks
@@ -51,4 +50,7 @@
 - Long names and values wrap, and only a box's title is cut. Where two varieties are compared, one
   with a name of over 16 columns is headed "This variety" or "Rival".
 - A new sample keeps the tolerance and the unavailable markers.
+- For a tie or a lone match, the summary has one `Look-alike:` line for each variety that isn't a
+  match, and that no available marker separates from at least one match. These follow the `Match:`
+  lines, in the table's order. A near miss keeps its own line too.
 - The summary is printed if there's any result, even after Ctrl-C, which exits with 130.

@@ -65,6 +65,62 @@ pub fn look_alikes(varieties: [Variety], entered: Sample, variety: Size) -> List
   })
 }
 
+// Returns the varieties outside this group that no available marker separates from at least one of
+// its members, in the table's order.
+pub fn look_alikes_of_group(varieties: [Variety], entered: Sample, group: [Size]) -> List<Size> {
+  require every variety in varieties { variety.profile.size == entered.results.size }
+  proved require are_alike(varieties, entered, group)
+
+  claim every other in 0..varieties.size {
+    result.has(other)
+      == (not group.has(other)
+        and any member in group { not separable(entered, varieties[member], varieties[other]) })
+  }
+
+  claim every other in result { other < varieties.size }
+
+  // A tie may have thousands of members, too many to compare at every marker. They agree wherever
+  // they're known, so a variety can only differ from one of them where it differs from this.
+  agreed = List.filled_by(entered.results.size, marker => first_known(varieties, group, marker))
+  available = entered.available()
+  var found = List<Size>()
+  for other, variety in varieties {
+    invariant every at in 0..varieties.size {
+      found.has(at)
+        == (at < other
+          and not group.has(at)
+          and any member in group { not separable(entered, varieties[member], varieties[at]) })
+    }
+
+    if group.has(other) { continue }
+    markers = available.filter(marker => differ(agreed[marker], variety.profile[marker]))
+    prove every member in group {
+      separable(entered, varieties[member], variety) == any marker in markers {
+        differ_at(varieties[member].profile, variety.profile, marker)
+      }
+    }
+
+    if group.any(member => not differ_among(markers, varieties[member], variety)) {
+      found.push(other)
+    }
+  }
+
+  found
+}
+
+fn first_known(varieties: [Variety], group: [Size], marker: Size) -> Value? {
+  require every at in group { at < varieties.size and marker < varieties[at].profile.size }
+
+  claim if result is none {
+    every at in group { varieties[at].profile[marker] is none }
+  } else {
+    any at in group { varieties[at].profile[marker] == result }
+  }
+
+  first = try group.first_where(at => varieties[at].profile[marker] is not none)
+  varieties[first].profile[marker]
+}
+
 // No two of these cases can hold at once, so this says exactly which verdict is due.
 pub spec fn Verdict.is_right_for(
   self,
@@ -117,6 +173,6 @@ fn divides(varieties: [Variety], group: [Size], marker: Size) -> Bool {
     }
   }
 
-  first = group.first_where(at => varieties[at].profile[marker] is not none) else return false
-  group.any(at => differ(varieties[first].profile[marker], varieties[at].profile[marker]))
+  first = first_known(varieties, group, marker) else return false
+  group.any(at => differ(first, varieties[at].profile[marker]))
 }

@@ -3,7 +3,7 @@ import ./app { App }
 import ./next_test { Suggestion }
 import ./profile { differences }
 import ./reference { Cost, Marker, Value }
-import ./verdict { are_alike, look_alikes, separable }
+import ./verdict { are_alike, look_alikes, look_alikes_of_group, separable }
 
 // More names than this would crowd out the rest of a line.
 const names_per_line = 4
@@ -121,7 +121,7 @@ pub fn fit(state: App, variety: Size) -> Text {
 }
 
 // A record of the identification, in lines. It names every match and every near miss, and all that
-// a lone match can't be separated from.
+// a lone match or a tie can't be separated from.
 pub fn summary(state: App) -> List<Text> {
   claim result.first() == headline(state)
   claim every at, variety in state.known.varieties {
@@ -161,22 +161,14 @@ pub fn summary(state: App) -> List<Text> {
   }
 
   for variety in found.matches { lines.push("Match: {state.known.varieties[variety].name}") }
-  lines += look_alike_lines(state)
+  if state.findings.verdict is not :undecided {
+    others = look_alikes_of_group(state.known.varieties, state.entered, found.matches)
+    lines += others.map(at => "Look-alike: {state.known.varieties[at].name}")
+  }
+
   for variety in found.near_misses {
     lines.push("Near miss: {state.known.varieties[variety].name}. {fit(state, variety)}")
   }
 
   lines
-}
-
-// The headline may only count some of them, and they may be ruled out.
-fn look_alike_lines(state: App) -> List<Text> {
-  claim if state.findings.verdict is :unconfirmed(_, others) {
-    every at, variety in state.known.varieties {
-      if others.has(at) { result.has("Look-alike: {variety.name}") }
-    }
-  }
-
-  :unconfirmed(_, others) = state.findings.verdict else return []
-  others.map(at => "Look-alike: {state.known.varieties[at].name}")
 }

@@ -62,6 +62,18 @@ fn large_table(varieties: Size, markers: Size, can_run: fn(Size) -> Bool) -> Tex
   table
 }
 
+// Only the last marker separates one half of the varieties from the other.
+fn two_ties(varieties: Size, markers: Size) -> Text {
+  var table = "variety"
+  for marker in 0..markers { table.add(",M{marker}") }
+  for variety in 0..varieties {
+    last = if variety % 2 == 0 { "AG" } else { "GG" }
+    table.add("\nV{variety}{",AA".repeat(markers - 1)},{last}")
+  }
+
+  table
+}
+
 fn main() {
   identify("variety,M1\nAsh,A\nElm,B\n", [
     ("", "2 of 2 varieties match."),
@@ -74,6 +86,12 @@ fn main() {
     ("\r\r", "Results: 1"),
     ("/V9999\r", "Closest rivals"),
     ("\x1b", "Next test"),
+  ])
+
+  // The summary looks for a large tie's look-alikes, and the program still ends promptly.
+  identify(two_ties(10_000, 300), [
+    ("", "Next test"),
+    ("\r\r", "No available marker can separate these: V0, V2, V4, V6 and 4996 more."),
   ])
 
   // The list keeps up with a key that's held down, whichever of the markers the lab can run.

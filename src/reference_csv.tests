@@ -46,6 +46,17 @@ test "a spreadsheet's export is read" {
   expect parse("\tM1\tM2\nAsh\t\tB\n").varieties[0].profile == [none, 0]
 }
 
+test "bars in markers' names and in genotypes don't divide the cells" {
+  loaded = parse("variety,1001|F|0-12,1002|F|0-7\nAsh,A|G,C|C\nOak,G|A,C|T")
+  expect loaded.markers.map(marker => marker.values) == [["A/G"], ["C", "C/T"]]
+}
+
+test "bars do divide the cells if nothing else does" {
+  expect parse("variety|M1|Height, cm\nAsh|A|90").markers.map(marker => marker.name)
+    == ["M1", "Height, cm"]
+  expect parse("variety|M1\nAsh|A").markers[0].values == ["A"]
+}
+
 test "fragment sizes are in order, both within a genotype and in a marker's values" {
   loaded = parse("variety,M1\nAsh,98/104\nElm,100\nOak,98\nYew,99/98")
   expect loaded.markers[0].values == ["98", "98/99", "98/104", "100"]

@@ -51,6 +51,23 @@ test "bars in markers' names and in genotypes don't divide the cells" {
   expect loaded.markers.map(marker => marker.values) == [["A/G"], ["C", "C/T"]]
 }
 
+type Bars = Int where 0 <= it <= 3
+
+test "any number of bars in a name or a genotype leaves each cell in its column" (
+  first: (Bars, Bars),
+  others: List<(Bars, Bars)>,
+) {
+  separator = each(",", ";", "\t")
+  var names = List<Text>(), cells = List<Text>()
+  for at, (in_name, in_cell) in [first] + others {
+    names.push("M{at}{"|F".repeat(in_name)}")
+    cells.push("98{"|98".repeat(in_cell)}")
+  }
+
+  loaded = parse("variety,{names.join(",")}\nAsh,{cells.join(",")}".replace(",", separator))
+  expect loaded.markers == names.map(name => Marker { name, cost: 1, values: ["98"] })
+}
+
 test "bars do divide the cells if nothing else does" {
   expect parse("variety|M1|Height, cm\nAsh|A|90").markers.map(marker => marker.name)
     == ["M1", "Height, cm"]

@@ -30,6 +30,7 @@
   count as one space, any dash is `-`, and it doesn't matter how an accent was typed.
 - `A/G` conflicts with `A`.
 - A cell's bases are counted as written, so a column with `A/A/G` or `AT/AT` has no bare pairs.
+- Bars may divide a table's cells, but not if commas, semicolons or tabs divide every row alike.
 - A table is refused, with the line and exit code 1, if a name is missing or repeated in any case, a
   row has the wrong number of cells, or a cost is blank, negative or has more than four decimals.
 - The row of costs may be anywhere below the header, and a table with two is refused.

@@ -19,7 +19,7 @@ fn Row.is_costs(self) -> Bool {
 }
 
 pub fn parse(text: Str) -> Reference {
-  separator = csv.guess_separator(text)
+  separator = find_separator(text)
   var rows = read_rows(text, separator) catch e {
     fail BadTable { message: "line {e.line}: {e.kind.message()}" }
   }
@@ -41,6 +41,19 @@ pub fn parse(text: Str) -> Reference {
   if rows.is_empty() { fail BadTable { message: "the table has no varieties" } }
   varieties = read_varieties(edit markers, rows)
   Reference { markers, varieties }
+}
+
+// Bars also divide alleles, so they only divide cells if nothing else divides every row alike.
+fn find_separator(text: Str) -> csv.Separator {
+  guess = csv.guess_separator(text)
+  if guess != '|' { return guess }
+  other = csv.guess_separator(text.replace("|", "/"))
+  rows = read_rows(text, other) catch _ { return guess }
+  if rows.all(row => not row.cells.is_empty() and row.cells.size == rows[0].cells.size) {
+    other
+  } else {
+    guess
+  }
 }
 
 // Leaves out rows of empty cells, which spreadsheets often add at the end.

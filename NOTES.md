@@ -1,15 +1,7 @@
 # Notes
 
 ## Open questions
-- **What makes a marker "available"?** Here every marker is, unless the table or the technician
-  says that the lab can't run it. One that already has a result counts as available.
-- **Does a blank separate two varieties?** Here it doesn't, since nobody knows what is behind it.
-  So A may be inseparable from B, and B from C, while A and C differ. Each variety is therefore
-  reported with its own look-alikes, and not in a group that would also tie A to C.
-- **Does case matter in a marker's value?** Here it does, since `R` and `r` are often different
-  alleles. A table that has both `Red` and `red` offers them as two results.
-- **Does the dose of an allele matter?** Here it doesn't, so `A/A/A/G` and `A/G/G/G` are both `A/G`,
-  and two potatoes that differ only in dose are called inseparable. Repeats could be kept instead.
+None.
 
 ## Rules that must always hold
 1. A blank in the reference table never eliminates a variety, in any spelling that README.md lists.
@@ -26,6 +18,13 @@
    separated from a match.
 
 ## Other rules
+- Every marker is available, unless the table or the technician says that the lab can't run it. One
+  that already has a result counts as available.
+- A blank separates nothing. So A may be inseparable from B, and B from C, while A and C differ.
+  Each variety is reported with its own look-alikes, and not in a group that would also tie A to C.
+- Case matters in a value, since `R` and `r` are often different alleles. A table that has both
+  `Red` and `red` offers them as two results.
+- The dose of an allele doesn't matter, so varieties that differ only in dose are inseparable.
 - A cell or a search is read as it looks. Invisible characters are dropped, spaces and line breaks
   count as one space, any dash is `-`, and it doesn't matter how an accent was typed.
 - `A/G` conflicts with `A`.

@@ -16,6 +16,10 @@ None.
    of the table's rows never changes how a cell is read.
 8. When the key ends in a tie or a lone match, the summary names every variety that can't be
    separated from a match.
+9. A label is never confirmed unless the results themselves tell its variety from every other.
+10. One mistaken result never makes a true label `contradicted`.
+11. A sample's candidates are those that picking its results by hand gives. Neither its label, nor
+    another sample, nor the sheet's order changes them.
 
 ## Other rules
 - Every marker is available, unless the table or the technician says that the lab can't run it. One
@@ -46,11 +50,24 @@ None.
 - The only match isn't named the winner if it outlasted a look-alike just by having a blank.
 - An opened variety's rivals start with its look-alikes. The rest go by fewest conflicts with the
   results, and then by fewest available markers that separate them from it.
-- A sentence names four varieties or markers at most, and counts the rest.
+- A sentence names four varieties or markers at most, and counts the rest. That includes a doubtful
+  label's markers to repeat. The report's lists are whole.
 - Long names and values wrap, and only a box's title is cut. Where two varieties are compared, one
   with a name of over 16 columns is headed "This variety" or "Rival".
-- A new sample keeps the tolerance and the unavailable markers.
+- A new sample keeps the tolerance and the unavailable markers, and has no label.
 - For a tie or a lone match, the summary has one `Look-alike:` line for each variety that isn't a
   match, and that no available marker separates from at least one match. These follow the `Match:`
   lines, in the table's order. A near miss keeps its own line too.
-- The summary is printed if there's any result, even after Ctrl-C, which exits with 130.
+- The summary is printed if there's any result or a sheet, even after Ctrl-C, which exits with 130.
+  A label alone isn't a result.
+- Taking a label back leaves none, even if the sample had another before. In an opened variety, `l`
+  acts on that variety and not on the selected rival, and the label's line is shown there too.
+- Only an empty label means none, so `NA` and `?` are names. One that isn't in the table is spelled
+  as the sheet has it.
+- A sheet may have no markers, and has no row of costs. Its separator needn't be the table's. Only
+  its second column can hold the labels, so a marker that's called `label` has to come later.
+- In a sheet, only two bases are a bare pair, so `98` and `AB` stay whole in any column.
+- A sheet's value that no variety has is spelled as the table's values are, so `TT` may be shown as
+  `T`. Picking a result for that marker replaces it, even if "another value" is picked.
+- The list of samples starts at the one that's open.
+- The report's lines end in LF, and its control characters are replaced, as the summary's are.

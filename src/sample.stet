@@ -1,13 +1,20 @@
 // What the technician has found out about the sample, and which tests she can still run.
 import ./reference { Marker, Value }
 
+// The variety that a sample is said to be: its position in the table, or a name that isn't there.
+pub type Label = listed(Size) | unlisted(Text)
+
 // Both lists have an item for each marker. No trace is kept of the order of entry.
-pub type Sample { pub readonly results: List<Value?>, pub readonly can_run: List<Bool> }
-  where results.size == can_run.size
+pub type Sample {
+  pub readonly results: List<Value?>,
+  pub readonly can_run: List<Bool>,
+  pub readonly label: Label? = none,
+} where results.size == can_run.size
 
 pub fn Sample.new(markers: [Marker]) -> Sample {
   claim result.results.size == markers.size and result.results.all(value => value is none)
   claim every at, marker in markers { result.can_run[at] == (marker.cost is not none) }
+  claim result.label is none
 
   Sample {
     results: List.filled(markers.size, none),
@@ -28,6 +35,12 @@ pub fn Sample.clear_results(edit self) {
   claim @results.all(value => value is none) and @can_run == old @can_run
 
   @results = List.filled(@results.size, none)
+}
+
+pub fn Sample.set_label(edit self, take label: Label?) {
+  claim @label == old label and @results == old @results and @can_run == old @can_run
+
+  @label = label
 }
 
 pub fn Sample.toggle_available(edit self, marker: Size) {

@@ -38,7 +38,7 @@ pub spec fn are_alike(varieties: [Variety], entered: Sample, group: [Size]) -> B
   }
 }
 
-fn differ_among(markers: [Size], a: Variety, b: Variety) -> Bool {
+pub fn differ_among(markers: [Size], a: Variety, b: Variety) -> Bool {
   require a.profile.size == b.profile.size
 
   claim result == any marker in markers { differ_at(a.profile, b.profile, marker) }

@@ -17,6 +17,19 @@ pub fn grove() -> Reference {
   table_of(text)
 }
 
+// Only an unavailable marker separates Elm from Yew, and Fir has two blanks.
+pub const orchard_csv = """
+  variety,M1,M2,M3,M4,M5
+  cost,1,2,1,4,unavailable
+  Ash,AA,174,+,C,A
+  Oak,AG,174,-,C,A
+  Elm,GG,180,-,T,A
+  Yew,GG,180,-,T,G
+  Fir,,186,+,,A
+  """
+
+pub fn orchard() -> Reference { table_of(orchard_csv) }
+
 pub fn table_of(text: Str) -> Reference {
   reference_csv.parse(text) catch e { panic("{e.message}") }
 }

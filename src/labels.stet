@@ -1,6 +1,7 @@
-// Whether the results bear out a sample's label.
-import ./profile { differ_at, differences, distance }
-import ./reference { Value, Variety }
+// Whether the results bear out a sample's label, and which test would settle it.
+import ./next_test { is_better_value }
+import ./profile { differ, differ_at, differences, distance }
+import ./reference { Cost, Reference, Value, Variety }
 import ./sample { Label, Sample }
 import ./verdict { differ_among }
 
@@ -91,4 +92,109 @@ fn unseparated(varieties: [Variety], entered: Sample, variety: Size) -> List<Siz
   everyone.filter(other => {
     other != variety and not differ_among(tested, varieties[variety], varieties[other])
   })
+}
+
+pub data LabelCheck { label: Label, standing: LabelStanding, test_next: List<Size> }
+
+pub spec fn LabelCheck.is_right_for(
+  self,
+  known: Reference,
+  entered: Sample,
+  tolerance: Int,
+) -> Bool {
+  @standing == standing_of(known.varieties, entered.results, tolerance, @label)
+    and match (@label, @standing) {
+      (:listed(at), :possible) => is_best_test(@test_next, known, entered, at)
+      (:listed(at), :doubtful) => known.varieties.get(at) is some(variety)
+        and @test_next == range_list(0, entered.results.size)
+          .filter(marker => differ_at(variety.profile, entered.results, marker))
+      else => @test_next.size == 0
+    }
+}
+
+pub fn check(known: Reference, entered: Sample, tolerance: Size, label: Label) -> LabelCheck {
+  require entered.results.size == known.markers.size
+
+  claim result.label == label and result.is_right_for(known, entered, tolerance)
+
+  standing = weigh(known.varieties, entered, label).standing(tolerance)
+  test_next: List<Size> = match (label, standing) {
+    (:listed(variety), :possible) => best_test(known, entered, variety)
+    (:listed(variety), :doubtful) => differences(known.varieties[variety].profile, entered.results)
+    else => []
+  }
+
+  LabelCheck { label, standing, test_next }
+}
+
+// Counts the varieties that this marker separates from one, and that no tested marker does.
+spec fn gain_at(varieties: [Variety], results: [Value?], at: Int, marker: Int) -> Int {
+  variety = varieties.get(at) else return 0
+  range_list(0, varieties.size).count(other => {
+    not are_told_apart(results, variety, varieties[other])
+      and differ_at(variety.profile, varieties[other].profile, marker)
+  })
+}
+
+// The first marker gains more for its cost, or as much and more in all, or is no later in the
+// table.
+spec fn is_preferred(
+  known: Reference,
+  results: [Value?],
+  at: Int,
+  first: Int,
+  second: Int,
+) -> Bool {
+  ours = gain_at(known.varieties, results, at, first)
+  theirs = gain_at(known.varieties, results, at, second)
+  known.markers.get(first)?.cost is some(our_cost)
+    and known.markers.get(second)?.cost is some(their_cost)
+    and (ours * their_cost.units, ours, -first) >= (theirs * our_cost.units, theirs, -second)
+}
+
+// The marker is untested and can be run, and would separate the variety from one more at least.
+spec fn is_useful(known: Reference, entered: Sample, at: Int, marker: Int) -> Bool {
+  entered.results.get(marker) is some(none)
+    and entered.can_run.get(marker) == true
+    and gain_at(known.varieties, entered.results, at, marker) > 0
+}
+
+spec fn is_best_test(named: [Size], known: Reference, entered: Sample, at: Int) -> Bool {
+  named.size <= 1
+    and (every best in named { is_useful(known, entered, at, best) })
+    and every other in 0..known.markers.size {
+      if is_useful(known, entered, at, other) {
+        named.first() is some(best) and is_preferred(known, entered.results, at, best, other)
+      }
+    }
+}
+
+data Offer { marker: Size, cost: Cost, gain: Size }
+
+fn Offer.beats(self, other: Offer) -> Bool {
+  if is_better_value(other.gain, other.cost, @gain, @cost) { return false }
+  is_better_value(@gain, @cost, other.gain, other.cost) or @gain > other.gain
+}
+
+// Returns one marker, or none if no test would help.
+fn best_test(known: Reference, entered: Sample, variety: Size) -> List<Size> {
+  require entered.results.size == known.markers.size and variety < known.varieties.size
+
+  claim is_best_test(result, known, entered, variety)
+
+  ours = known.varieties[variety].profile
+  others = unseparated(known.varieties, entered, variety)
+  var best: Offer? = none
+  for marker in 0..known.markers.size {
+    if not entered.can_test(marker) { continue }
+    offer = Offer {
+      marker,
+      cost: known.markers[marker].cost else panic("a test that can be run has a cost"),
+      gain: others.count(other => differ(ours[marker], known.varieties[other].profile[marker])),
+    }
+
+    if offer.gain > 0 and (best.map(leader => offer.beats(leader)) else true) { best = offer }
+  }
+
+  if best is some(offer) { [offer.marker] } else { [] }
 }

@@ -1,4 +1,3 @@
-import ./reference { Reference }
 import ./worlds { orchard, sample_of, table_of }
 
 fn label_for(known: Reference, name: Str) -> Label {
@@ -32,4 +31,44 @@ test "a table's only variety has to agree with a result" {
   known = table_of("v,M1,M2\nAsh,A,")
   expect standing_for(known, "Ash", each("", "M2=A")) == :possible
   expect standing_for(known, "Ash", "M1=A") == :confirmed
+}
+
+fn next_for(known: Reference, name: Str, results: Str, unavailable: [Size] = []) -> List<Text> {
+  var entered = sample_of(known, results)
+  for marker in unavailable { entered.toggle_available(marker) }
+  check(known, entered, 2, label_for(known, name)).test_next.map(at => known.markers[at].name)
+}
+
+test "a possible label gets the test that separates it from the most varieties for its cost" {
+  expect next_for(orchard(), "Ash", "") == ["M1"]
+  expect next_for(orchard(), "Fir", "") == ["M3"]
+  expect next_for(orchard(), "Ash", "M3=+") == ["M2"]
+}
+
+test "a variety that's ruled out still counts, until a result separates it from the label's" {
+  known = table_of("v,M1,M2,M3,M4\nAsh,,,,C\nOak,G,G,G,T")
+  expect next_for(known, "Ash", "M1=A M2=A M3=A") == ["M4"]
+}
+
+test "no test is named if none that's left would separate any" {
+  expect next_for(orchard(), "Ash", "M3=+", unavailable: [1]) == []
+  expect next_for(orchard(), "Elm", "M2=180") == []
+}
+
+test "a free test comes first, then more varieties between equals, then the table's order" {
+  (costs, best) = each(
+    ("0,0,1,1", "M2"),
+    ("0,1,0,0", "M3"),
+    ("0,1,2,2", "M3"),
+    ("0,1,2,1.9999", "M4"),
+    ("0,0.9999,2,2", "M2"),
+    ("0,0,0,0", "M3"),
+  )
+  known = table_of("v,M1,M2,M3,M4\ncost,{costs}\nAsh,A,A,A,A\nOak,A,G,G,G\nElm,A,A,G,G")
+  expect next_for(known, "Ash", "") == [Text(best)]
+}
+
+test "a doubtful label gets its conflicts to repeat, and a settled one gets nothing" {
+  expect next_for(orchard(), "Ash", "M3=- M2=174 M1=A/G", unavailable: [0]) == ["M1", "M3"]
+  expect next_for(orchard(), each("Ash", "Elm", "Pine"), "M1=A M2=174 M3=+") == []
 }

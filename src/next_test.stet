@@ -127,7 +127,7 @@ proof fn value_is_ordered(a: Suggestion, b: Suggestion, c: Suggestion) {
 }
 
 // Compares gain / cost exactly. A free test is the best there is, unless it gains nothing.
-fn is_better_value(gain: Size, cost: Cost, other_gain: Size, other_cost: Cost) -> Bool {
+pub fn is_better_value(gain: Size, cost: Cost, other_gain: Size, other_cost: Cost) -> Bool {
   if other_gain == 0 { return gain > 0 }
   i128(gain) * i128(other_cost.units) > i128(other_gain) * i128(cost.units)
 }

@@ -2,6 +2,7 @@
 part proofs/rules
 
 import ./candidates { Candidates }
+import ./labels { LabelCheck }
 import ./next_test { Suggestion, is_ranking, pairs_at, survivors_of }
 import ./reference { Reference, Value }
 import ./sample { Sample }
@@ -12,6 +13,7 @@ pub data Findings {
   verdict: Verdict,
   survivor_count: Size,
   suggestions: List<Suggestion>,
+  label_check: LabelCheck?,
 }
 
 spec fn Findings.are_right_for(self, known: Reference, entered: Sample, tolerance: Int) -> Bool {
@@ -19,6 +21,8 @@ spec fn Findings.are_right_for(self, known: Reference, entered: Sample, toleranc
     and @verdict.is_right_for(known.varieties, entered, @candidates.matches)
     and @survivor_count == survivors_of(@candidates).size
     and is_ranking(@suggestions, known, entered, @candidates)
+    and @label_check?.label == entered.label
+    and if @label_check is some(checked) { checked.is_right_for(known, entered, tolerance) }
 }
 
 fn analyze(known: Reference, entered: Sample, tolerance: Size) -> Findings {
@@ -29,6 +33,7 @@ fn analyze(known: Reference, entered: Sample, tolerance: Size) -> Findings {
     verdict: verdict.decide(known.varieties, entered, found.matches),
     survivor_count: next_test.survivors_and_rest(found).0.size,
     suggestions: next_test.rank(known, entered, found),
+    label_check: entered.label.map(label => labels.check(known, entered, tolerance, label)),
     candidates: found,
   }
 }
@@ -54,7 +59,7 @@ const usual_tolerance = 1
 
 pub fn App.new(take known: Reference) -> App {
   claim result.known.value == old known and result.tolerance == 1
-  claim result.entered.results.all(value => value is none)
+  claim result.entered.results.all(value => value is none) and result.entered.label is none
   claim every at, marker in (old known).markers {
     result.entered.can_run[at] == (marker.cost is not none)
   }
@@ -66,7 +71,7 @@ pub fn App.new(take known: Reference) -> App {
 
 pub fn App.record(edit self, marker: Size, value: Value?) {
   claim @entered.results == (old @entered.results).with_item_at(marker, value)
-  claim @entered.can_run == old @entered.can_run
+  claim @entered.can_run == old @entered.can_run and @entered.label == old @entered.label
   claim @known.value == old @known.value and @tolerance == old @tolerance
 
   @entered.record(marker, value)
@@ -79,11 +84,26 @@ pub fn App.toggle_available(edit self, marker: Size) {
     marker,
     @known.markers[marker].cost is not none and not (old @entered.can_run)[marker],
   )
-  claim @entered.results == old @entered.results
+  claim @entered.results == old @entered.results and @entered.label == old @entered.label
   claim @known.value == old @known.value and @tolerance == old @tolerance
 
   if @known.markers[marker].cost is none { return }
   @entered.toggle_available(marker)
+  @findings = Frozen.of(analyze(@known.value, @entered, @tolerance))
+}
+
+// Makes this variety the label, or leaves none if it already is.
+pub fn App.toggle_label(edit self, variety: Size) {
+  claim if old @entered.label == :listed(variety) {
+    @entered.label is none
+  } else {
+    @entered.label == :listed(variety)
+  }
+
+  claim @entered.results == old @entered.results and @entered.can_run == old @entered.can_run
+  claim @known.value == old @known.value and @tolerance == old @tolerance
+
+  @entered.set_label(if @entered.label == :listed(variety) { none } else { :listed(variety) })
   @findings = Frozen.of(analyze(@known.value, @entered, @tolerance))
 }
 
@@ -99,10 +119,11 @@ pub fn App.set_tolerance(edit self, tolerance: Int) {
 
 // The tolerance and the available markers belong to the lab, so they stay.
 pub fn App.start_new_sample(edit self) {
-  claim @entered.results.all(value => value is none)
+  claim @entered.results.all(value => value is none) and @entered.label is none
   claim @entered.can_run == old @entered.can_run
   claim @known.value == old @known.value and @tolerance == old @tolerance
 
   @entered.clear_results()
+  @entered.set_label(none)
   @findings = Frozen.of(analyze(@known.value, @entered, @tolerance))
 }

@@ -3,6 +3,7 @@ import unicode
 import extra/term_ui as ui
 import extra/tui { Style }
 import ./app { App }
+import ./label_view
 import ./look
 import ./profile { differences }
 import ./rivals { Rival }
@@ -22,17 +23,19 @@ pub fn Comparison.new(state: App, variety: Size) -> Comparison {
 }
 
 // Returns false once it has been closed.
-pub fn Comparison.show(edit self, state: App) -> Bool {
+pub fn Comparison.show(edit self, edit state: App) -> Bool {
   var is_open = true
   title = state.known.varieties[@variety].name
   ui.dialog("comparison", title, width: :fill, height: :fill, () => {
     ui.text(wording.fit(state, @variety))
+    label_view.line(state)
     ui.panel("Closest rivals", () => @rival_list(state))
     if @closest.value.get(@rival_row)?.variety is some(rival) {
       name = state.known.varieties[rival].name
       ui.panel("What separates it from {name}", height: :fill, () => @marker_list(state, rival))
     }
 
+    label_view.key(edit state, @variety)
     if ui.is_pressed(:escape, help: "back") or ui.is_pressed(:char('q')) { is_open = false }
     ui.key_help()
   })

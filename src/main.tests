@@ -27,7 +27,7 @@ test "q quits, and the terminal is put back" {
 
 test "without a result, there's no summary" {
   run_as_written()
-  Stdin.after(1s, each("q", "\r\r\tdq"))
+  Stdin.after(1s, each("q", "\r\r\tdq", "\t\tlq"))
   expect main() == 0 and not Stdout.out.contains("Match: ")
 }
 

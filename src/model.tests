@@ -4,7 +4,13 @@ import ./sheets { Sheet }
 
 const unlisted = "another value"
 
-pub data Model { sheet: Sheet, results: List<Text?>, can_run: List<Bool>, tolerance: Int = 1 }
+pub data Model {
+  sheet: Sheet,
+  results: List<Text?>,
+  can_run: List<Bool>,
+  tolerance: Int = 1,
+  label: Text? = none,
+}
 
 pub fn Model.new(take sheet: Sheet) -> Model {
   Model {
@@ -149,7 +155,7 @@ pub fn Model.fit(self, variety: Int) -> Text {
 }
 
 pub fn Model.summary(self) -> List<Text> {
-  var lines: List<Text> = [@headline()]
+  var lines: List<Text> = [@headline()] + @label_lines()
   lines += @tested().map(at => "Result: {@marker_name(at)} = {@sample_at(at)}")
   lines += @unavailable().map(at => "Unavailable: {@marker_name(at)}")
   lines += @matches().map(at => "Match: {@name(at)}")
@@ -226,6 +232,44 @@ pub fn Model.test_rows(self) -> List<Text> {
 
     "{@marker_name(at)} {@price(at)} {benefit}"
   })
+}
+
+// The label.
+
+fn Model.labeled(self) -> Int? { @varieties().find_where(at => @name(at) == @label) }
+
+fn Model.unseparated(self, variety: Int) -> List<Int> {
+  others = @varieties().filter(at => at != variety)
+  others.filter(other => not @tested().any(marker => @tells_apart(marker, variety, other)))
+}
+
+fn Model.label_standing(self) -> Text {
+  variety = @labeled() else return "not in table"
+  if @near_misses().has(variety) { return "doubtful" }
+  if not @matches().has(variety) { return "contradicted" }
+  agrees = @tested().any(at => @cells(variety)[at] == @results[at])
+  if agrees and @unseparated(variety).is_empty() { "confirmed" } else { "possible" }
+}
+
+fn Model.test_next(self) -> List<Text> {
+  variety = @labeled() else return []
+  if @label_standing() == "doubtful" { return @conflicts(variety).map(at => @marker_name(at)) }
+  if @label_standing() != "possible" { return [] }
+  gains =
+    @markers().map(at => @unseparated(variety).count(other => @tells_apart(at, variety, other)))
+  useful = @markers().filter(at => @can_run[at] and @results[at] is none and gains[at] > 0)
+  ranked = useful.sorted_by(at => (-@worth(at, gains[at]), -gains[at], at))
+  ranked.first_items(1).map(at => @marker_name(at))
+}
+
+pub fn Model.label_lines(self) -> List<Text> {
+  name = @label else return []
+  advice = if @test_next().is_empty() { "" } else { " Test next: {sentence(@test_next())}." }
+  ["Label {name}: {@label_standing()}.{advice}"]
+}
+
+pub fn Model.toggle_label(edit self, variety: Int) {
+  @label = if @label == @name(variety) { none } else { @name(variety) }
 }
 
 // The dialogs.

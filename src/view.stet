@@ -4,6 +4,7 @@ import extra/tui { Color, Run, Style }
 import ./app { App }
 import ./comparison { Comparison }
 import ./finder { Finder }
+import ./label_view
 import ./look
 import ./picker { Picker }
 import ./verdict { Verdict }
@@ -35,7 +36,11 @@ table verdict_color(verdict: Verdict) -> Color {
 
 pub fn show(edit screen: Screen) {
   style = Style { color: verdict_color(screen.app.findings.verdict), bold: true }
-  ui.column(padding: (1, 0), () => ui.text(wording.headline(screen.app), style: style))
+  ui.column(padding: (1, 0), () => {
+    ui.text(wording.headline(screen.app), style: style)
+    label_view.line(screen.app)
+  })
+
   ui.row(height: :weighted(3), () => {
     tests_panel(edit screen)
     results_panel(edit screen)
@@ -73,7 +78,7 @@ fn show_dialog(edit screen: Screen) {
   match edit screen.dialog {
     :closed => {}
     :confirming_new_sample => new_sample_dialog(edit screen)
-    :comparing(opened) => if not opened.show(screen.app) { screen.dialog = :closed }
+    :comparing(opened) => if not opened.show(edit screen.app) { screen.dialog = :closed }
     :finding(search) => match search.show(screen.app.known.value) {
       :open => {}
       :canceled => screen.dialog = :closed
@@ -89,7 +94,8 @@ fn show_dialog(edit screen: Screen) {
 }
 
 fn new_sample_dialog(edit screen: Screen) {
-  ui.dialog("new sample", "Clear every result?", () => {
+  also = if screen.app.entered.label is none { "" } else { ", and the label" }
+  ui.dialog("new sample", "Clear every result{also}?", () => {
     if ui.is_pressed(:char('y'), help: "clear") {
       screen.app.start_new_sample()
       screen = Screen(screen.app)
@@ -200,9 +206,12 @@ fn candidates_panel(edit screen: Screen) {
       screen.candidate_row,
       (row, column) => candidate_cell(state, row, column),
     )
+    (variety, _) = found.at_row(screen.candidate_row)
     if ui.is_pressed(:enter, help: "open") {
-      screen.dialog = :comparing(Comparison(state, found.at_row(screen.candidate_row).0))
+      screen.dialog = :comparing(Comparison(state, variety))
     }
+
+    label_view.key(edit screen.app, variety)
   })
 }
 

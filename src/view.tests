@@ -1,6 +1,6 @@
 // A Session runs the view with no terminal.
 import ./reference { Reference, Value }
-import ./worlds { World, grove, table_of }
+import ./worlds { World, grove, orchard, table_of }
 
 const down = "\x1b[B"
 const home = "\x1b[H"
@@ -200,6 +200,26 @@ test "a name is found whether it's typed as it looks, or as the table has it" {
 
 test "a search that finds nothing does nothing" {
   expect screen_after("/quince\r{escape}") == screen_after("")
+}
+
+test "l makes a selected or opened variety the label, and leaves the ranked tests as they are" {
+  shown = screen_after("\t\tl", orchard()).lines().map(line => Text(line))
+  expect shown[1] == "Label Ash: possible. Test next: M1." and shown[4].starts_with("│M3 ")
+  for after in ["", escape] {
+    expect screen_after("\t\tl/fir\rl{after}", orchard())
+      .contains("Label Fir: possible. Test next: M3.")
+    expect not screen_after("\t\tl/fir\rll{after}", orchard()).contains("Label ")
+  }
+}
+
+test "l works in both lists of an opened variety, and never labels its rival" {
+  expect screen_after("/fir\r{each(down, "\t")}l", orchard()).contains("Label Fir:")
+}
+
+test "taking a label back, or starting a new sample, leaves no trace of it" {
+  expect screen_after("\t\tll") == screen_after("\t\t")
+  expect screen_after("\t\tln").contains("Clear every result, and the label?")
+  expect screen_after("\t\tlny") == screen_after("")
 }
 
 // Each of its 30 varieties has its own value at each of its 30 markers.

@@ -19,7 +19,7 @@ data Terminal { screen: Screen, session: ui.Session, lines: List<Text> = [] }
 fn Terminal.new(table: Str) -> Terminal {
   var terminal = Terminal {
     screen: Screen(App(table_of(table))),
-    session: ui.Session.new((260, 32)),
+    session: ui.Session.new((260, 36)),
   }
 
   terminal.press("")
@@ -40,6 +40,12 @@ fn Terminal.select(edit self, list: Str, row: Int) {
 
   expect @session.focused_name() == list
   @press(home + down.repeat(row))
+}
+
+// Returns the lines above the first box.
+fn Terminal.top_lines(self) -> List<Text> {
+  end = @lines.find_where(line => line.starts_with("╭")) else panic("there's no box")
+  @lines[..end].map(line => Text(line.trim()))
 }
 
 // Returns the rows in the box with this title, with each run of spaces made into
@@ -67,7 +73,7 @@ fn Terminal.rows_under(self, corner: Str) -> List<Text> {
 }
 
 fn check_main_screen(terminal: Terminal, model: Model) {
-  expect terminal.lines[0].trim() == model.headline()
+  expect terminal.top_lines() == [model.headline()] + model.label_lines()
   expect terminal.rows("Next test, best first")[1..] == model.test_rows()
   expect terminal.rows("Results: {model.tested().size}")[1..] == model.result_rows()
   expect terminal.rows(model.candidates_title())[1..] == model.candidate_rows()
@@ -87,7 +93,9 @@ fn pick_result(edit terminal: Terminal, edit model: Model, edit rng: Rng, marker
 
 // Goes through the rivals of the variety that has just been opened, and then closes it.
 fn check_comparison(edit terminal: Terminal, model: Model, opened: Int) {
-  expect terminal.rows(model.name(opened))[0] == model.fit(opened)
+  top = [model.fit(opened)] + model.label_lines()
+  expect terminal.rows(model.name(opened))[..top.size] == top
+  expect terminal.rows(model.name(opened))[top.size].starts_with("╭ Closest rivals")
   expect terminal.rows("Closest rivals")[1..] == model.rival_rows(opened)
   for rival in model.rivals(opened) {
     expect terminal.rows("What separates it from {model.name(rival)}")
@@ -106,7 +114,17 @@ fn select_any(edit terminal: Terminal, edit rng: Rng, list: Str, items: [Int]) -
   items[row]
 }
 
-type Action = enter | find | change | delete | toggle | open | loosen | tighten | start_again
+type Action =
+  | enter
+  | find
+  | change
+  | delete
+  | toggle
+  | open
+  | label
+  | loosen
+  | tighten
+  | start_again
 
 // Entering is the commonest, so that samples get far enough to have a verdict.
 const actions: List<Action> = [:enter, :enter, :enter, :enter, :enter, :enter] + Action.all
@@ -139,7 +157,17 @@ fn act(edit terminal: Terminal, edit model: Model, edit rng: Rng) {
     :open => if select_any(edit terminal, edit rng, "candidates", model.candidates())
         is some(variety) {
       terminal.press("\r")
+      if rng.below(2) == 0 {
+        terminal.press("l")
+        model.toggle_label(variety)
+      }
+
       check_comparison(edit terminal, model, variety)
+    }
+    :label => if select_any(edit terminal, edit rng, "candidates", model.candidates())
+        is some(variety) {
+      terminal.press("l")
+      model.toggle_label(variety)
     }
     :loosen => {
       terminal.press("+")
@@ -151,7 +179,7 @@ fn act(edit terminal: Terminal, edit model: Model, edit rng: Rng) {
     }
     :start_again => {
       terminal.press("ny")
-      model.results = model.results.map(_ => none)
+      (model.results, model.label) = (model.results.map(_ => none), none)
     }
   }
 }

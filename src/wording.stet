@@ -1,8 +1,10 @@
 // The findings, in the technician's words.
 import ./app { App }
+import ./labels { LabelCheck }
 import ./next_test { Suggestion }
 import ./profile { differences }
 import ./reference { Cost, Marker, Value }
+import ./sample { Label }
 import ./verdict { are_alike, look_alikes, look_alikes_of_group, separable }
 
 // More names than this would crowd out the rest of a line.
@@ -45,6 +47,19 @@ pub fn headline(state: App) -> Text {
     :only(variety) => "Only {some_names(state, [variety])} matches.{doubts(state, variety)}"
     :no_match => "No variety matches. A result may be mistaken, or the table incomplete."
   }
+}
+
+pub fn label_name(state: App, label: Label) -> Text {
+  match label {
+    :listed(variety) => state.known.varieties[variety].name
+    :unlisted(name) => name
+  }
+}
+
+pub fn label_line(state: App, checked: LabelCheck) -> Text {
+  standing = "Label {label_name(state, checked.label)}: {checked.standing.words}."
+  if checked.test_next.is_empty() { return standing }
+  "{standing} Test next: {short_list(checked.test_next, at => state.known.markers[at].name)}."
 }
 
 fn blanks_warning(state: App, variety: Size) -> Text {
@@ -124,6 +139,10 @@ pub fn fit(state: App, variety: Size) -> Text {
 // a lone match or a tie can't be separated from.
 pub fn summary(state: App) -> List<Text> {
   claim result.first() == headline(state)
+  claim if state.findings.label_check is some(checked) {
+    result.get(1) == label_line(state, checked)
+  }
+
   claim every at, variety in state.known.varieties {
     if state.findings.candidates.matches.has(at) { result.has("Match: {variety.name}") }
   }
@@ -152,6 +171,7 @@ pub fn summary(state: App) -> List<Text> {
 
   found = state.findings.candidates
   var lines: List<Text> = [headline(state)]
+  if state.findings.label_check is some(checked) { lines.push(label_line(state, checked)) }
   for at in state.entered.tested() {
     lines.push("Result: {state.known.markers[at].name} = {sample_at(state, at)}")
   }

@@ -1,93 +1,37 @@
 // Reads a reference table from CSV. README.md describes the layout.
-import csv
 import unicode
+import ./csv_rows { BadTable, Row }
 import ./genotype
 import ./reference { Amount, Cost, Marker, Reference, Value, Variety }
-import ./visible { as_seen }
-
-pub data BadTable { message: Text }
-
-data Row { line: Size, name: Text, cells: List<Text> }
-
-fn Row.problem(self, reason: Str) -> BadTable { BadTable { message: "line {@line}: {reason}" } }
 
 // Only the first word counts, so "Cost per test" has the costs, and "Costa" is a variety.
-fn Row.is_costs(self) -> Bool {
+fn is_costs(row: Row) -> Bool {
   (word, _) =
-    unicode.split_prefix_where(@name, char => unicode.is_letter(char) or unicode.is_digit(char))
+    unicode.split_prefix_where(row.name, char => unicode.is_letter(char) or unicode.is_digit(char))
   unicode.name_key(word) is "cost" | "costs"
 }
 
 pub fn parse(text: Str) -> Reference {
-  separator = find_separator(text)
-  var rows = read_rows(text, separator) catch e {
-    fail BadTable { message: "line {e.line}: {e.kind.message()}" }
-  }
-
+  separator = csv_rows.find_separator(text)
+  var rows = csv_rows.read(text, separator)
   if rows.is_empty() { fail BadTable { message: "the table is empty" } }
   header = rows.remove(0)
-  check_header(header)
-  check_rows(rows, header.cells.size)
+  if header.cells.is_empty() { fail header.problem("the header names no markers") }
+  csv_rows.check_header(header)
+  csv_rows.check_rows(rows, header.cells.size, "variety")
 
   var markers = header.cells.map(name => Marker { name, cost: 1, values: [] })
-  if rows.find_where(row => row.is_costs()) is some(at) {
+  if rows.find_where(row => is_costs(row)) is some(at) {
     read_costs(edit markers, rows.remove(at), has_decimal_comma: separator == ';')
   }
 
-  if rows.first_where(row => row.is_costs()) is some(second) {
+  if rows.first_where(row => is_costs(row)) is some(second) {
     fail second.problem("the costs are given twice")
   }
 
   if rows.is_empty() { fail BadTable { message: "the table has no varieties" } }
   varieties = read_varieties(edit markers, rows)
   Reference { markers, varieties }
-}
-
-// Bars also divide alleles, so they only divide cells if nothing else divides every row alike.
-fn find_separator(text: Str) -> csv.Separator {
-  guess = csv.guess_separator(text)
-  if guess != '|' { return guess }
-  other = csv.guess_separator(text.replace("|", "/"))
-  rows = read_rows(text, other) catch _ { return guess }
-  if rows.all(row => not row.cells.is_empty() and row.cells.size == rows[0].cells.size) {
-    other
-  } else {
-    guess
-  }
-}
-
-// Leaves out rows of empty cells, which spreadsheets often add at the end.
-fn read_rows(text: Str, separator: csv.Separator) -> List<Row> {
-  var reader = csv.reader(text, separator), rows = List<Row>()
-  while reader.next() {
-    var cells = reader.row.map(cell => as_seen(cell))
-    if cells.all(cell => cell.is_empty()) { continue }
-    name = cells.remove(0)
-    rows.push(Row { line: reader.line, name, cells })
-  }
-
-  rows
-}
-
-fn check_header(header: Row) {
-  if header.cells.is_empty() { fail header.problem("the header names no markers") }
-  var seen = Set<Text>()
-  for at, name in header.cells {
-    if name.is_empty() { fail header.problem("column {at + 2} has no marker name") }
-    if not seen.add(unicode.name_key(name)) { fail header.problem("{name} is listed twice") }
-  }
-}
-
-// A short row is refused and not padded with blanks, since its cells may have slipped a column.
-fn check_rows(rows: [Row], marker_count: Size) {
-  var seen = Set<Text>()
-  for row in rows {
-    if row.name.is_empty() { fail row.problem("the variety has no name") }
-    if not seen.add(unicode.name_key(row.name)) { fail row.problem("{row.name} is listed twice") }
-    if row.cells.size != marker_count {
-      fail row.problem("expected {marker_count + 1} cells, but found {row.cells.size + 1}")
-    }
-  }
 }
 
 fn read_costs(edit markers: List<Marker>, row: Row, has_decimal_comma: Bool) {

@@ -1,0 +1,59 @@
+// Reads CSV that has a header, and a name at the start of each row.
+import csv
+import unicode
+import ./visible { as_seen }
+
+pub data BadTable { message: Text }
+
+pub data Row { line: Size, name: Text, cells: List<Text> }
+
+pub fn Row.problem(self, reason: Str) -> BadTable { BadTable { message: "line {@line}: {reason}" } }
+
+// Bars also divide alleles, so they only divide cells if nothing else divides every row alike.
+pub fn find_separator(text: Str) -> csv.Separator {
+  guess = csv.guess_separator(text)
+  if guess != '|' { return guess }
+  other = csv.guess_separator(text.replace("|", "/"))
+  rows = read(text, other) catch _ { return guess }
+  if rows.all(row => not row.cells.is_empty() and row.cells.size == rows[0].cells.size) {
+    other
+  } else {
+    guess
+  }
+}
+
+// Leaves out rows of empty cells, which spreadsheets often add at the end.
+pub fn read(text: Str, separator: csv.Separator) -> List<Row> {
+  var reader = csv.reader(text, separator), rows = List<Row>()
+  loop {
+    has_row = reader.next() catch e {
+      fail BadTable { message: "line {e.line}: {e.kind.message()}" }
+    }
+
+    if not has_row { return rows }
+    var cells = reader.row.map(cell => as_seen(cell))
+    if cells.all(cell => cell.is_empty()) { continue }
+    name = cells.remove(0)
+    rows.push(Row { line: reader.line, name, cells })
+  }
+}
+
+pub fn check_header(header: Row) {
+  var seen = Set<Text>()
+  for at, name in header.cells {
+    if name.is_empty() { fail header.problem("column {at + 2} has no marker name") }
+    if not seen.add(unicode.name_key(name)) { fail header.problem("{name} is listed twice") }
+  }
+}
+
+// A short row is refused and not padded with blanks, since its cells may have slipped a column.
+pub fn check_rows(rows: [Row], cell_count: Size, noun: Str) {
+  var seen = Set<Text>()
+  for row in rows {
+    if row.name.is_empty() { fail row.problem("the {noun} has no name") }
+    if not seen.add(unicode.name_key(row.name)) { fail row.problem("{row.name} is listed twice") }
+    if row.cells.size != cell_count {
+      fail row.problem("expected {cell_count + 1} cells, but found {row.cells.size + 1}")
+    }
+  }
+}

@@ -1,4 +1,4 @@
-// How a cell of the reference table is spelled.
+// How a cell of the reference table, or of a sheet of samples, is spelled.
 import unicode
 
 // What spreadsheets and genotyping programs write where they have no data.
@@ -33,14 +33,18 @@ fn allele_order(allele: Str) -> (Int, Str) { (allele.to_int() else Int.max_value
 // A key that sorts genotypes by their first allele, and then by their next.
 pub fn order(genotype: Str) -> List<(Int, Str)> { genotype.split('/').map(allele_order) }
 
-// What a column's cells show about how its marker is scored.
-data Scoring { has_plus: Bool, has_bases: Bool }
+// What the cells of a column in the table show about how its marker is scored.
+pub data Scoring { has_plus: Bool = false, has_bases: Bool = false, is_in_pairs: Bool = false }
 
-fn Scoring.new(cells: [Text]) -> Scoring {
-  Scoring {
+// AG is two alleles, unless a longer or a different value in the column shows that it may be one.
+pub fn Scoring.new(cells: [Text]) -> Scoring {
+  blanks = Scoring {
     has_plus: cells.any(cell => cell.has('+') and alleles_of(cell).has("+")),
     has_bases: cells.any(cell => alleles_of(cell).all(is_bases)),
   }
+
+  is_in_pairs = cells.all(cell => known_alleles(cell, blanks).map(is_one_or_two_bases) else true)
+  Scoring { ..blanks, is_in_pairs }
 }
 
 // A dash is a result where the marker is scored as + and -, and so is N where it isn't in bases.
@@ -58,18 +62,24 @@ fn known_alleles(cell: Str, scoring: Scoring) -> List<Str>? {
 
 // Returns one spelling for all the ways to write a genotype.
 fn normalize(take alleles: List<Str>, is_in_pairs: Bool) -> Text {
-  if is_in_pairs and alleles is [pair] and pair.size == 2 { alleles = [pair[..1], pair[1..]] }
+  if is_in_pairs and alleles is [pair] and pair.size == 2 and is_bases(pair) {
+    alleles = [pair[..1], pair[1..]]
+  }
+
   alleles.sort_by(allele => allele_order(allele))
   alleles.dedup()
   alleles.join("/")
 }
 
-// Reads one marker's cells. AG is two alleles, unless a longer or a different value in the column
-// shows that it may be one.
-pub fn read_column(cells: [Text]) -> List<Text?> {
+// Returns a cell's value, or none for a blank. The cell needn't be one of the column's own.
+pub fn Scoring.read(self, cell: Str) -> Text? {
+  known_alleles(cell, self).map(alleles => normalize(alleles, @is_in_pairs))
+}
+
+// For the tests, which read a whole column at once.
+fn read_column(cells: [Text]) -> List<Text?> {
   scoring = Scoring(cells)
-  is_in_pairs = cells.all(cell => known_alleles(cell, scoring).map(is_one_or_two_bases) else true)
-  cells.map(cell => known_alleles(cell, scoring).map(alleles => normalize(alleles, is_in_pairs)))
+  cells.map(cell => scoring.read(cell))
 }
 
 test "the order and the repeats of alleles don't matter, but their case does" {

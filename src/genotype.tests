@@ -38,3 +38,11 @@ test "the order of the rows never changes how a cell is read" (choices: List<u8>
   in_order = read_column(cells)
   expect read_column(rows.map(at => cells[at])) == rows.map(at => in_order[at])
 }
+
+test "a cell from elsewhere is read by the column's rules, and doesn't change them" {
+  cells = ["GA", "TT", "R", "98", "é", "AB", "NN", "-", "+"]
+  expect cells.map(cell => Scoring(["AA", "AG"]).read(cell))
+    == ["A/G", "T", "R", "98", "é", "AB", none, none, "+"]
+  expect cells.map(cell => Scoring(["+", "-"]).read(cell))
+    == ["GA", "TT", "R", "98", "é", "AB", "NN", "-", "+"]
+}

@@ -1,7 +1,7 @@
 // Reads a reference table from CSV. README.md describes the layout.
 import unicode
 import ./csv_rows { BadTable, Row }
-import ./genotype
+import ./genotype { Scoring }
 import ./reference { Amount, Cost, Marker, Reference, Value, Variety }
 
 // Only the first word counts, so "Cost per test" has the costs, and "Costa" is a variety.
@@ -67,13 +67,16 @@ fn may_be_thousands(cost: Str) -> Bool {
 
 fn read_cost(text: Str) -> Cost? { Cost.of(try Amount.read(text)) }
 
-// Also gives each marker the values that its column has.
+// Also gives each marker the values that its column has, and how they're scored.
 fn read_varieties(edit markers: List<Marker>, rows: [Row]) -> List<Variety> {
   var varieties = rows.map(row => Variety { name: row.name, profile: [] })
   for column in 0..markers.size {
-    (values, cells) = number_values(genotype.read_column(rows.map(row => row.cells[column])))
+    written = rows.map(row => row.cells[column])
+    scoring = Scoring(written)
+    (values, cells) = number_values(written.map(cell => scoring.read(cell)))
     for at, cell in cells { varieties[at].profile.push(cell) }
     markers[column].values = values
+    markers[column].scoring = scoring
   }
 
   varieties

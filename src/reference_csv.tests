@@ -1,6 +1,8 @@
 import random
 import ./sheets { draw_sheet }
 
+const base_pairs = Scoring { has_bases: true, is_in_pairs: true }
+
 fn refusal(text: Str) -> Text {
   _ = parse(text) catch e { return e.message }
   "accepted"
@@ -10,7 +12,7 @@ test "a table has markers, costs, varieties and blanks" {
   loaded = parse("variety,M1,M2\ncost,2.5,Unavailable\nAsh,104,G/A\nBirch,98,\n")
   expect loaded.markers == [
     Marker { name: "M1", cost: 2.5, values: ["98", "104"] },
-    Marker { name: "M2", cost: none, values: ["A/G"] },
+    Marker { name: "M2", cost: none, values: ["A/G"], scoring: base_pairs },
   ]
   expect loaded.varieties
     == [Variety { name: "Ash", profile: [1, 0] }, Variety { name: "Birch", profile: [0, none] }]
@@ -41,7 +43,7 @@ test "a row has the costs exactly if its name's first word is cost or costs" (en
 
 test "a spreadsheet's export is read" {
   loaded = parse("\u{feff}Sorte;M1;M2\r\ncost;1,25;3\r\n\"Ash; late\"; A ;B\r\n;;\r\n")
-  expect loaded.markers[0] == Marker { name: "M1", cost: 1.25, values: ["A"] }
+  expect loaded.markers[0] == Marker { name: "M1", cost: 1.25, values: ["A"], scoring: base_pairs }
   expect loaded.varieties == [Variety { name: "Ash; late", profile: [0, 0] }]
   expect parse("\tM1\tM2\nAsh\t\tB\n").varieties[0].profile == [none, 0]
 }

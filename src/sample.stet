@@ -4,12 +4,15 @@ import ./reference { Marker, Value }
 // The variety that a sample is said to be: its position in the table, or a name that isn't there.
 pub type Label = listed(Size) | unlisted(Text)
 
-// Both lists have an item for each marker. No trace is kept of the order of entry.
+// Each list has an item for each marker. No trace is kept of the order of entry.
 pub type Sample {
   pub readonly results: List<Value?>,
+  pub readonly unlisted: List<Text?>,  // how a sheet spelled a result that no variety has
   pub readonly can_run: List<Bool>,
   pub readonly label: Label? = none,
-} where results.size == can_run.size
+} where results.size == can_run.size and results.size == unlisted.size
+
+pub data NamedSample { name: Text, entered: Sample }
 
 pub fn Sample.new(markers: [Marker]) -> Sample {
   claim result.results.size == markers.size and result.results.all(value => value is none)
@@ -18,6 +21,7 @@ pub fn Sample.new(markers: [Marker]) -> Sample {
 
   Sample {
     results: List.filled(markers.size, none),
+    unlisted: List.filled(markers.size, none),
     can_run: markers.map(marker => marker.cost is not none),
   }
 }
@@ -29,12 +33,23 @@ pub fn Sample.record(edit self, marker: Size, value: Value?) {
   claim @results == (old @results).with_item_at(marker, value) and @can_run == old @can_run
 
   @results[marker] = value
+  @unlisted[marker] = none
+}
+
+// Records a result by its spelling. One that isn't among the marker's values is "another value".
+pub fn Sample.record_written(edit self, marker: Size, values: [Text], written: Str) {
+  require marker < @results.size
+
+  listed = values.find_where(value => value == written)
+  @record(marker, listed else values.size)
+  if listed is none { @unlisted[marker] = written }
 }
 
 pub fn Sample.clear_results(edit self) {
   claim @results.all(value => value is none) and @can_run == old @can_run
 
   @results = List.filled(@results.size, none)
+  @unlisted = List.filled(@results.size, none)
 }
 
 pub fn Sample.set_label(edit self, take label: Label?) {

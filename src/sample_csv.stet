@@ -1,0 +1,71 @@
+// Reads a sheet of samples from CSV. README.md describes the layout.
+import unicode
+import ./csv_rows { BadTable, Row }
+import ./reference { Reference }
+import ./sample { Label, NamedSample, Sample }
+
+pub fn parse(text: Str, known: Reference) -> List<NamedSample> {
+  var rows = csv_rows.read(text, csv_rows.find_separator(text))
+  if rows.is_empty() { fail BadTable { message: "the sheet is empty" } }
+  header = rows.remove(0)
+  csv_rows.check_header(header)
+  columns = read_columns(header, known)
+  csv_rows.check_rows(rows, columns.size, "sample")
+  if rows.is_empty() { fail header.problem("no samples follow the header") }
+
+  varieties = positions(known.varieties.map(variety => variety.name))
+  rows.map(row => NamedSample {
+    name: row.name,
+    entered: read_sample(row, columns, known, varieties),
+  })
+}
+
+// Its keys are those of `unicode.name_key`, so that a name is found in any case.
+fn positions(names: [Text]) -> Map<Text, Size> {
+  var found = Map<Text, Size>()
+  for at, name in names { found[unicode.name_key(name)] = at }
+  found
+}
+
+type Column = label | marker(Size)
+
+fn read_columns(header: Row, known: Reference) -> List<Column> {
+  markers = positions(known.markers.map(marker => marker.name))
+  var columns = List<Column>()
+  for at, heading in header.cells {
+    key = unicode.name_key(heading)
+    if at == 0 and key == "label" {
+      columns.push(:label)
+    } else {
+      marker = markers.get(key) else fail header.problem("{heading} isn't a marker in the table")
+      columns.push(:marker(marker))
+    }
+  }
+
+  columns
+}
+
+// A cell is read by the table's scoring alone, so no other sample can change what it means.
+fn read_sample(
+  row: Row,
+  columns: [Column],
+  known: Reference,
+  varieties: Map<Text, Size>,
+) -> Sample {
+  var entered = Sample(known.markers)
+  for at, cell in row.cells {
+    match columns[at] {
+      :label => entered.set_label(read_label(cell, varieties))
+      :marker(marker) => if known.markers[marker].scoring.read(cell) is some(written) {
+        entered.record_written(marker, known.markers[marker].values, written)
+      }
+    }
+  }
+
+  entered
+}
+
+fn read_label(cell: Str, varieties: Map<Text, Size>) -> Label? {
+  if cell.is_empty() { return none }
+  if varieties.get(unicode.name_key(cell)) is some(at) { :listed(at) } else { :unlisted(cell) }
+}

@@ -1,11 +1,13 @@
-// One identification in progress. This module knows nothing about the screen.
+// One identification in progress, and any sheet's other samples. This module knows nothing about
+// the screen.
 part proofs/rules
 
-import ./candidates { Candidates }
-import ./labels { LabelCheck }
+import ./candidates { Candidates, match_count_of }
+import ./labels { LabelCheck, LabelStanding, standing_of }
 import ./next_test { Suggestion, is_ranking, pairs_at, survivors_of }
 import ./reference { Reference, Value }
-import ./sample { Sample }
+import ./sample { Label, NamedSample, Sample }
+import ./slot { Slot }
 import ./verdict { Verdict, are_alike, is_distinct, separable }
 
 pub data Findings {
@@ -44,6 +46,9 @@ pub type App {
   pub readonly entered: Sample,
   pub readonly tolerance: Size,
   pub readonly findings: Frozen<Findings>,
+  // The open sample is `entered`, and its slot is brought up to date when another is opened.
+  sheet: Frozen<List<Frozen<Slot>>> = Frozen.of([]),
+  pub readonly open_at: Size = 0,
 }
   // The findings are never stale, and owe nothing to how this state was reached.
   claim @findings.value == analyze(@known.value, @entered, @tolerance)
@@ -54,6 +59,8 @@ pub type App {
   // The sample has a place for each marker, and every test that can be run has a cost.
   claim @entered.results.size == @known.markers.size
     and every at, marker in @known.markers { marker.cost is not none or not @entered.can_run[at] }
+  // What's kept for the list of samples is right.
+  claim every kept in @sheet.value { kept.value.is_right_for(@known.varieties) }
 
 const usual_tolerance = 1
 
@@ -67,6 +74,24 @@ pub fn App.new(take known: Reference) -> App {
   entered = Sample(known.markers)
   findings = Frozen.of(analyze(known, entered, usual_tolerance))
   App { known: Frozen.of(known), entered, tolerance: usual_tolerance, findings }
+}
+
+// Starts on the first sample.
+pub fn App.with_sheet(take known: Reference, samples: [NamedSample]) -> App {
+  require not samples.is_empty()
+
+  claim result.known.value == old known and result.tolerance == 1
+  claim result.entered.can_run == Sample((old known).markers).can_run
+  claim result.open_at == 0 and result.sample_count() == samples.size
+  claim every at, each in samples {
+    result.sample_name(at) == each.name and result.sample(at).is_same_sample(each.entered)
+  }
+
+  sheet = Frozen.of(samples.map(each => Frozen.of(Slot(known.varieties, each.name, each.entered))))
+  var entered = Sample(known.markers)
+  entered.switch_to(samples[0].entered)
+  findings = Frozen.of(analyze(known, entered, usual_tolerance))
+  App { known: Frozen.of(known), entered, tolerance: usual_tolerance, findings, sheet }
 }
 
 pub fn App.record(edit self, marker: Size, value: Value?) {
@@ -126,4 +151,57 @@ pub fn App.start_new_sample(edit self) {
   @entered.clear_results()
   @entered.set_label(none)
   @findings = Frozen.of(analyze(@known.value, @entered, @tolerance))
+}
+
+// This is 0 without a sheet.
+pub fn App.sample_count(self) -> Size { @sheet.value.size }
+
+pub fn App.sample_name(self, at: Size) -> Str { @sheet.value[at].name }
+
+fn App.sample(self, at: Size) -> read Sample {
+  if at == @open_at { @entered } else { @sheet.value[at].entered }
+}
+
+// Each sample keeps its results and its label. The tolerance and the available markers are shared.
+pub fn App.open_sample(edit self, at: Size) {
+  claim @open_at == at and @sample_count() == (old self).sample_count()
+  claim every each in 0..@sample_count() {
+    @sample_name(each) == (old self).sample_name(each)
+      and @sample(each).is_same_sample((old self).sample(each))
+  }
+
+  claim @entered.can_run == old @entered.can_run
+  claim @known.value == old @known.value and @tolerance == old @tolerance
+
+  var slots = copy @sheet.value
+  slots[@open_at] = Frozen.of(Slot(@known.varieties, @sample_name(@open_at), @entered))
+  @entered.switch_to(slots[at].entered)
+  (@sheet, @open_at) = (Frozen.of(slots), at)
+  @findings = Frozen.of(analyze(@known.value, @entered, @tolerance))
+}
+
+// A sample's row in the list of samples.
+pub data Overview { label: Label?, standing: LabelStanding?, match_count: Size }
+
+pub fn App.overview(self, at: Size) -> Overview {
+  spec results = @sample(at).results
+  claim result.label == @sample(at).label
+  claim result.standing
+    == result.label.map(label => standing_of(@known.varieties, results, @tolerance, label))
+  claim result.match_count == match_count_of(@known.varieties, results)
+
+  if at == @open_at {
+    return Overview {
+      label: @entered.label,
+      standing: @findings.label_check?.standing,
+      match_count: @findings.candidates.matches.size,
+    }
+  }
+
+  kept = @sheet.value[at].value
+  Overview {
+    label: kept.entered.label,
+    standing: kept.evidence.map(evidence => evidence.standing(@tolerance)),
+    match_count: kept.match_count,
+  }
 }

@@ -1,5 +1,5 @@
 // Sorts the varieties by how many of the sample's results they conflict with.
-import ./profile { differ_at, differences, distance }
+import ./profile { differ, differ_at, differences, distance }
 import ./reference { Value, Variety }
 import ./sample { Sample }
 
@@ -82,6 +82,20 @@ pub fn narrow(varieties: [Variety], results: [Value?], tolerance: Size) -> Candi
     ruled_out: closest_first.filter(at => conflicts[at] > tolerance),
     conflicts,
   }
+}
+
+pub spec fn match_count_of(varieties: [Variety], results: [Value?]) -> Int {
+  varieties.count(variety => distance(variety.profile, results) == 0)
+}
+
+// This is much quicker than `narrow`, since it leaves each variety at its first conflict.
+pub fn count_matches(varieties: [Variety], entered: Sample) -> Size {
+  require every variety in varieties { variety.profile.size == entered.results.size }
+
+  claim result == match_count_of(varieties, entered.results)
+
+  tested = entered.tested()
+  varieties.count(variety => not tested.any(at => differ(variety.profile[at], entered.results[at])))
 }
 
 proof fn tiers_add_up(listed: [Size], conflicts: [Size], tolerance: Size) {

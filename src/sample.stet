@@ -58,6 +58,17 @@ pub fn Sample.set_label(edit self, take label: Label?) {
   @label = label
 }
 
+// The other sample's results and label replace these. The markers that can be run stay.
+pub fn Sample.switch_to(edit self, other: Sample) {
+  claim @is_same_sample(other) and @can_run == old @can_run
+
+  self = Sample { ..other, can_run: @can_run }
+}
+
+pub spec fn Sample.is_same_sample(self, other: Sample) -> Bool {
+  @results == other.results and @unlisted == other.unlisted and @label == other.label
+}
+
 pub fn Sample.toggle_available(edit self, marker: Size) {
   require marker < @can_run.size
 

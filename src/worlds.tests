@@ -1,7 +1,9 @@
 // Tables and samples for the other tests.
+import ./app { App }
 import ./reference { Amount, Cost, Marker, Reference, Value, Variety }
 import ./reference_csv
 import ./sample { Sample }
+import ./sample_csv
 
 // Birch and Beech are the same everywhere, and Elm has a blank.
 pub fn grove() -> Reference {
@@ -29,6 +31,22 @@ pub const orchard_csv = """
   """
 
 pub fn orchard() -> Reference { table_of(orchard_csv) }
+
+// Samples for the orchard, with each standing that a label can have.
+pub const plate_csv = """
+  sample,Label,m2,M1,M3
+  S1,ash,174,A/A,+
+  S2,Ash,174,GA,-
+  S3,Oak,174,AG,+
+  S4,Elm,180,GG,-
+  S5,Ash,-9,NN,+
+  "Lot 6, bag 2",Pine,186,,+
+  S7,,176,R,-
+  """
+
+pub fn app_with_sheet(sheet: Str, known: Reference = orchard()) -> App {
+  App.with_sheet(known, sample_csv.parse(sheet, known) catch e { panic("{e.message}") })
+}
 
 pub fn table_of(text: Str) -> Reference {
   reference_csv.parse(text) catch e { panic("{e.message}") }

@@ -153,7 +153,8 @@ pub fn App.start_new_sample(edit self) {
   @findings = Frozen.of(analyze(@known.value, @entered, @tolerance))
 }
 
-// This is 0 without a sheet.
+pub fn App.has_sheet(self) -> Bool { @sample_count() > 0 }
+
 pub fn App.sample_count(self) -> Size { @sheet.value.size }
 
 pub fn App.sample_name(self, at: Size) -> Str { @sheet.value[at].name }

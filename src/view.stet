@@ -7,6 +7,7 @@ import ./finder { Finder }
 import ./label_view
 import ./look
 import ./picker { Picker }
+import ./sample_list { SampleList }
 import ./verdict { Verdict }
 import ./wording
 
@@ -15,6 +16,7 @@ type Dialog =
   | picking(Picker)
   | comparing(Comparison)
   | finding(Finder)
+  | listing_samples(SampleList)
   | confirming_new_sample
 
 pub type Screen {
@@ -37,6 +39,7 @@ table verdict_color(verdict: Verdict) -> Color {
 pub fn show(edit screen: Screen) {
   style = Style { color: verdict_color(screen.app.findings.verdict), bold: true }
   ui.column(padding: (1, 0), () => {
+    if screen.app.has_sheet() { ui.text(wording.sample_heading(screen.app)) }
     ui.text(wording.headline(screen.app), style: style)
     label_view.line(screen.app)
   })
@@ -58,7 +61,14 @@ fn general_keys(edit screen: Screen) {
     screen.dialog = :finding(Finder(screen.app.known.value))
   }
 
-  if ui.is_pressed(:char('n'), help: "new sample") { screen.dialog = :confirming_new_sample }
+  if screen.app.has_sheet() {
+    if ui.is_pressed(:char('s'), help: "samples") {
+      screen.dialog = :listing_samples(SampleList(screen.app))
+    }
+  } else if ui.is_pressed(:char('n'), help: "new sample") {
+    screen.dialog = :confirming_new_sample
+  }
+
   if ui.is_pressed(:char('q'), help: "quit") { ui.quit() }
 
   // A dialog lists its own keys.
@@ -85,6 +95,14 @@ fn show_dialog(edit screen: Screen) {
       :chosen(:marker(at)) => screen.dialog = :picking(Picker(screen.app, at))
       :chosen(:variety(at)) => screen.dialog = :comparing(Comparison(screen.app, at))
     }
+    :listing_samples(list) => match list.show(screen.app) {
+      :open => {}
+      :canceled => screen.dialog = :closed
+      :chosen(at) => {
+        screen.app.open_sample(at)
+        screen.start_from_the_top()
+      }
+    }
     :picking(choice) => {
       outcome = choice.show(edit screen.app)
       if outcome is :recorded { screen.scroll_to_best() }
@@ -98,13 +116,17 @@ fn new_sample_dialog(edit screen: Screen) {
   ui.dialog("new sample", "Clear every result{also}?", () => {
     if ui.is_pressed(:char('y'), help: "clear") {
       screen.app.start_new_sample()
-      screen = Screen(screen.app)
-      ui.focus("tests")
+      screen.start_from_the_top()
     }
 
     if ui.is_pressed(:escape, help: "keep") or ui.is_pressed(:char('n')) { screen.dialog = :closed }
     ui.key_help()
   })
+}
+
+fn Screen.start_from_the_top(edit self) {
+  self = Screen(@app)
+  ui.focus("tests")
 }
 
 // A change reorders both lists, so the rows that were selected no longer mean anything.
@@ -180,10 +202,7 @@ fn results_panel(edit screen: Screen) {
 }
 
 fn result_cell(state: App, at: Size, column: Size) {
-  marker = state.known.markers[at]
-  ui.text(
-    if column == 0 { marker.name } else { wording.value_name(marker, state.entered.results[at]) }
-  )
+  ui.text(if column == 0 { state.known.markers[at].name } else { wording.sample_at(state, at) })
 }
 
 const candidate_columns = [

@@ -1,6 +1,6 @@
 // A Session runs the view with no terminal.
 import ./reference { Reference, Value }
-import ./worlds { World, grove, orchard, table_of }
+import ./worlds { World, app_with_sheet, grove, orchard, plate_csv, table_of }
 
 const down = "\x1b[B"
 const home = "\x1b[H"
@@ -220,6 +220,81 @@ test "taking a label back, or starting a new sample, leaves no trace of it" {
   expect screen_after("\t\tll") == screen_after("\t\t")
   expect screen_after("\t\tln").contains("Clear every result, and the label?")
   expect screen_after("\t\tlny") == screen_after("")
+}
+
+fn sheet_frame_after(keys: Str, sheet: Str = plate_csv) -> tui.Frame {
+  var screen = Screen(app_with_sheet(sheet)), session = ui.Session.new((80, 24))
+  session.send_keys(keys, uses_alt: false)
+  render(edit session, edit screen)
+}
+
+fn sheet_after(keys: Str, sheet: Str = plate_csv) -> Text {
+  squeezed(sheet_frame_after(keys, sheet).text())
+}
+
+fn opening(row: Size) -> Text { "s{home}{down.repeat(row)}\r" }
+
+test "a sheet starts on its first sample, and s lists them all" {
+  expect sheet_after("")
+    .starts_with("Sample: S1\nOnly Ash matches. 1 near miss remains.\nLabel Ash: confirmed.\n")
+  expect sheet_after("s").lines()[1..9].map(line => Text(line.replace("│", "").trim())) == [
+    "Sample Label Standing Matches",
+    "S1 Ash confirmed 1",
+    "S2 Ash contradicted 1",
+    "S3 Oak doubtful 0",
+    "S4 Elm possible 2",
+    "S5 Ash possible 2",
+    "Lot 6, bag 2 Pine not in table 1",
+    "S7 0",
+  ]
+  expect sheet_after("s{down}{each(escape, "q")}") == sheet_after("")
+}
+
+test "each sample keeps its results, and they share the tolerance and the unavailable markers" {
+  var keys = opening(4)
+  expect sheet_after(keys).contains("\nLabel Ash: possible. Test next: M2.\n")
+  keys += "x"
+  expect sheet_after(keys).contains("\nLabel Ash: possible.\n")
+  keys += "/M2\r\r"
+  expect sheet_after(keys).contains("\nLabel Ash: confirmed.\n")
+  keys += "+{opening(1)}"
+  expect sheet_after(keys).contains("\nLabel Ash: doubtful. Test next: M1, M3.\n")
+  expect sheet_after("{keys}s").contains("S5 Ash confirmed 1")
+  shown = sheet_after(keys + opening(4))
+  expect shown.contains("Results: 2") and shown.contains("M2 174") and shown.contains("M3 +")
+}
+
+test "the list of samples starts at the open one, and can be scrolled to its last" {
+  sheet = "sample,label\n" + List.filled_by(384, at => "S{at},Ash").join("\n")
+  expect squeezed(ui.highlighted_text(sheet_frame_after("s{end}\rs", sheet)))
+    == "S383 Ash possible 5"
+}
+
+test "a value that no variety has is shown as itself, until another result is picked" {
+  sheet = "sample,M1\nS1,R\nS2,Y"
+  expect sheet_after(each("", "\t\r{escape}", "/M2\r\r", opening(1) + opening(0)), sheet)
+    .contains("M1 R")
+  expect sheet_after("/ash\r", sheet).contains("(has A, sample has R)")
+  expect sheet_after("/ash\r{down}", sheet).contains("M1 A A/G R")
+  expect sheet_after(each("\t\r\r", "\td/M1\r{end}\r"), sheet).contains("M1 another value")
+}
+
+test "n is only offered without a sheet, and s only with one" {
+  expect sheet_after("ny") == sheet_after("") and screen_after("s") == screen_after("")
+}
+
+test "with a sheet, all keys are shown at 80 by 24, and long names can be read to their ends" {
+  name = "x".repeat(90)
+  sheet = "sample,label,M1\n{name}α,{name}β,A"
+  (keys, own) = each(
+    ("", "enter result x unavailable"),
+    ("\t", "enter change d delete"),
+    ("\t\t", "enter open l label"),
+    ("\t\tl", "enter open l unlabel"),
+  )
+  expect sheet_after(keys, sheet).lines()[23] == "tab next list {own} / find s samples q quit"
+  shown = sheet_after(each("", "s"), sheet)
+  expect shown.contains("α") and shown.contains("β") and not shown.contains("…")
 }
 
 // Each of its 30 varieties has its own value at each of its 30 markers.

@@ -35,6 +35,8 @@ fn unchecked_results(state: App, variety: Size) -> Size {
   count
 }
 
+pub fn sample_heading(state: App) -> Text { "Sample: {state.sample_name(state.open_at)}" }
+
 pub fn headline(state: App) -> Text {
   found = state.findings.candidates
   match state.findings.verdict {
@@ -111,6 +113,7 @@ pub fn price(cost: Cost) -> Text { cost.text().without_trailing_zeros() }
 // The sample's result for a marker, or else what it would take to get one.
 pub fn sample_at(state: App, at: Size) -> Text {
   marker = state.known.markers[at]
+  if state.entered.unlisted[at] is some(written) { return written }
   if state.entered.results[at] is some(value) { return value_name(marker, value) }
   if state.entered.can_run[at] and marker.cost is some(cost) {
     return "untested, costs {price(cost)}"

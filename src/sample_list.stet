@@ -1,0 +1,46 @@
+// The dialog that lists a sheet's samples.
+import extra/term_ui as ui
+import extra/tui { Style }
+import ./app { App }
+import ./label_view
+import ./wording
+
+pub type Outcome = open | canceled | chosen(Size)
+
+pub type SampleList { row: Size }
+
+pub fn SampleList.new(state: App) -> SampleList { SampleList { row: state.open_at } }
+
+const columns = [
+  ui.TableColumn { title: "Sample" },
+  ui.TableColumn { title: "Label" },
+  ui.TableColumn { title: "Standing", width: :fixed(12) },
+  ui.TableColumn { title: "Matches", width: :fixed(7), align: :right },
+]
+
+pub fn SampleList.show(edit self, state: App) -> Outcome {
+  var outcome = Outcome.open
+  ui.dialog("samples", "Samples", width: :fill, height: :fill, () => {
+    @row = ui.table_list("samples", columns, state.sample_count(), @row, (row, column) => {
+      cell(state, row, column)
+    })
+
+    if ui.is_pressed(:enter, help: "open") { outcome = :chosen(@row) }
+    if ui.is_pressed(:escape, help: "back") or ui.is_pressed(:char('q')) { outcome = :canceled }
+    ui.key_help()
+  })
+
+  outcome
+}
+
+fn cell(state: App, row: Size, column: Size) {
+  shown = state.overview(row)
+  match column {
+    0 => ui.text(state.sample_name(row))
+    1 => if shown.label is some(label) { ui.text(wording.label_name(state, label)) }
+    2 => if shown.standing is some(standing) {
+      ui.text(standing.words, style: Style { color: label_view.color(standing) })
+    }
+    else => ui.text("{shown.match_count}", align: :right)
+  }
+}

@@ -206,3 +206,13 @@ pub fn App.overview(self, at: Size) -> Overview {
     match_count: kept.match_count,
   }
 }
+
+// Visits each of the sheet's samples in order, as the open one. Without a sheet there's just one.
+pub fn App.for_each_sample(self, visit: fn(App)) {
+  if not @has_sheet() { return visit(self) }
+  var state = copy self
+  for at in 0..@sample_count() {
+    state.open_sample(at)
+    visit(state)
+  }
+}

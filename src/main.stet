@@ -1,4 +1,5 @@
-// Loads a reference table, and runs the identification key on the terminal.
+// Loads a reference table and any sheet of samples, and runs the identification key on the
+// terminal.
 import cli
 import io
 import printf
@@ -7,16 +8,19 @@ import system
 import terminal
 import extra/term_ui as ui
 import ./app { App }
+import ./csv_rows { BadTable }
 import ./reference_csv
+import ./sample_csv
 import ./view { Screen }
 import ./wording
 
 // Narrows down a sample's crop variety from its marker results.
 data Options {
-  table: cli.File,  // a CSV file with a row for each variety and a column for each marker
+  table: cli.File,   // a CSV file with a row for each variety and a column for each marker
+  sheet: cli.File?,  // a CSV file with a row for each sample, and its label and results
 }
 
-Options is cli.Cli { table as "TABLE" }
+Options is cli.Cli { table as "TABLE", sheet as "SHEET" }
 
 // How long the program has to finish after a signal such as SIGTERM.
 const time_to_stop = 5s
@@ -34,22 +38,35 @@ fn run_on_screen(edit state: Screen) -> ui.Ending {
   ending
 }
 
-fn main() -> u8 {
-  options = cli.read<Options>("which-variety") catch e { return cli.report(e) }
-  text = io.read_text(options.table.path()) catch e { return io.report(1, "which-variety: {e}") }
-  known = reference_csv.parse(text) catch e {
-    return io.report(1, "which-variety: {system.unquoted_line(e.message)}")
+fn load(options: Options) -> App {
+  known = reference_csv.parse(io.read_text(options.table.path()))
+  sheet = options.sheet else return App(known)
+  text = io.read_text(sheet.path())
+  samples = sample_csv.parse(text, known) catch e {
+    fail BadTable { message: "{sheet.text()}: {e.message}" }
   }
 
-  var state = Screen(App(known))
+  App.with_sheet(known, samples)
+}
+
+fn main() -> u8 {
+  options = cli.read<Options>("which-variety") catch e { return cli.report(e) }
+  loaded = load(options) catch e {
+    return match e {
+      io.Error(unread) => io.report(1, "which-variety: {unread}")
+      BadTable(bad) => io.report(1, "which-variety: {system.unquoted_line(bad.message)}")
+    }
+  }
+
+  var state = Screen(loaded)
   ending = run_on_screen(edit state) catch e {
     return io.report(1, "which-variety: can't use the terminal: {e}")
   }
 
   // Nothing is saved, so the work is left in the terminal, however the program ended.
-  if not state.app.entered.tested().is_empty() {
-    for line in wording.summary(state.app) { Console.print(printf.replace_control_chars(line)) }
-  }
+  state.app.for_each_sample(opened => {
+    for line in wording.closing_lines(opened) { Console.print(printf.replace_control_chars(line)) }
+  })
 
   match ending {
     :quit => 0

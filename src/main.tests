@@ -2,6 +2,7 @@
 import sockets { FakeSignals }
 import system { FakeDisk, FakeEnv, FakeLog, FakeStdin, FakeStdout }
 import unix { FakeTerminal }
+import ./worlds { orchard_csv }
 
 fn disk_with_table() -> FakeDisk {
   var disk = FakeDisk.new()
@@ -106,4 +107,60 @@ test "a name can't send commands to the terminal" {
   Stdin.after(1s, "\r\r")
   Stdin.after(2s, "q")
   expect main() == 0 and Stdout.out.contains("owned") and not Stdout.out.contains("\x1b]0;")
+}
+
+fn give_sheet(sheet: Str, table: Str = orchard_csv) {
+  Fs.files["trees.csv"] = copy table.bytes
+  Fs.files["plate.csv"] = copy sheet.bytes
+  Env.arguments = ["trees.csv", "plate.csv"]
+}
+
+test "each sample's summary is printed in order, whichever is open, and even after Ctrl-C" {
+  run_as_written()
+  give_sheet("sample,label,M1,M2,M3\nS1,Oak,R,174,-\nS2,Elm,NN,,")
+  (keys, exit_code) = each(("q", 0), ("s\x1b[B\rq", 0), ("\x03", 130))
+  Stdin.after(1s, keys)
+  expect main() == exit_code
+  summary = """
+    Sample: S1
+    No variety matches. A result may be mistaken, or the table incomplete.
+    Label Oak: doubtful. Test next: M1.
+    Result: M1 = R
+    Result: M2 = 174
+    Result: M3 = -
+    Unavailable: M5
+    Near miss: Oak. It conflicts at M1 (has A/G, sample has R).
+    Sample: S2
+    No results.
+    """
+  expect Stdout.out.ends_with("{summary}\n")
+}
+
+test "the summaries have what was changed on the screen" {
+  run_as_written()
+  give_sheet("sample,M1\nS1,A\nS2,", table: "variety,M1\nAsh,A")
+  Stdin.after(1s, "\tds\x1b[B\r\r\r\t\tlq")
+  expect main() == 0
+  expect Stdout.out.ends_with(
+    "Sample: S1\nNo results.\n"
+      + "Sample: S2\nOnly Ash matches.\nLabel Ash: confirmed.\nResult: M1 = A\nMatch: Ash\n"
+  )
+}
+
+test "a faulty sheet is reported with its name, and nothing else is printed" {
+  (sheet, problem) = each(
+    ("sample,M9\nS1,A", "line 1: M9 isn't a marker in the table"),
+    ("sample,M1,m1\nS1,A,A", "line 1: m1 is listed twice"),
+    ("sample,M1\nS1,A\ns1,G", "line 3: s1 is listed twice"),
+    ("sample,label,M1\nS1,A", "line 2: expected 3 cells, but found 2"),
+    ("sample,M1", "line 1: no samples follow the header"),
+  )
+  give_sheet(sheet)
+  expect main() == 1 and Stdout.out.is_empty()
+  expect Log.lines == ["which-variety: plate.csv: {problem}"]
+}
+
+test "a missing sheet is reported" {
+  Env.arguments.push("plate.csv")
+  expect main() == 1 and Log.lines == ["which-variety: \"plate.csv\": no such file or folder"]
 }

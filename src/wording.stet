@@ -195,3 +195,13 @@ pub fn summary(state: App) -> List<Text> {
 
   lines
 }
+
+// What's printed for the open sample at the end.
+pub fn closing_lines(state: App) -> List<Text> {
+  has_results = not state.entered.tested().is_empty()
+  if not state.has_sheet() {
+    return if has_results { summary(state) } else { [] }
+  }
+
+  [sample_heading(state)] + if has_results { summary(state) } else { [Text("No results.")] }
+}

@@ -153,6 +153,22 @@ pub fn App.start_new_sample(edit self) {
   @findings = Frozen.of(analyze(@known.value, @entered, @tolerance))
 }
 
+// Returns the other varieties that can't be separated from a match, unless a marker can still
+// divide the matches.
+pub fn App.look_alikes_of_matches(self) -> List<Size> {
+  spec matches = @findings.candidates.matches
+  claim every other in result { other < @known.varieties.size }
+  claim every at, variety in @known.varieties {
+    result.has(at)
+      == (are_alike(@known.varieties, @entered, matches)
+        and not matches.has(at)
+        and any kept in matches { not separable(@entered, @known.varieties[kept], variety) })
+  }
+
+  if @findings.verdict is :undecided { return [] }
+  verdict.look_alikes_of_group(@known.varieties, @entered, @findings.candidates.matches)
+}
+
 pub fn App.has_sheet(self) -> Bool { @sample_count() > 0 }
 
 pub fn App.sample_count(self) -> Size { @sheet.value.size }

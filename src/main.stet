@@ -10,6 +10,7 @@ import extra/term_ui as ui
 import ./app { App }
 import ./csv_rows { BadTable }
 import ./reference_csv
+import ./report
 import ./sample_csv
 import ./view { Screen }
 import ./wording
@@ -18,7 +19,8 @@ import ./wording
 data Options {
   table: cli.File,   // a CSV file with a row for each variety and a column for each marker
   sheet: cli.File?,  // a CSV file with a row for each sample, and its label and results
-}
+  report: Bool,      // print a CSV row for each sample, and don't use the terminal
+} where sheet is not none or not report, "--report needs a sheet"
 
 Options is cli.Cli { table as "TABLE", sheet as "SHEET" }
 
@@ -56,6 +58,11 @@ fn main() -> u8 {
       io.Error(unread) => io.report(1, "which-variety: {unread}")
       BadTable(bad) => io.report(1, "which-variety: {system.unquoted_line(bad.message)}")
     }
+  }
+
+  if options.report {
+    io.write_stdout(report.write(loaded)) catch e { return io.report(1, "which-variety: {e}") }
+    return 0
   }
 
   var state = Screen(loaded)

@@ -2,7 +2,7 @@
 import sockets { FakeSignals }
 import system { FakeDisk, FakeEnv, FakeLog, FakeStdin, FakeStdout }
 import unix { FakeTerminal }
-import ./worlds { orchard_csv }
+import ./worlds { orchard_csv, plate_csv }
 
 fn disk_with_table() -> FakeDisk {
   var disk = FakeDisk.new()
@@ -156,6 +156,7 @@ test "a faulty sheet is reported with its name, and nothing else is printed" {
     ("sample,M1", "line 1: no samples follow the header"),
   )
   give_sheet(sheet)
+  if each(false, true) { Env.arguments.push("--report") }
   expect main() == 1 and Stdout.out.is_empty()
   expect Log.lines == ["which-variety: plate.csv: {problem}"]
 }
@@ -163,4 +164,34 @@ test "a faulty sheet is reported with its name, and nothing else is printed" {
 test "a missing sheet is reported" {
   Env.arguments.push("plate.csv")
   expect main() == 1 and Log.lines == ["which-variety: \"plate.csv\": no such file or folder"]
+}
+
+test "the report has a row for each sample, in the sheet's order, and needs no terminal" {
+  run_as_written()
+  report = """
+    sample,results,label,standing,test next,matches,look-alikes,near misses
+    S1,3,Ash,confirmed,,Ash,,Fir
+    S2,3,Ash,contradicted,,Oak,,
+    S3,3,Oak,doubtful,M3,,,Ash; Oak; Fir
+    S4,3,Elm,possible,,Elm; Yew,,
+    S5,1,Ash,possible,M2,Ash; Fir,,Oak; Elm; Yew
+    "Lot 6, bag 2",2,Pine,not in table,,Fir,,Ash
+    S7,3,,,,,,
+    """
+  var given = plate_csv.lines(), expected = report.lines()
+  if each(false, true) {
+    given[1..].reverse()
+    expected[1..].reverse()
+  }
+
+  give_sheet(given.join("\n"))
+  Env.arguments.push("--report")
+  Terminal.attached = false
+  expect main() == 0 and Stdout.out == "{expected.join("\n")}\n" and Log.lines.is_empty()
+}
+
+test "a report with no sheet is a wrong argument" {
+  Env.arguments.push("--report")
+  expect main() == 2 and Stdout.out.is_empty()
+  expect Log.lines.any(line => line.contains("--report needs a sheet"))
 }

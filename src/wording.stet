@@ -5,7 +5,7 @@ import ./next_test { Suggestion }
 import ./profile { differences }
 import ./reference { Cost, Marker, Value }
 import ./sample { Label }
-import ./verdict { are_alike, look_alikes, look_alikes_of_group, separable }
+import ./verdict { are_alike, look_alikes, separable }
 
 // More names than this would crowd out the rest of a line.
 const names_per_line = 4
@@ -184,11 +184,7 @@ pub fn summary(state: App) -> List<Text> {
   }
 
   for variety in found.matches { lines.push("Match: {state.known.varieties[variety].name}") }
-  if state.findings.verdict is not :undecided {
-    others = look_alikes_of_group(state.known.varieties, state.entered, found.matches)
-    lines += others.map(at => "Look-alike: {state.known.varieties[at].name}")
-  }
-
+  lines += state.look_alikes_of_matches().map(at => "Look-alike: {state.known.varieties[at].name}")
   for variety in found.near_misses {
     lines.push("Near miss: {state.known.varieties[variety].name}. {fit(state, variety)}")
   }

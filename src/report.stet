@@ -1,0 +1,43 @@
+// The report on a sheet: CSV, with a row for each sample.
+import csv
+import printf
+import ./app { App }
+import ./wording
+
+const header: List<Text> = [
+  "sample", "results", "label", "standing", "test next", "matches", "look-alikes", "near misses",
+]
+
+pub fn write(state: App) -> Text {
+  var out = csv.Writer.for_programs(',', line_ending: :lf)
+  out.write_row(header)
+
+  // It may be going to a terminal, which a name mustn't send commands to.
+  state.for_each_sample(opened => {
+    out.write_row(row(opened).map(cell => printf.replace_control_chars(cell)))
+  })
+
+  out.take_text()
+}
+
+fn row(state: App) -> List<Text> {
+  found = state.findings.candidates
+  [Text(state.sample_name(state.open_at)), "{state.entered.tested().size}"] + label_cells(state) + [
+    names(state, found.matches),
+    names(state, state.look_alikes_of_matches()),
+    names(state, found.near_misses),
+  ]
+}
+
+fn label_cells(state: App) -> List<Text> {
+  checked = state.findings.label_check else return ["", "", ""]
+  [
+    wording.label_name(state, checked.label),
+    checked.standing.words,
+    checked.test_next.map(at => state.known.markers[at].name).join("; "),
+  ]
+}
+
+fn names(state: App, varieties: [Size]) -> Text {
+  varieties.map(at => state.known.varieties[at].name).join("; ")
+}

@@ -165,8 +165,11 @@ pub fn App.look_alikes_of_matches(self) -> List<Size> {
         and any kept in matches { not separable(@entered, @known.varieties[kept], variety) })
   }
 
-  if @findings.verdict is :undecided { return [] }
-  verdict.look_alikes_of_group(@known.varieties, @entered, @findings.candidates.matches)
+  match @findings.verdict {
+    :no_match | :undecided | :only(_) => []
+    :unconfirmed(_, others) => others
+    :tied => verdict.look_alikes_of_group(@known.varieties, @entered, @findings.candidates.matches)
+  }
 }
 
 pub fn App.has_sheet(self) -> Bool { @sample_count() > 0 }

@@ -1,5 +1,6 @@
 // A slow, plain model of the whole key, written from README.md and NOTES.md. It works on the cells'
 // text, and calls none of the program's code. It gives each list as the rows that should be shown.
+import ./plates { Well }
 import ./sheets { Sheet }
 
 const unlisted = "another value"
@@ -10,6 +11,8 @@ pub data Model {
   can_run: List<Bool>,
   tolerance: Int = 1,
   label: Text? = none,
+  wells: List<Well> = [],  // the samples, if there's a sheet of them
+  open_at: Int = 0,
 }
 
 pub fn Model.new(take sheet: Sheet) -> Model {
@@ -321,4 +324,59 @@ pub fn Model.separator_rows(self, opened: Int, rival: Int) -> List<Text> {
   }
 
   ["Marker {@name(opened)} {@name(rival)} Sample"] + rows
+}
+
+// The samples.
+
+pub fn Model.with_wells(take sheet: Sheet, wells: [Well]) -> Model {
+  Model { ..Model(sheet), wells, results: wells[0].results, label: wells[0].label }
+}
+
+pub fn Model.after_opening(self, at: Int) -> Model {
+  var wells = copy @wells
+  wells[@open_at] = Well { name: @sample_name(), label: @label, results: @results }
+  Model { ..self, results: wells[at].results, label: wells[at].label, wells, open_at: at }
+}
+
+fn Model.each_opened(self) -> List<Model> { List.filled_by(@wells.size, at => @after_opening(at)) }
+fn Model.sample_name(self) -> Text { @wells[@open_at].name }
+
+pub fn Model.top_lines(self) -> List<Text> {
+  name: List<Text> = if @wells.is_empty() { [] } else { ["Sample: {@sample_name()}"] }
+  name + [@headline()] + @label_lines()
+}
+
+pub fn Model.sample_rows(self) -> List<Text> {
+  @each_opened().map(each => {
+    label = if each.label is some(name) { " {name} {each.label_standing()}" } else { "" }
+    "{each.sample_name()}{label} {each.matches().size}"
+  })
+}
+
+pub fn Model.sheet_summary(self) -> List<Text> {
+  var lines = List<Text>()
+  for each in @each_opened() {
+    lines.push("Sample: {each.sample_name()}")
+    if each.tested().is_empty() { lines.push("No results.") } else { lines += each.summary() }
+  }
+
+  lines
+}
+
+fn Model.named_in_summary(self, start: Str) -> Text {
+  names = @summary().filter_map(line => line.strip_prefix(start).map(rest => Text(rest.cut('.').0)))
+  names.join("; ")
+}
+
+pub fn Model.report_rows(self) -> List<List<Text>> {
+  @each_opened().map(each => [
+    each.sample_name(),
+    "{each.tested().size}",
+    each.label else "",
+    if each.label is none { "" } else { each.label_standing() },
+    each.test_next().join("; "),
+    each.named_in_summary("Match: "),
+    each.named_in_summary("Look-alike: "),
+    each.named_in_summary("Near miss: "),
+  ])
 }

@@ -60,3 +60,8 @@ test "a row with the wrong number of cells is refused, whatever divides them" {
   expect refusal("sample,label,M1\n{row}".replace(",", separator))
     == "line 2: expected 3 cells, but found {found}"
 }
+
+test "under a header of one cell, a comma that isn't quoted is refused, as it may hide a result" {
+  expect refusal("sample\nS1\nLot 6, bag 2") == "line 3: expected 1 cells, but found 2"
+  expect parse("sample\nS1\n\"Lot 6, bag 2\"", orchard())[1].name == "Lot 6, bag 2"
+}

@@ -2,7 +2,7 @@
 import random { Rng }
 
 // A cost is in tenths. `values` are those that the column has, in the order that they're offered.
-pub data Assay { name: Text, tenths: Int?, values: List<Text> }
+pub data Assay { name: Text, tenths: Int?, values: List<Text>, kind: Kind, cells: List<Written> }
 pub data Line { name: Text, cells: List<Text?> }
 
 // `text` is the file, and the rest is what it means.
@@ -10,7 +10,7 @@ pub data Sheet { text: Text, assays: List<Assay>, lines: List<Line> }
 
 // Each kind of marker has three values. Their spellings are between bars, with the plain one first.
 // Any slash may be written as another divider.
-data Kind { values: List<Text>, is_bases: Bool = false }
+pub data Kind { values: List<Text>, is_bases: Bool = false }
 
 const kinds: List<Kind> = [
   Kind { values: ["A|A/A| A |AA", "A/G|G/A|G / A|AG|GA", "G|G/G|GG"], is_bases: true },
@@ -30,12 +30,12 @@ const blank_words: List<Text> = [
 const unknown_bases: List<Text> = ["N", "NN", "AN", "NG", "ANT"]
 const names: List<Text> = ["Ash", "Red, late", "Öland", "Costa", "NA", "Elm; dwarf", "174", "Yew"]
 
-fn pick<T: Copy>(edit rng: Rng, choices: [T]) -> T { choices[rng.below(choices.size)] }
+pub fn pick<T: Copy>(edit rng: Rng, choices: [T]) -> T { choices[rng.below(choices.size)] }
 
 // A cell as it's written, and its value.
-data Written { spelling: Text, value: Text? }
+pub data Written { spelling: Text, value: Text? }
 
-fn in_any_case(edit rng: Rng, word: Str) -> Text {
+pub fn in_any_case(edit rng: Rng, word: Str) -> Text {
   pick(edit rng, [Text(word), word.lower_ascii(), word.upper_ascii()])
 }
 
@@ -92,6 +92,23 @@ fn draw_column(edit rng: Rng, kind: Kind, size: Size) -> List<Written> {
   cells
 }
 
+// Draws a sample's cell for this column. It may have a value that the column lacks, and that
+// mustn't change how any other cell is read.
+pub fn draw_result(edit rng: Rng, assay: Assay) -> Written {
+  spellings =
+    pick(edit rng, assay.kind.values + ["Q", "7/12|12/7"]).split('|').map(each => Text(each))
+  if rng.below(4) == 0 {
+    is_among_bases = assay.kind.is_bases and not assay.values.is_empty()
+    return Written { spelling: draw_blank(edit rng, is_among_bases), value: none }
+  }
+
+  is_blank = spellings[0] is "-" | "+/-" and not assay.cells.any(cell => cell.spelling.has('+'))
+  Written {
+    spelling: with_any_divider(edit rng, pick(edit rng, spellings)),
+    value: if is_blank { none } else { spellings[0] },
+  }
+}
+
 fn cost_cell(tenths: Int?, point: Str) -> Text {
   amount = tenths else return "unavailable"
   "{amount / 10}{point}{amount % 10}0"
@@ -115,6 +132,8 @@ pub fn draw_sheet(edit rng: Rng) -> Sheet {
       name: "M{column}",
       tenths: if has_costs { pick(edit rng, prices) } else { 10 },
       values: values.filter(value => cells.any(cell => cell.value == value)),
+      kind,
+      cells,
     })
   }
 
@@ -161,7 +180,7 @@ fn write_cell(edit rng: Rng, cell: Str, separator: Str) -> Text {
   if text.contains(separator) or text.has('\n') { "\"{text}\"" } else { text }
 }
 
-fn write_csv(edit rng: Rng, rows: [List<Text>], separator: Str) -> Text {
+pub fn write_csv(edit rng: Rng, rows: [List<Text>], separator: Str) -> Text {
   line_end = pick(edit rng, ["\n", "\r\n"])
   lines = rows.map(row => row.map(cell => write_cell(edit rng, cell, separator)).join(separator))
   endings: List<Text> = ["", line_end, "{line_end}{separator.repeat(rows[0].size - 1)}{line_end}"]

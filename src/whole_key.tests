@@ -1,13 +1,16 @@
 // Follows tables from their CSV text to the screen and the summary. Drawn tables and actions come
 // first, and then examples of what labs write.
+import csv
 import random { Rng }
 import extra/term_ui as ui
 import ./app { App }
 import ./model { Model }
+import ./plates { draw_plate }
+import ./report
 import ./sheets { draw_sheet }
 import ./view { Screen }
 import ./wording
-import ./worlds { table_of }
+import ./worlds { app_with_sheet, table_of }
 
 const down = "\x1b[B"
 const home = "\x1b[H"
@@ -16,10 +19,11 @@ const home = "\x1b[H"
 // longest line has four conflicts and a warning about blanks, in some 240 columns.
 data Terminal { screen: Screen, session: ui.Session, lines: List<Text> = [] }
 
-fn Terminal.new(table: Str) -> Terminal {
+fn Terminal.new(table: Str, samples: Str? = none) -> Terminal {
+  known = table_of(table)
   var terminal = Terminal {
-    screen: Screen(App(table_of(table))),
-    session: ui.Session.new((260, 36)),
+    screen: Screen(if samples is some(text) { app_with_sheet(text, known) } else { App(known) }),
+    session: ui.Session.new((260, 38)),
   }
 
   terminal.press("")
@@ -73,7 +77,7 @@ fn Terminal.rows_under(self, corner: Str) -> List<Text> {
 }
 
 fn check_main_screen(terminal: Terminal, model: Model) {
-  expect terminal.top_lines() == [model.headline()] + model.label_lines()
+  expect terminal.top_lines() == model.top_lines()
   expect terminal.rows("Next test, best first")[1..] == model.test_rows()
   expect terminal.rows("Results: {model.tested().size}")[1..] == model.result_rows()
   expect terminal.rows(model.candidates_title())[1..] == model.candidate_rows()
@@ -179,6 +183,7 @@ fn act(edit terminal: Terminal, edit model: Model, edit rng: Rng) {
     }
     :start_again => {
       terminal.press("ny")
+      if not model.wells.is_empty() { return }
       (model.results, model.label) = (model.results.map(_ => none), none)
     }
   }
@@ -193,6 +198,59 @@ test "the screen and the summary are the model's after every action" (seed: u32)
     act(edit terminal, edit model, edit rng)
     check_main_screen(terminal, model)
   }
+}
+
+test "with a sheet, so are the list of samples and all that's printed at the end" (seed: u32) {
+  set_time_limit(120s)
+  var rng = random.new(seed)
+  table = draw_sheet(edit rng)
+  plate = draw_plate(edit rng, table)
+  var model = Model.with_wells(table, plate.wells), terminal = Terminal(table.text, plate.text)
+  check_main_screen(terminal, model)
+  for _ in 0..4 {
+    for _ in 0..3 {
+      act(edit terminal, edit model, edit rng)
+      check_main_screen(terminal, model)
+    }
+
+    terminal.press("s")
+    expect terminal.rows("Samples")[1..=plate.wells.size] == model.sample_rows()
+    row = rng.below(plate.wells.size)
+    terminal.press("{home}{down.repeat(row)}\r")
+    model = model.after_opening(row)
+    check_main_screen(terminal, model)
+  }
+
+  var printed = List<Text>()
+  terminal.screen.app.for_each_sample(opened => printed += wording.closing_lines(opened))
+  expect printed == model.sheet_summary()
+}
+
+test "however a sheet is spelled, its report is the model's" (seed: u32) {
+  set_time_limit(120s)
+  var rng = random.new(seed)
+  table = draw_sheet(edit rng)
+  plate = draw_plate(edit rng, table)
+  written = report.write(app_with_sheet(plate.text, table_of(table.text)))
+  expect csv.rows(written, ',')[1..] == Model.with_wells(table, plate.wells).report_rows()
+}
+
+// This asks the model for no answers, so it would catch a mistake that the model shared.
+test "a sample from a sheet has the candidates that picking its results by hand gives" (seed: u32) {
+  set_time_limit(120s)
+  var rng = random.new(seed)
+  table = draw_sheet(edit rng)
+  plate = draw_plate(edit rng, table)
+  row = rng.below(plate.wells.size)
+  var from_sheet = Terminal(table.text, plate.text), by_hand = Terminal(table.text)
+  from_sheet.press("s{down.repeat(row)}\r")
+  for marker, assay in table.assays {
+    found = plate.wells[row].results[marker] else continue
+    choice = assay.values.find_where(value => value == found) else assay.values.size
+    by_hand.press("/{assay.name}\r{down.repeat(choice)}\r")
+  }
+
+  expect from_sheet.rows_under("╭ Candidates: ") == by_hand.rows_under("╭ Candidates: ")
 }
 
 // This asks the model for no answers, so it would catch a mistake that the model shared.

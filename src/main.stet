@@ -24,12 +24,14 @@ data Options {
 
 Options is cli.Cli { table as "TABLE", sheet as "SHEET" }
 
-// How long the program has to finish after a signal such as SIGTERM.
-const time_to_stop = 5s
+// How long the program has to finish after a signal such as SIGTERM. It still has each sample's
+// summary to work out and print.
+fn time_to_stop(state: App) -> Duration { 5s + 1s * state.sample_count() }
 
 // Takes over the terminal, runs the view until it ends, and then puts the terminal back.
 fn run_on_screen(edit state: Screen) -> ui.Ending {
-  (ending, received) = terminal.full_screen(time_to_stop, screen => with ScreenIo = screen.io() {
+  grace = time_to_stop(state.app)
+  (ending, received) = terminal.full_screen(grace, screen => with ScreenIo = screen.io() {
     ui.run(edit state, (edit draft, edit provider) => with ui.View = edit provider {
       view.show(edit draft)
     })

@@ -1,65 +1,12 @@
 // Types into the built program, PROGRAM, on a terminal of its own, and checks what it draws.
-import exec
 import io
-import net
-import random
 import settings
-import tasks
-import extra/tui
+import ./harness { large_table, operate }
 
-// Plays the program's output on `screen`, which is a terminal emulator, until that shows `text`.
-fn wait_for(terminal: net.Conn, edit screen: tui.Pane, text: Str) {
-  tasks.limit_waits(
-    10s,
-    () => while not screen.frame(0).text().contains(text) {
-      output = terminal.next() catch _ { none }
-      _ = screen.push(output else panic("it didn't show {text}, but {screen.frame(0).text()}"))
-    },
-  )
-}
-
-// Each step has the keys to type, and the text to wait for after them.
 fn identify(table: Str, steps: [(Str, Str)]) {
   program = settings.program("PROGRAM") else panic("PROGRAM isn't set")
-  options = exec.Start {
-    input: :terminal,
-    output: :terminal,
-    rows: 24,
-    columns: 80,
-    input_permit: exec.any_input(),
-  }
-
   io.save("table.csv", table)
-  :started(child) = exec.start("{program} table.csv", options) else panic("it didn't start")
-  terminal = Exec.stream(child, :input) else panic("it has no terminal")
-  var screen = tui.Pane.new(80, 24, 0)
-  for (keys, text) in steps {
-    terminal.add(keys.bytes)
-    wait_for(terminal, edit screen, text)
-  }
-
-  terminal.add("q".bytes)
-
-  // Read to the end, since it can't end while the terminal's buffer is full.
-  while tasks.limit_waits(10s, () => terminal.next()) is not none {}
-  if not exec.wait_for_end(child) is :exited(0) { panic("it didn't end cleanly") }
-}
-
-fn large_table(varieties: Size, markers: Size, can_run: fn(Size) -> Bool) -> Text {
-  cells = ["A", "G", "A/G", ""]
-  var rng = random.new(1), table = "variety"
-  for marker in 0..markers { table.add(",M{marker}") }
-  table.add("\ncost")
-  for marker in 0..markers {
-    table.add(if can_run(marker) { ",1" } else { ",unavailable" })
-  }
-
-  for variety in 0..varieties {
-    table.add("\nV{variety}")
-    for _ in 0..markers { table.add(",{cells[rng.below(cells.size)]}") }
-  }
-
-  table
+  _ = operate("{program} table.csv", steps)
 }
 
 // Only the last marker separates one half of the varieties from the other.

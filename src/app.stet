@@ -5,6 +5,7 @@ part proofs/rules
 import ./candidates { Candidates, match_count_of }
 import ./labels { LabelCheck, LabelStanding, standing_of }
 import ./next_test { Suggestion, is_ranking, pairs_at, survivors_of }
+import ./profile { differ_at }
 import ./reference { Reference, Value }
 import ./sample { Label, NamedSample, Sample }
 import ./slot { Slot }
@@ -29,6 +30,7 @@ spec fn Findings.are_right_for(self, known: Reference, entered: Sample, toleranc
 
 fn analyze(known: Reference, entered: Sample, tolerance: Size) -> Findings {
   claim result.are_right_for(known, entered, tolerance)
+  claim result.candidates == candidates.narrow(known.varieties, entered.results, tolerance)
 
   found = candidates.narrow(known.varieties, entered.results, tolerance)
   Findings {
@@ -52,7 +54,9 @@ pub type App {
 }
   // The findings are never stale, and owe nothing to how this state was reached.
   claim @findings.value == analyze(@known.value, @entered, @tolerance)
-  // They are right, too. proofs/rules.stet derives the rules in NOTES.md from this.
+  // The candidates owe nothing to the label or to the available markers.
+  claim @findings.candidates == candidates.narrow(@known.varieties, @entered.results, @tolerance)
+  // The findings are right, too. proofs/rules.stet derives the rules in NOTES.md from this.
   claim @findings.value.are_right_for(@known.value, @entered, @tolerance)
   // One mistaken result is always tolerated.
   claim @tolerance >= 1
@@ -98,6 +102,7 @@ pub fn App.record(edit self, marker: Size, value: Value?) {
   claim @entered.results == (old @entered.results).with_item_at(marker, value)
   claim @entered.can_run == old @entered.can_run and @entered.label == old @entered.label
   claim @known.value == old @known.value and @tolerance == old @tolerance
+  claim @keeps_other_samples(old self)
 
   @entered.record(marker, value)
   @findings = Frozen.of(analyze(@known.value, @entered, @tolerance))
@@ -111,6 +116,7 @@ pub fn App.toggle_available(edit self, marker: Size) {
   )
   claim @entered.results == old @entered.results and @entered.label == old @entered.label
   claim @known.value == old @known.value and @tolerance == old @tolerance
+  claim @keeps_other_samples(old self)
 
   if @known.markers[marker].cost is none { return }
   @entered.toggle_available(marker)
@@ -127,6 +133,7 @@ pub fn App.toggle_label(edit self, variety: Size) {
 
   claim @entered.results == old @entered.results and @entered.can_run == old @entered.can_run
   claim @known.value == old @known.value and @tolerance == old @tolerance
+  claim @keeps_other_samples(old self)
 
   @entered.set_label(if @entered.label == :listed(variety) { none } else { :listed(variety) })
   @findings = Frozen.of(analyze(@known.value, @entered, @tolerance))
@@ -136,6 +143,7 @@ pub fn App.toggle_label(edit self, variety: Size) {
 pub fn App.set_tolerance(edit self, tolerance: Int) {
   claim @tolerance == if 1 <= tolerance <= @known.markers.size { tolerance } else { old @tolerance }
   claim @known.value == old @known.value and @entered == old @entered
+  claim @keeps_other_samples(old self)
 
   if not 1 <= tolerance <= @known.markers.size { return }
   @tolerance = tolerance
@@ -147,6 +155,7 @@ pub fn App.start_new_sample(edit self) {
   claim @entered.results.all(value => value is none) and @entered.label is none
   claim @entered.can_run == old @entered.can_run
   claim @known.value == old @known.value and @tolerance == old @tolerance
+  claim @keeps_other_samples(old self)
 
   @entered.clear_results()
   @entered.set_label(none)
@@ -182,6 +191,10 @@ fn App.sample(self, at: Size) -> read Sample {
   if at == @open_at { @entered } else { @sheet.value[at].entered }
 }
 
+spec fn App.keeps_other_samples(self, before: App) -> Bool {
+  @open_at == before.open_at and @sheet.value == before.sheet.value
+}
+
 // Each sample keeps its results and its label. The tolerance and the available markers are shared.
 pub fn App.open_sample(edit self, at: Size) {
   claim @open_at == at and @sample_count() == (old self).sample_count()
@@ -211,6 +224,7 @@ pub fn App.overview(self, at: Size) -> Overview {
   claim result.match_count == match_count_of(@known.varieties, results)
 
   if at == @open_at {
+    proof candidates.matches_are_counted(@known.varieties, results, @findings.candidates.matches)
     return Overview {
       label: @entered.label,
       standing: @findings.label_check?.standing,

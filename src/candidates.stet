@@ -95,7 +95,34 @@ pub fn count_matches(varieties: [Variety], entered: Sample) -> Size {
   claim result == match_count_of(varieties, entered.results)
 
   tested = entered.tested()
+  prove every variety in varieties {
+    (distance(variety.profile, entered.results) == 0)
+      == not tested.any(at => differ(variety.profile[at], entered.results[at]))
+  }
+
   varieties.count(variety => not tested.any(at => differ(variety.profile[at], entered.results[at])))
+}
+
+// A list of just the matches, in the table's order, is as long as their count.
+pub proof fn matches_are_counted(varieties: [Variety], results: [Value?], listed: [Size]) {
+  require every at in listed { at < varieties.size }
+  require every later in 0..listed.size {
+    every earlier in 0..later { listed[earlier] < listed[later] }
+  }
+
+  require every at, variety in varieties {
+    listed.has(at) == (distance(variety.profile, results) == 0)
+  }
+
+  claim listed.size == match_count_of(varieties, results)
+
+  if varieties.size == 0 { return }
+  last = varieties.size - 1
+  if listed.last() == last {
+    matches_are_counted(varieties[..last], results, listed[..listed.size - 1])
+  } else {
+    matches_are_counted(varieties[..last], results, listed)
+  }
 }
 
 proof fn tiers_add_up(listed: [Size], conflicts: [Size], tolerance: Size) {

@@ -88,6 +88,11 @@ fn unseparated(varieties: [Variety], entered: Sample, variety: Size) -> List<Siz
   })
 
   tested = entered.tested()
+  prove every other in varieties {
+    are_told_apart(entered.results, varieties[variety], other)
+      == any marker in tested { differ_at(varieties[variety].profile, other.profile, marker) }
+  }
+
   everyone: List<Size> = List.filled_by(varieties.size, at => at)
   everyone.filter(other => {
     other != variety and not differ_among(tested, varieties[variety], varieties[other])
@@ -182,19 +187,43 @@ fn best_test(known: Reference, entered: Sample, variety: Size) -> List<Size> {
 
   claim is_best_test(result, known, entered, variety)
 
-  ours = known.varieties[variety].profile
   others = unseparated(known.varieties, entered, variety)
   var best: Offer? = none
   for marker in 0..known.markers.size {
+    invariant if best is some(leader) {
+      leader.marker < marker
+        and leader.cost == known.markers[leader.marker].cost
+        and leader.gain == gain_at(known.varieties, entered.results, variety, leader.marker)
+        and is_useful(known, entered, variety, leader.marker)
+    }
+
+    invariant every other in 0..marker {
+      if is_useful(known, entered, variety, other) {
+        best is some(leader) and is_preferred(known, entered.results, variety, leader.marker, other)
+      }
+    }
+
     if not entered.can_test(marker) { continue }
     offer = Offer {
       marker,
       cost: known.markers[marker].cost else panic("a test that can be run has a cost"),
-      gain: others.count(other => differ(ours[marker], known.varieties[other].profile[marker])),
+      gain: count_separated(known.varieties, variety, others, marker),
     }
 
+    prove offer.gain == gain_at(known.varieties, entered.results, variety, marker)
     if offer.gain > 0 and (best.map(leader => offer.beats(leader)) else true) { best = offer }
   }
 
   if best is some(offer) { [offer.marker] } else { [] }
+}
+
+fn count_separated(varieties: [Variety], variety: Size, others: [Size], marker: Size) -> Size {
+  require variety < varieties.size and every other in others { other < varieties.size }
+
+  claim result == others.count(
+    other => differ_at(varieties[variety].profile, varieties[other].profile, marker)
+  )
+
+  ours = varieties[variety].profile[marker]
+  others.count(other => differ(ours, varieties[other].profile[marker]))
 }

@@ -113,3 +113,41 @@ pub proof fn the_top_test_is_the_best(state: App, other: Size) {
     and (pairs_at(state.known.value, state.findings.candidates, top) > 0
       or pairs_at(state.known.value, state.findings.candidates, other) == 0)
 }
+
+// Rule 9. If a label is confirmed, its variety conflicts with no result, and any other does, at a
+// marker where the label's variety has that very result.
+pub proof fn a_confirmed_label_is_told_apart(state: App, variety: Size, other: Size) {
+  require state.entered.label == :listed(variety)
+  require state.findings.label_check?.standing == :confirmed
+  require other < state.known.varieties.size and other != variety
+
+  claim state.agrees(variety, except: none)
+  claim any marker in 0..state.entered.results.size {
+    state.entered.results[marker] is not none
+      and state.known.varieties[variety].profile[marker] == state.entered.results[marker]
+      and differ_at(state.known.varieties[other].profile, state.entered.results, marker)
+  }
+}
+
+// While the results are right, a wrong label is never confirmed.
+pub proof fn a_wrong_label_is_never_confirmed(state: App, truth: Size) {
+  require state.agrees(truth, except: none) and state.entered.label != :listed(truth)
+
+  claim state.findings.label_check?.standing != :confirmed
+}
+
+// Rule 10.
+pub proof fn one_mistake_never_contradicts(state: App, truth: Size, mistaken: Size) {
+  require state.agrees(truth, except: mistaken) and state.entered.label == :listed(truth)
+
+  claim state.findings.label_check?.standing is some(:confirmed | :possible | :doubtful)
+}
+
+// Rule 11. The table, the results and the tolerance decide the candidates. Two states that share
+// those may differ in their labels, their sheets and all that was done to reach them.
+pub proof fn only_results_decide_the_candidates(a: App, b: App) {
+  require a.known.value == b.known.value and a.tolerance == b.tolerance
+  require a.entered.results == b.entered.results
+
+  claim a.findings.candidates == b.findings.candidates
+}

@@ -27,3 +27,15 @@ test "a name is quoted where needed, and can't send commands to the terminal" {
   expect rows_for("sample,label\n\"6\"\" pot\",\x1b[2J", "variety,M1\n\"Ash, late\",A")
     == ["\"6\"\" pot\",0,\u{fffd}[2J,not in table,,\"Ash, late\",,"]
 }
+
+const wheat: [u8] = embed "../examples/wheat.csv"
+const plate: [u8] = embed "../examples/plate.csv"
+
+test "the example in README.md runs" {
+  expect rows_for(plate.utf8_lossy(), wheat.utf8_lossy()) == [
+    "Lot 1,5,Dunlin,confirmed,,Dunlin,,",
+    "Lot 2,4,Lapwing,possible,SNP-4A,Amber Ridge; Barrow; Lapwing,,",
+    "Lot 3,5,Juniper,doubtful,SNP-3D,,,Juniper",
+    "Lot 4,5,Barrow,contradicted,,Eskdale; Fenwick,,",
+  ]
+}

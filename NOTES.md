@@ -1,7 +1,10 @@
 # Notes
 
 ## Open questions
-None.
+- Should `--tolerance P%` ever tolerate no conflict at all? Its ticket rounds down, which gives 0
+  for a sample with few results, such as 49 at 2%. One mistaken result would then lose the true
+  variety and contradict a true label, against rules 4 and 10, which the ticket doesn't name. So
+  such a sample tolerates 1, as it does without the option.
 
 ## Rules that must always hold
 1. A blank in the reference table never eliminates a variety, in any spelling that README.md lists.
@@ -20,6 +23,9 @@ None.
 10. One mistaken result never makes a true label `contradicted`.
 11. A sample's candidates are those that picking its results by hand gives. Neither its label, nor
     another sample, nor the sheet's order changes them.
+12. `--tolerance` never changes a sample's matches or look-alikes, or whether its label is
+    `confirmed`.
+13. Raising the percentage of `--tolerance` never drops a near miss.
 
 ## Other rules
 - Every marker is available, unless the table or the technician says that the lab can't run it. One
@@ -40,7 +46,9 @@ None.
 - Between semicolons, a cost may have a decimal comma. There it's refused as ambiguous if it has one
   to three digits, the first not 0, and then a point and exactly three digits.
 - A result may be "another value", which no variety has. It conflicts with all but the blanks.
-- The tolerance is at least 1. Varieties beyond it stay at the bottom of the list, and can be opened.
+- The tolerance is at least 1, even where `--tolerance` rounds down to 0. Varieties beyond it stay at
+  the bottom of the list, and can be opened.
+- The percentage of `--tolerance` is written in digits alone, so `02%` is 2% and `+2%` is refused.
 - Varieties with as many conflicts as each other stay in the table's order, which implies no ranking.
 - The survivors are the matches, or if there are none, the near misses with the fewest conflicts.
 - A free test that divides the survivors at all comes first. Between equal scores, more pairs wins,

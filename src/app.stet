@@ -2,6 +2,7 @@
 // the screen.
 part proofs/rules
 
+import ./allowance { Allowance }
 import ./candidates { Candidates, match_count_of }
 import ./labels { LabelCheck, LabelStanding, standing_of }
 import ./next_test { Suggestion, is_ranking, pairs_at, survivors_of }
@@ -195,21 +196,28 @@ spec fn App.keeps_other_samples(self, before: App) -> Bool {
   @open_at == before.open_at and @sheet.value == before.sheet.value
 }
 
-// Each sample keeps its results and its label. The tolerance and the available markers are shared.
-pub fn App.open_sample(edit self, at: Size) {
+// Each sample keeps its results and its label. The tolerance and the available markers are shared,
+// except that an allowance sets the tolerance from this sample's own results.
+pub fn App.open_sample(edit self, at: Size, allowance: Allowance? = none) {
   claim @open_at == at and @sample_count() == (old self).sample_count()
   claim every each in 0..@sample_count() {
     @sample_name(each) == (old self).sample_name(each)
       and @sample(each).is_same_sample((old self).sample(each))
   }
 
-  claim @entered.can_run == old @entered.can_run
-  claim @known.value == old @known.value and @tolerance == old @tolerance
+  claim @entered.can_run == old @entered.can_run and @known.value == old @known.value
+  claim @tolerance
+    == if allowance is some(share) {
+      share.tolerance_for(@entered.tested().size)
+    } else {
+      old @tolerance
+    }
 
   var slots = copy @sheet.value
   slots[@open_at] = Frozen.of(Slot(@known.varieties, @sample_name(@open_at), @entered))
   @entered.switch_to(slots[at].entered)
   (@sheet, @open_at) = (Frozen.of(slots), at)
+  if allowance is some(share) { @tolerance = share.tolerance_for(@entered.tested().size) }
   @findings = Frozen.of(analyze(@known.value, @entered, @tolerance))
 }
 

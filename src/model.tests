@@ -368,8 +368,17 @@ fn Model.named_in_summary(self, start: Str) -> Text {
   names.join("; ")
 }
 
-pub fn Model.report_rows(self) -> List<List<Text>> {
-  @each_opened().map(each => [
+// Tolerates as many conflicts as are within this percentage of the results, and always one.
+fn Model.tolerating(self, percent: Int) -> Model {
+  var tolerance = 1
+  while (tolerance + 1) * 100 <= percent * @tested().size { tolerance += 1 }
+  Model { ..self, tolerance }
+}
+
+pub fn Model.report_rows(self, percent: Int? = none) -> List<List<Text>> {
+  samples =
+    @each_opened().map(each => if percent is some(share) { each.tolerating(share) } else { each })
+  samples.map(each => [
     each.sample_name(),
     "{each.tested().size}",
     each.label else "",

@@ -1,6 +1,7 @@
 // The report on a sheet: CSV, with a row for each sample.
 import csv
 import printf
+import ./allowance { Allowance }
 import ./app { App }
 import ./wording
 
@@ -8,14 +9,16 @@ const header: List<Text> = [
   "sample", "results", "label", "standing", "test next", "matches", "look-alikes", "near misses",
 ]
 
-pub fn write(state: App) -> Text {
+pub fn write(take state: App, allowance: Allowance? = none) -> Text {
   var out = csv.Writer.for_programs(',', line_ending: :lf)
   out.write_row(header)
 
-  // It may be going to a terminal, which a name mustn't send commands to.
-  state.for_each_sample(opened => {
-    out.write_row(row(opened).map(cell => printf.replace_control_chars(cell)))
-  })
+  for at in 0..state.sample_count() {
+    state.open_sample(at, allowance)
+
+    // It may be going to a terminal, which a name mustn't send commands to.
+    out.write_row(row(state).map(cell => printf.replace_control_chars(cell)))
+  }
 
   out.take_text()
 }

@@ -1,7 +1,9 @@
+import ./allowance { Percent }
 import ./worlds { app_with_sheet, orchard_csv, table_of }
 
-fn rows_for(sheet: Str, table: Str = orchard_csv) -> List<Text> {
-  write(app_with_sheet(sheet, table_of(table))).lines()[1..].map(line => Text(line))
+fn rows_for(sheet: Str, table: Str = orchard_csv, percent: Percent? = none) -> List<Text> {
+  allowance = percent.map(share => Allowance { percent: share })
+  write(app_with_sheet(sheet, table_of(table)), allowance).lines()[1..].map(line => Text(line))
 }
 
 test "a lone match through a blank, a result from another lab, and a dash with no plus beside it" {
@@ -26,6 +28,77 @@ test "a table's only variety is confirmed by a result, and not without one" {
 test "a name is quoted where needed, and can't send commands to the terminal" {
   expect rows_for("sample,label\n\"6\"\" pot\",\x1b[2J", "variety,M1\n\"Ash, late\",A")
     == ["\"6\"\" pot\",0,\u{fffd}[2J,not in table,,\"Ash, late\",,"]
+}
+
+// S2 has a blank, S4 has a value that no variety has, and M5 is unavailable.
+const miscalled = """
+  sample,label,M1,M2,M3,M4,M5
+  S1,Ash,AG,174,-,C,A
+  S2,Ash,AG,174,-,C,NN
+  S3,Ash,AA,174,+,C,A
+  S4,Elm,GG,176,-,C,A
+  S5,Yew,AA,174,+,C,A
+  """
+
+test "each sample tolerates a share of its own results, rounded down" {
+  var rows: List<Text> = [
+    "S1,5,Ash,doubtful,M1; M3,Oak,,Ash; Fir",
+    "S2,4,Ash,contradicted,,Oak,,",
+    "S3,5,Ash,confirmed,,Ash,,Fir; Oak",
+    "S4,5,Elm,doubtful,M2; M4,,,Oak; Elm; Fir",
+    "S5,5,Yew,contradicted,,Ash,,Fir; Oak",
+  ]
+  expect rows_for(miscalled, percent: 40) == rows
+  rows[1] = "S2,4,Ash,doubtful,M1; M3,Oak,,Ash; Fir"
+  expect rows_for(miscalled, percent: 59) == rows
+  expect rows_for(miscalled, percent: 60)[0] == "S1,5,Ash,doubtful,M1; M3,Oak,,Ash; Fir; Elm"
+  expect rows_for(miscalled, percent: 100)[4]
+    == "S5,5,Yew,doubtful,M1; M2; M3; M4; M5,Ash,,Fir; Oak; Elm; Yew"
+}
+
+test "one conflict is tolerated without a share, and with one that rounds down to 0" {
+  percent: Percent? = each(none, 1, 19, 20)
+  expect rows_for(miscalled, percent: percent) == [
+    "S1,5,Ash,contradicted,,Oak,,",
+    "S2,4,Ash,contradicted,,Oak,,",
+    "S3,5,Ash,confirmed,,Ash,,Fir",
+    "S4,5,Elm,contradicted,,,,",
+    "S5,5,Yew,contradicted,,Ash,,Fir",
+  ]
+}
+
+fn first_markers(count: Size) -> List<Text> { List.filled_by(count, at => "M{at + 1}") }
+
+// Ash is A at all of 150 markers, and Oak is G. Each sample is labeled Ash, and has a count of
+// results, of which a count at the start are G.
+fn panel_rows(samples: [(Size, Size)], percent: Percent) -> List<Text> {
+  markers = first_markers(150).join(",")
+  var sheet = "sample,label,{markers}"
+  for at, (results, wrong) in samples {
+    cells = ",G".repeat(wrong) + ",A".repeat(results - wrong) + ",".repeat(150 - results)
+    sheet.add("\nS{at + 1},Ash{cells}")
+  }
+
+  rows_for(sheet, "variety,{markers}\nAsh{",A".repeat(150)}\nOak{",G".repeat(150)}", percent)
+}
+
+test "a blank isn't among the results that the share is taken of" {
+  expect panel_rows([(150, 3), (149, 3)], percent: 2)
+    == ["S1,150,Ash,doubtful,M1; M2; M3,,,Ash", "S2,149,Ash,contradicted,,,,"]
+}
+
+test "29% of 100 results is exactly 29, and all of those markers are named" {
+  expect panel_rows([(100, 29), (100, 30)], percent: 29)
+    == ["S1,100,Ash,doubtful,{first_markers(29).join("; ")},,,Ash", "S2,100,Ash,contradicted,,,,"]
+}
+
+test "a sample with few results tolerates one mistake, whatever the sample before it did" {
+  expect panel_rows([(150, 0), (49, 2), (49, 1), (0, 0)], percent: 2) == [
+    "S1,150,Ash,confirmed,,Ash,,",
+    "S2,49,Ash,contradicted,,,,",
+    "S3,49,Ash,doubtful,M1,,,Ash",
+    "S4,0,Ash,possible,M1,Ash; Oak,,",
+  ]
 }
 
 const wheat: [u8] = embed "../examples/wheat.csv"

@@ -3,6 +3,7 @@
 import csv
 import random { Rng }
 import extra/term_ui as ui
+import ./allowance { Allowance }
 import ./app { App }
 import ./model { Model }
 import ./plates { draw_plate }
@@ -233,6 +234,16 @@ test "however a sheet is spelled, its report is the model's" (seed: u32) {
   plate = draw_plate(edit rng, table)
   written = report.write(app_with_sheet(plate.text, table_of(table.text)))
   expect csv.rows(written, ',')[1..] == Model.with_wells(table, plate.wells).report_rows()
+}
+
+test "so is its report at any percentage" (seed: u32) {
+  set_time_limit(120s)
+  var rng = random.new(seed)
+  table = draw_sheet(edit rng)
+  plate = draw_plate(edit rng, table)
+  percent = 1 + rng.below(100)
+  written = report.write(app_with_sheet(plate.text, table_of(table.text)), Allowance { percent })
+  expect csv.rows(written, ',')[1..] == Model.with_wells(table, plate.wells).report_rows(percent)
 }
 
 // This asks the model for no answers, so it would catch a mistake that the model shared.

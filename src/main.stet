@@ -7,6 +7,7 @@ import screen_io { ScreenIo }
 import system
 import terminal
 import extra/term_ui as ui
+import ./allowance { Allowance }
 import ./app { App }
 import ./csv_rows { BadTable }
 import ./reference_csv
@@ -17,12 +18,17 @@ import ./wording
 
 // Narrows down a sample's crop variety from its marker results.
 data Options {
-  table: cli.File,   // a CSV file with a row for each variety and a column for each marker
-  sheet: cli.File?,  // a CSV file with a row for each sample, and its label and results
-  report: Bool,      // print a CSV row for each sample, and don't use the terminal
-} where sheet is not none or not report, "--report needs a sheet"
+  table: cli.File,        // a CSV file with a row for each variety and a column for each marker
+  sheet: cli.File?,       // a CSV file with a row for each sample, and its label and results
+  report: Bool,           // print a CSV row for each sample, and don't use the terminal
+  tolerance: Allowance?,  // in the report, tolerate this share of each sample's results, as in 2%
+}
+  where sheet is not none or not report, "--report needs a sheet",
+    report or tolerance is none, "--tolerance needs --report"
 
-Options is cli.Cli { table as "TABLE", sheet as "SHEET" }
+Options is cli.Cli {
+  table as "TABLE", sheet as "SHEET", tolerance as "--tolerance P%"
+}
 
 // How long the program has to finish after a signal such as SIGTERM. It still has each sample's
 // summary to work out and print.
@@ -63,7 +69,10 @@ fn main() -> u8 {
   }
 
   if options.report {
-    io.write_stdout(report.write(loaded)) catch e { return io.report(1, "which-variety: {e}") }
+    io.write_stdout(report.write(loaded, options.tolerance)) catch e {
+      return io.report(1, "which-variety: {e}")
+    }
+
     return 0
   }
 

@@ -2,7 +2,7 @@
 import sockets { FakeSignals }
 import system { FakeDisk, FakeEnv, FakeLog, FakeStdin, FakeStdout }
 import unix { FakeTerminal }
-import ./worlds { orchard_csv, plate_csv }
+import ./worlds { miscalled_csv, orchard_csv, plate_csv }
 
 fn disk_with_table() -> FakeDisk {
   var disk = FakeDisk.new()
@@ -194,4 +194,51 @@ test "a report with no sheet is a wrong argument" {
   Env.arguments.push("--report")
   expect main() == 2 and Stdout.out.is_empty()
   expect Log.lines.any(line => line.contains("--report needs a sheet"))
+}
+
+test "--tolerance sets the share of each sample's results that the report tolerates" {
+  run_as_written()
+  give_sheet(miscalled_csv)
+  options =
+    each("--report --tolerance 40%", "--tolerance=40% --report", "--report --tolerance 040%")
+  for word in options.words() { Env.arguments.push(word) }
+  report = """
+    sample,results,label,standing,test next,matches,look-alikes,near misses
+    S1,5,Ash,doubtful,M1; M3,Oak,,Ash; Fir
+    S2,4,Ash,contradicted,,Oak,,
+    S3,5,Ash,confirmed,,Ash,,Fir; Oak
+    S4,5,Elm,doubtful,M2; M4,,,Oak; Elm; Fir
+    S5,5,Yew,contradicted,,Ash,,Fir; Oak
+    """
+  expect main() == 0 and Stdout.out == "{report}\n" and Log.lines.is_empty()
+}
+
+test "a tolerance that isn't a whole percentage from 1 to 100 is a wrong argument" {
+  give_sheet(miscalled_csv)
+  value = each(
+    "2",
+    "2.5%",
+    "101%",
+    "-1%",
+    "%",
+    "two%",
+    "0%",
+    "+2%",
+    "2%%",
+    "2 %",
+    " 2%",
+    "%2",
+    "",
+    "18446744073709551618%",
+  )
+  Env.arguments += ["--report", "--tolerance", value]
+  expect main() == 2 and Stdout.out.is_empty()
+  expect Log.lines.any(line => line.contains("a whole percentage from 1% to 100%"))
+}
+
+test "a tolerance with no report is a wrong argument" {
+  if each(true, false) { give_sheet(miscalled_csv) }
+  Env.arguments += ["--tolerance", "40%"]
+  expect main() == 2 and Stdout.out.is_empty()
+  expect Log.lines.any(line => line.contains("--tolerance needs --report"))
 }

@@ -1,5 +1,5 @@
 import ./allowance { Percent }
-import ./worlds { app_with_sheet, orchard_csv, table_of }
+import ./worlds { app_with_sheet, miscalled_csv, orchard_csv, table_of }
 
 fn rows_for(sheet: Str, table: Str = orchard_csv, percent: Percent? = none) -> List<Text> {
   allowance = percent.map(share => Allowance { percent: share })
@@ -30,16 +30,6 @@ test "a name is quoted where needed, and can't send commands to the terminal" {
     == ["\"6\"\" pot\",0,\u{fffd}[2J,not in table,,\"Ash, late\",,"]
 }
 
-// S2 has a blank, S4 has a value that no variety has, and M5 is unavailable.
-const miscalled = """
-  sample,label,M1,M2,M3,M4,M5
-  S1,Ash,AG,174,-,C,A
-  S2,Ash,AG,174,-,C,NN
-  S3,Ash,AA,174,+,C,A
-  S4,Elm,GG,176,-,C,A
-  S5,Yew,AA,174,+,C,A
-  """
-
 test "each sample tolerates a share of its own results, rounded down" {
   var rows: List<Text> = [
     "S1,5,Ash,doubtful,M1; M3,Oak,,Ash; Fir",
@@ -48,17 +38,17 @@ test "each sample tolerates a share of its own results, rounded down" {
     "S4,5,Elm,doubtful,M2; M4,,,Oak; Elm; Fir",
     "S5,5,Yew,contradicted,,Ash,,Fir; Oak",
   ]
-  expect rows_for(miscalled, percent: 40) == rows
+  expect rows_for(miscalled_csv, percent: 40) == rows
   rows[1] = "S2,4,Ash,doubtful,M1; M3,Oak,,Ash; Fir"
-  expect rows_for(miscalled, percent: 59) == rows
-  expect rows_for(miscalled, percent: 60)[0] == "S1,5,Ash,doubtful,M1; M3,Oak,,Ash; Fir; Elm"
-  expect rows_for(miscalled, percent: 100)[4]
+  expect rows_for(miscalled_csv, percent: 59) == rows
+  expect rows_for(miscalled_csv, percent: 60)[0] == "S1,5,Ash,doubtful,M1; M3,Oak,,Ash; Fir; Elm"
+  expect rows_for(miscalled_csv, percent: 100)[4]
     == "S5,5,Yew,doubtful,M1; M2; M3; M4; M5,Ash,,Fir; Oak; Elm; Yew"
 }
 
 test "one conflict is tolerated without a share, and with one that rounds down to 0" {
   percent: Percent? = each(none, 1, 19, 20)
-  expect rows_for(miscalled, percent: percent) == [
+  expect rows_for(miscalled_csv, percent: percent) == [
     "S1,5,Ash,contradicted,,Oak,,",
     "S2,4,Ash,contradicted,,Oak,,",
     "S3,5,Ash,confirmed,,Ash,,Fir",

@@ -44,6 +44,16 @@ pub const plate_csv = """
   S7,,176,R,-
   """
 
+// S2 has a blank, S4 has a value that no variety has, and M5 is unavailable.
+pub const miscalled_csv = """
+  sample,label,M1,M2,M3,M4,M5
+  S1,Ash,AG,174,-,C,A
+  S2,Ash,AG,174,-,C,NN
+  S3,Ash,AA,174,+,C,A
+  S4,Elm,GG,176,-,C,A
+  S5,Yew,AA,174,+,C,A
+  """
+
 pub fn app_with_sheet(sheet: Str, known: Reference = orchard()) -> App {
   App.with_sheet(known, sample_csv.parse(sheet, known) catch e { panic("{e.message}") })
 }

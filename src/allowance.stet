@@ -27,6 +27,12 @@ pub fn Allowance.tolerance_for(self, result_count: Size) -> Size {
   max(@percent * result_count / 100, 1)
 }
 
+pub proof fn tolerance_grows(low: Allowance, high: Allowance, result_count: Size) {
+  require low.percent <= high.percent
+
+  claim low.tolerance_for(result_count) <= high.tolerance_for(result_count)
+}
+
 expect Allowance { percent: 2 }.tolerance_for(150) == 3
 expect Allowance { percent: 2 }.tolerance_for(149) == 2
 expect Allowance { percent: 2 }.tolerance_for(each(0, 1, 49, 50, 99)) == 1

@@ -247,6 +247,28 @@ test "so is its report at any percentage" (seed: u32) {
 }
 
 // This asks the model for no answers, so it would catch a mistake that the model shared.
+test "raising the percentage keeps a row's matches, look-alikes, near misses and confirmation" (
+  seed: u32,
+) {
+  set_time_limit(120s)
+  var rng = random.new(seed)
+  table = draw_sheet(edit rng)
+  state = app_with_sheet(draw_plate(edit rng, table).text, table_of(table.text))
+  var before = csv.rows(report.write(state), ',')
+  for percent in [1, 34, 50, 67, 99, 100] {
+    after = csv.rows(report.write(state, Allowance { percent }), ',')
+    expect after.size == before.size
+    for at, row in after {
+      was = before[at]
+      expect row[5..=6] == was[5..=6] and (row[3] == "confirmed") == (was[3] == "confirmed")
+      expect row[7].starts_with(was[7])  // The nearest come first, so new ones follow.
+    }
+
+    before = after
+  }
+}
+
+// This asks the model for no answers, so it would catch a mistake that the model shared.
 test "a sample from a sheet has the candidates that picking its results by hand gives" (seed: u32) {
   set_time_limit(120s)
   var rng = random.new(seed)

@@ -151,3 +151,41 @@ pub proof fn only_results_decide_the_candidates(a: App, b: App) {
 
   claim a.findings.candidates == b.findings.candidates
 }
+
+// Rule 12. Whatever the allowance, a sample has the matches and the look-alikes that it has without
+// one, and its label is confirmed just if it would have been.
+pub fn an_allowance_changes_no_match(start: App, at: Size, share: Allowance) -> Bool {
+  claim result
+
+  var plain = copy start, tolerant = copy start
+  plain.open_sample(at)
+  tolerant.open_sample(at, share)
+  (usual, others) = (plain.look_alikes_of_matches(), tolerant.look_alikes_of_matches())
+  plain.findings.candidates.matches == tolerant.findings.candidates.matches
+    and usual.all(each => others.has(each))
+    and others.all(each => usual.has(each))
+    and (plain.findings.label_check?.standing == :confirmed)
+      == (tolerant.findings.label_check?.standing == :confirmed)
+}
+
+// Rule 13.
+pub fn a_larger_allowance_drops_no_near_miss(
+  start: App,
+  at: Size,
+  low: Allowance,
+  high: Allowance,
+) -> Bool {
+  require low.percent <= high.percent
+
+  claim result
+
+  var strict = copy start, tolerant = copy start
+  strict.open_sample(at, low)
+  tolerant.open_sample(at, high)
+  prove strict.entered == tolerant.entered
+  proof allowance.tolerance_grows(low, high, strict.entered.tested().size)
+  prove strict.tolerance <= tolerant.tolerance
+  strict.findings.candidates.near_misses.all(
+    each => tolerant.findings.candidates.near_misses.has(each)
+  )
+}

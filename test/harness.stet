@@ -1,4 +1,4 @@
-// What the scripts share: a terminal to type into, and a large table.
+// What the scripts share: a terminal to type into, a large table, and a sheet for it.
 import exec
 import net
 import random
@@ -59,4 +59,14 @@ pub fn large_table(varieties: Size, markers: Size, can_run: fn(Size) -> Bool) ->
   }
 
   table
+}
+
+// The samples are the table's first varieties, rightly labeled, and tested at its first markers.
+pub fn sheet_from(table: Str, samples: Size, markers: Size) -> Text {
+  rows = table.lines()
+    .first_items(samples + 2)
+    .map(line => line.split(',').list()[1..=markers].join(","))
+  var sheet = "sample,label,{rows[0]}"
+  for at, cells in rows[2..] { sheet.add("\nS{at},V{at},{cells}") }
+  sheet
 }

@@ -1,17 +1,7 @@
 // Runs the built program, PROGRAM, on a plate of 384 samples and a gene bank's table.
 import exec
 import io
-import ./harness { large_table, operate }
-
-// The samples are the table's first varieties, rightly labeled, and tested at its first markers.
-fn sheet_from(table: Str, samples: Size, markers: Size) -> Text {
-  rows = table.lines()
-    .first_items(samples + 2)
-    .map(line => line.split(',').list()[1..=markers].join(","))
-  var sheet = "sample,label,{rows[0]}"
-  for at, cells in rows[2..] { sheet.add("\nS{at},V{at},{cells}") }
-  sheet
-}
+import ./harness { large_table, operate, sheet_from }
 
 fn main() {
   program = Env.get("PROGRAM") else panic("PROGRAM isn't set")

@@ -90,6 +90,8 @@ pub fn Sample.tested(self) -> List<Size> {
     result.has(marker) == (@results.get(marker) is some(some(_)))
   }
 
+  claim result.size == @results.count(value => value is not none)
+
   @markers_where(marker => @results[marker] is not none)
 }
 

@@ -91,6 +91,11 @@ test "a sample with few results tolerates one mistake, whatever the sample befor
   ]
 }
 
+test "a name that a spreadsheet may take for a formula is kept as it is" {
+  expect rows_for("sample,label,M1\n=1+1,=Ash,A", "variety,M1\n=Ash,A")
+    == ["=1+1,1,=Ash,confirmed,,=Ash,,"]
+}
+
 const wheat: [u8] = embed "../examples/wheat.csv"
 const plate: [u8] = embed "../examples/plate.csv"
 
@@ -100,5 +105,14 @@ test "the example in README.md runs" {
     "Lot 2,4,Lapwing,possible,SNP-4A,Amber Ridge; Barrow; Lapwing,,",
     "Lot 3,5,Juniper,doubtful,SNP-3D,,,Juniper",
     "Lot 4,5,Barrow,contradicted,,Eskdale; Fenwick,,",
+  ]
+}
+
+test "so does its example of a tolerance" {
+  expect rows_for(plate.utf8_lossy(), wheat.utf8_lossy(), percent: 40) == [
+    "Lot 1,5,Dunlin,confirmed,,Dunlin,,Kestrel; Old Red",
+    "Lot 2,4,Lapwing,possible,SNP-4A,Amber Ridge; Barrow; Lapwing,,",
+    "Lot 3,5,Juniper,doubtful,SNP-3D,,,Juniper; Amber Ridge; Barrow; Lapwing; Redshank",
+    "Lot 4,5,Barrow,contradicted,,Eskdale; Fenwick,,Juniper",
   ]
 }

@@ -1,11 +1,5 @@
 # Notes
 
-## Open questions
-- Should `--tolerance P%` ever tolerate no conflict at all? Its ticket rounds down, which gives 0
-  for a sample with few results, such as 49 at 2%. One mistaken result would then lose the true
-  variety and contradict a true label, against rules 4 and 10, which the ticket doesn't name. So
-  such a sample tolerates 1, as it does without the option.
-
 ## Rules that must always hold
 1. A blank in the reference table never eliminates a variety, in any spelling that README.md lists.
 2. The order in which I enter my results never changes the candidates.

@@ -242,3 +242,26 @@ test "a tolerance with no report is a wrong argument" {
   expect main() == 2 and Stdout.out.is_empty()
   expect Log.lines.any(line => line.contains("--tolerance needs --report"))
 }
+
+const three_trees = "variety,M1,M2\nAsh,A,A\nOak,A,G\nElm,G,A"
+
+test "two plates that were joined into one sheet are refused" {
+  header = each(
+    "sample,label,M2,M1",
+    "Sample,label,M1,M2",
+    "\u{feff}sample,label,M2,M1",
+    "\u{feff}\"sample\",\"label\",\"M2\",\"M1\"",
+  )
+  give_sheet("sample,label,M1,M2\nS1,Ash,A,A\n{header}\nS2,Oak,A,G", table: three_trees)
+  if each(true, false) { Env.arguments.push("--report") }
+  Stdin.after(1s, "q")
+  expect main() == 1 and Stdout.out.is_empty()
+  expect Log.lines == ["which-variety: plate.csv: line 3: the header is repeated"]
+}
+
+test "two tables that were joined are refused" {
+  Fs.files["trees.csv"] = copy "{three_trees}\nVARIETY,M2,M1\nYew,A,G".bytes
+  Stdin.after(1s, "q")
+  expect main() == 1 and Stdout.out.is_empty()
+  expect Log.lines == ["which-variety: line 5: the header is repeated"]
+}

@@ -116,3 +116,9 @@ test "so does its example of a tolerance" {
     "Lot 4,5,Barrow,contradicted,,Eskdale; Fenwick,,Juniper",
   ]
 }
+
+test "a name that only starts as the header does is a sample's" {
+  table = "variety,M1,M2\nAsh,A,A\nOak,A,G\nElm,G,A"
+  expect rows_for("sample,label,M1,M2\nSample 1,Ash,A,A\nsamples,Oak,A,G", table)
+    == ["Sample 1,2,Ash,confirmed,,Ash,,Oak; Elm", "samples,2,Oak,confirmed,,Oak,,Ash"]
+}

@@ -1,0 +1,49 @@
+// Draws two files that were exported one at a time, and joins them.
+import random { Rng }
+import ./reference_csv
+import ./sample_csv
+import ./sheets { in_any_case, pick, write_csv }
+import ./worlds { orchard }
+
+// Any of the orchard's markers in any order, and rows whose names have this prefix.
+fn draw_file(edit rng: Rng, first_cell: Str, prefix: Str, separator: Str) -> Text {
+  var markers = orchard().markers.map(marker => marker.name)
+  rng.shuffle(edit markers)
+  markers.truncate(1 + rng.below(markers.size))
+  var rows: List<List<Text>> = [[in_any_case(edit rng, first_cell)] + markers]
+  for at in 0..1 + rng.below(3) { rows.push(["{prefix}{at}"] + markers.map(_ => Text("A"))) }
+  text = pick(edit rng, ["", "\u{feff}"]) + write_csv(edit rng, rows, separator)
+  if text.ends_with("\n") { text } else { text + "\n" }
+}
+
+// What's said of this text as a table, and as a sheet.
+fn verdicts(text: Str) -> List<Text> {
+  as_table = {
+    _ = reference_csv.parse(text)
+    Text("accepted")
+  } catch e {
+    e.message
+  }
+
+  as_sheet = {
+    _ = sample_csv.parse(text, orchard())
+    Text("accepted")
+  } catch e {
+    e.message
+  }
+
+  [as_table, as_sheet]
+}
+
+test "two files that are each accepted are refused together, at the second header" (seed: u32) {
+  var rng = random.new(seed)
+  first_cell = pick(edit rng, ["sample", "Variety", "lot-no", "Sample ID", ""])
+  separator = pick(edit rng, [",", ";", "\t"])
+  first = draw_file(edit rng, first_cell, "{first_cell}s", separator)
+  second = draw_file(edit rng, first_cell, "{first_cell} ", separator)
+  for verdict in verdicts(first) + verdicts(second) { expect verdict == "accepted" }
+  for verdict in verdicts(first + second) {
+    expect verdict.starts_with("line {first.count("\n") + 1}: ")
+    expect verdict.ends_with("the header is repeated")
+  }
+}

@@ -36,6 +36,8 @@
 - Bars may divide a table's cells, but not if commas, semicolons or tabs divide every row alike.
 - A table is refused, with the line and exit code 1, if a name is missing or repeated in any case, a
   row has the wrong number of cells, or a cost is blank, negative or has more than four decimals.
+- Under a header whose first cell is empty, a row with no name may be a repeated header, and the
+  message that refuses it gives both reasons.
 - The row of costs may be anywhere below the header, and a table with two is refused.
 - Between semicolons, a cost may have a decimal comma. There it's refused as ambiguous if it has one
   to three digits, the first not 0, and then a point and exactly three digits.

@@ -27,6 +27,12 @@ pub fn read(text: Str, separator: csv.Separator) -> List<Row> {
   var reader = csv.reader(text, separator), rows = List<Row>()
   loop {
     has_row = reader.next() catch e {
+      // A joined file may bring a byte order mark, which makes a stray of a quote after it.
+      rest = text.split('\n').list()[e.line - 1..].join("\n")
+      if rows.first() is some(header) and starts_with_header(rest, separator, header) {
+        fail BadTable { message: "line {e.line}: {repeated_header}" }
+      }
+
       fail BadTable { message: "line {e.line}: {e.kind.message()}" }
     }
 
@@ -38,6 +44,14 @@ pub fn read(text: Str, separator: csv.Separator) -> List<Row> {
   }
 }
 
+const repeated_header = "the header is repeated"
+
+fn starts_with_header(text: Str, separator: csv.Separator, header: Row) -> Bool {
+  var reader = csv.reader(text, separator)
+  has_row = reader.next() catch _ { false }
+  has_row and unicode.name_key(as_seen(reader.row[0])) == unicode.name_key(header.name)
+}
+
 pub fn check_header(header: Row) {
   var seen = Set<Text>()
   for at, name in header.cells {
@@ -47,11 +61,19 @@ pub fn check_header(header: Row) {
 }
 
 // A short row is refused and not padded with blanks, since its cells may have slipped a column.
-pub fn check_rows(rows: [Row], cell_count: Size, noun: Str) {
+// A second header is refused, since the rows under it may have their columns in another order.
+pub fn check_rows(header: Row, rows: [Row], noun: Str) {
+  (header_key, cell_count) = (unicode.name_key(header.name), header.cells.size)
   var seen = Set<Text>()
   for row in rows {
-    if row.name.is_empty() { fail row.problem("the {noun} has no name") }
-    if not seen.add(unicode.name_key(row.name)) { fail row.problem("{row.name} is listed twice") }
+    key = unicode.name_key(row.name)
+    if key.is_empty() {
+      also = if header_key.is_empty() { ", or {repeated_header}" } else { "" }
+      fail row.problem("the {noun} has no name{also}")
+    }
+
+    if key == header_key { fail row.problem(repeated_header) }
+    if not seen.add(key) { fail row.problem("{row.name} is listed twice") }
     if row.cells.size != cell_count {
       fail row.problem("expected {cell_count + 1} cells, but found {row.cells.size + 1}")
     }

@@ -18,7 +18,7 @@ pub fn parse(text: Str) -> Reference {
   header = rows.remove(0)
   if header.cells.is_empty() { fail header.problem("the header names no markers") }
   csv_rows.check_header(header)
-  csv_rows.check_rows(rows, header.cells.size, "variety")
+  csv_rows.check_rows(header, rows, "variety")
 
   var markers = header.cells.map(name => Marker { name, cost: 1, values: [] })
   if rows.find_where(row => is_costs(row)) is some(at) {

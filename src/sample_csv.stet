@@ -10,7 +10,7 @@ pub fn parse(text: Str, known: Reference) -> List<NamedSample> {
   header = rows.remove(0)
   csv_rows.check_header(header)
   columns = read_columns(header, known)
-  csv_rows.check_rows(rows, columns.size, "sample")
+  csv_rows.check_rows(header, rows, "sample")
   if rows.is_empty() { fail header.problem("no samples follow the header") }
 
   varieties = positions(known.varieties.map(variety => variety.name))

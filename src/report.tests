@@ -122,3 +122,20 @@ test "a name that only starts as the header does is a sample's" {
   expect rows_for("sample,label,M1,M2\nSample 1,Ash,A,A\nsamples,Oak,A,G", table)
     == ["Sample 1,2,Ash,confirmed,,Ash,,Oak; Elm", "samples,2,Oak,confirmed,,Oak,,Ash"]
 }
+
+test "a size with a point and only zeros is that size, and other numbers stay as written" {
+  table = "variety,M1,M2\nAsh,174.0,98.0/104.0\nOak,174,104/98\nElm,180.00,9.3\nYew,-9.0,9"
+  sheet = """
+    sample,label,M1,M2
+    S1,Oak,174,98/104
+    S2,Elm,180,9.3
+    S3,Yew,-9.0,9.0
+    4.0,Oak,174,098/104
+    """
+  expect rows_for(sheet, table) == [
+    "S1,2,Oak,possible,,Ash; Oak,,Yew",
+    "S2,2,Elm,confirmed,,Elm,,Yew",
+    "S3,1,Yew,confirmed,,Yew,,Ash; Oak; Elm",
+    "4.0,2,Oak,doubtful,M2,,,Ash; Oak; Yew",
+  ]
+}

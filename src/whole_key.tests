@@ -355,6 +355,11 @@ test "a failed call among fragment sizes is a blank, but 0 is a value" {
     == ["Look-alike: Yew", "Near miss: Yew. It conflicts at M1 (has 0, sample has 174/180)."]
 }
 
+test "a size is offered once, with no point, however it was exported" {
+  expect offered("variety,M1\nAsh,174.0\nOak,174\nElm,180.00\nYew,-9.0")
+    == ["174 3", "180 2", "another value 1"]
+}
+
 test "one genotype doesn't separate varieties by how it's written" {
   table = "variety,M1\nAsh,AG\nOak,GA\nElm,A:G\nYew,G|A\nFir,AA\nBox,A/A"
   expect offered(table) == ["A 2", "A/G 4", "another value 0"]

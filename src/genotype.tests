@@ -46,3 +46,34 @@ test "a cell from elsewhere is read by the column's rules, and doesn't change th
   expect cells.map(cell => Scoring(["+", "-"]).read(cell))
     == ["GA", "TT", "R", "98", "é", "AB", "NN", "-", "+"]
 }
+
+type Zeros = Int where 1 <= it <= 20
+
+test "any whole number is the same with a point and zeros, in a table or a sheet" (
+  size: Int,
+  other: u8,
+  zeros: Zeros,
+) {
+  plain = ["{size}", "{size}/{other}", "{other} : {size}"]
+  point = ".{"0".repeat(zeros)}"
+  exported = ["{size}{point}", "{size}{point}/{other}", "{other}{point} : {size}{point}"]
+  expect read_column(exported) == read_column(plain)
+  expect exported.map(cell => Scoring(plain).read(cell)) == read_column(plain)
+}
+
+test "every other number stays as it's written" (size: u8, zeros: Zeros) {
+  tail = "0".repeat(zeros)
+  cells = [
+    "{size}{tail}",
+    "{tail}{size}",
+    "{size}.3{tail}",
+    "{size}.{tail}3",
+    "{size}.",
+    ".{tail}",
+    "-.{tail}",
+    "{size}.1.{tail}",
+    "v{size}.{tail}",
+    "{size},{tail}",
+  ]
+  expect read_column(cells) == cells.map(cell => some(cell))
+}

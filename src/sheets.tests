@@ -15,8 +15,9 @@ pub data Kind { values: List<Text>, is_bases: Bool = false }
 const kinds: List<Kind> = [
   Kind { values: ["A|A/A| A |AA", "A/G|G/A|G / A|AG|GA", "G|G/G|GG"], is_bases: true },
   Kind { values: ["ATG|ATG/ATG", "C/GTA|GTA/C", "GTA"], is_bases: true },
-  Kind { values: ["98|98/98", "104|104/104", "104/110|110/104|110/104/110"] },
-  Kind { values: ["-90", "0|0/0", "0/9|9/0"] },
+  Kind { values: ["98|98/98|98.0", "104|104/104|104.00/104", "104/110|110/104|110.0/104/110"] },
+  Kind { values: ["-90|-90.0", "0|0/0|0.0", "0/9|9/0|9.0/0.000"] },
+  Kind { values: ["9|9.0", "9.3", "9.30"] },
   Kind { values: ["R|R/R", "R/r|r/R", "r|r/r"] },
   Kind { values: ["N|N/N", "N/Y|Y/N", "NN"] },
   Kind { values: ["+|+/+", "+/-|-/+", "-|-/-"] },
@@ -24,7 +25,7 @@ const kinds: List<Kind> = [
 ]
 
 const blank_words: List<Text> = [
-  "", " ", "?", ".", "--", "---", "NA", "NaN", "-9", "NoCall", "No Call",
+  "", " ", "?", ".", "--", "---", "NA", "NaN", "-9", "-9.0", "NoCall", "No Call",
 ]
 
 const unknown_bases: List<Text> = ["N", "NN", "AN", "NG", "ANT"]

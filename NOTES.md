@@ -31,6 +31,8 @@
 - The dose of an allele doesn't matter, so varieties that differ only in dose are inseparable.
 - A cell or a search is read as it looks. Invisible characters are dropped, spaces and line breaks
   count as one space, any dash is `-`, and it doesn't matter how an accent was typed.
+- Only the point and its zeros are dropped from a whole number, so `098.0` is `098`. `174.` and
+  `174,0` stay as written.
 - `A/G` conflicts with `A`.
 - A cell's bases are counted as written, so a column with `A/A/G` or `AT/AT` has no bare pairs.
 - Bars may divide a table's cells, but not if commas, semicolons or tabs divide every row alike.

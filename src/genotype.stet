@@ -21,7 +21,18 @@ fn has_unknown_base(allele: Str) -> Bool {
 
 const dividers = ascii_set("/|:")
 
-fn alleles_of(cell: Str) -> List<Str> { cell.split_in(dividers).map(part => unicode.trim(part)) }
+// Many programs export 174 as 174.0.
+fn without_zero_fraction(allele: Str) -> Str {
+  if not allele.ends_with("0") { return allele }
+  (whole, some(fraction)) = allele.cut('.') else return allele
+  digits = whole.strip_prefix("-") else whole.trim_prefix("+")
+  is_whole = not digits.is_empty() and digits.bytes.all(byte => byte.is_digit())
+  if is_whole and fraction.bytes.all(byte => byte == '0') { whole } else { allele }
+}
+
+fn alleles_of(cell: Str) -> List<Str> {
+  cell.split_in(dividers).map(part => without_zero_fraction(unicode.trim(part)))
+}
 
 fn is_one_or_two_bases(alleles: [Str]) -> Bool {
   alleles.all(is_bases) and alleles.sum(allele => allele.size) <= 2

@@ -139,3 +139,24 @@ test "a size with a point and only zeros is that size, and other numbers stay as
     "4.0,2,Oak,doubtful,M2,,,Ash; Oak; Yew",
   ]
 }
+
+fn rows_with_dash(dash: Str) -> List<Text> {
+  rows_for(
+    "sample,label,M1,M2\nS1,Ash,A,C\nS2,Oak,G,{dash}",
+    "variety,M1,M2\nAsh,{dash},{dash}\nOak,G,T\nElm,A,C",
+  )
+}
+
+test "a wide, small or long dash is a blank, but the letter that looks like one is a value" {
+  expect rows_with_dash(each("\u{ff0d}", "\u{fe63}", "\u{fe58}", "\u{2e3a}"))
+    == ["S1,2,Ash,possible,,Ash; Elm,Oak,", "S2,1,Oak,possible,,Ash; Oak,Elm,Elm"]
+  expect rows_with_dash("\u{30fc}")[0] == "S1,2,Ash,contradicted,,Elm,,"
+}
+
+test "a marker that's scored with wide signs keeps both results, and K-12 finds a wide dash" {
+  rows = rows_for("sample,label,M1\nS1,Oak,－\nS2,K-12,+\nS3,Oak,-", "variety,M1\nK－12,＋\nOak,－")
+  expect rows == [
+    "S1,1,Oak,confirmed,,Oak,,K-12", "S2,1,K-12,confirmed,,K-12,,Oak",
+    "S3,1,Oak,confirmed,,Oak,,K-12",
+  ]
+}

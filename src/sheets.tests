@@ -154,10 +154,18 @@ pub fn draw_sheet(edit rng: Rng) -> Sheet {
   Sheet { text: write_csv(edit rng, rows, separator), assays, lines }
 }
 
+// The minus sign, and then all of Unicode 17's dash punctuation.
+pub const dashes = "\u{2212}-\u{58a}\u{5be}\u{1400}\u{1806}\u{2010}\u{2011}\u{2012}\u{2013}\u{2014}"
+  + "\u{2015}\u{2e17}\u{2e1a}\u{2e3a}\u{2e3b}\u{2e40}\u{2e5d}\u{301c}\u{3030}\u{30a0}\u{fe31}"
+  + "\u{fe32}\u{fe58}\u{fe63}\u{ff0d}\u{10d6e}\u{10ead}"
+
+pub const pluses = "+\u{fe62}\u{ff0b}"
+
 // Other ways to write a character, which look the same in a spreadsheet.
 table disguises(char: Char) -> List<Text> {
   ' '  => ["  ", "\u{a0}", "\u{2009}", "\n", " \r\n"]
-  '-'  => ["\u{2010}", "\u{2011}", "\u{2013}", "\u{2014}", "\u{2212}"]
+  '-'  => dashes.char_list().map(dash => "{dash}")
+  '+'  => pluses.char_list().map(plus => "{plus}")
   'é'  => ["e\u{301}"]
   'Ö'  => ["O\u{308}"]
   else => ["{char}"]

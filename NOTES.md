@@ -30,7 +30,7 @@
   `Red` and `red` offers them as two results.
 - The dose of an allele doesn't matter, so varieties that differ only in dose are inseparable.
 - A cell or a search is read as it looks. Invisible characters are dropped, spaces and line breaks
-  count as one space, any dash is `-`, and it doesn't matter how an accent was typed.
+  count as one space, signs are made plain, and it doesn't matter how an accent was typed.
 - Only the point and its zeros are dropped from a whole number, so `098.0` is `098`. `174.` and
   `174,0` stay as written.
 - `A/G` conflicts with `A`.

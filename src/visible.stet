@@ -2,23 +2,27 @@
 import unicode
 
 // Returns one spelling for texts that look the same. It has no invisible characters, no spaces at
-// its ends and single ones inside, plain dashes, and accents that are joined to their letters.
+// its ends and single ones inside, plain signs, and accents that are joined to their letters.
 pub fn as_seen(text: Str) -> Text {
   // Nearly all of a large table's cells are like this.
   if text.bytes.all(byte => byte is '!'..='~') { return text }
 
   var shown = ""
   for char in text.chars {
-    if not unicode.is_default_ignorable(char) {
-      shown.push_char(if is_dash(char) { '-' } else { char })
-    }
+    if not unicode.is_default_ignorable(char) { shown.push_char(plain_sign(char)) }
   }
 
   unicode.nfc(unicode.words(shown).join(" "))
 }
 
-// The typeset hyphens and dashes, and the minus sign.
-fn is_dash(char: Char) -> Bool { char is '\u{2010}'..='\u{2015}' | '\u{2212}' }
+fn plain_sign(char: Char) -> Char {
+  match char {
+    '\u{fe62}' | '\u{ff0b}' => '+'  // the small and the wide plus
+    '\u{2212}' => '-'               // the minus sign, which Unicode classes as a symbol
+    _ if unicode.category(char) is :dash_punctuation => '-'
+    else => char
+  }
+}
 
 test "what can be seen is kept" {
   text = each("", "A/G", "Öland 2", "R r", "コシヒカリー", "m²")

@@ -156,7 +156,32 @@ test "a wide, small or long dash is a blank, but the letter that looks like one 
 test "a marker that's scored with wide signs keeps both results, and K-12 finds a wide dash" {
   rows = rows_for("sample,label,M1\nS1,Oak,－\nS2,K-12,+\nS3,Oak,-", "variety,M1\nK－12,＋\nOak,－")
   expect rows == [
-    "S1,1,Oak,confirmed,,Oak,,K-12", "S2,1,K-12,confirmed,,K-12,,Oak",
-    "S3,1,Oak,confirmed,,Oak,,K-12",
+    "S1,1,Oak,confirmed,,Oak,,K－12", "S2,1,K－12,confirmed,,K－12,,Oak",
+    "S3,1,Oak,confirmed,,Oak,,K－12",
   ]
+}
+
+test "samples and unknown labels are spelled as in the sheet, and the rest as in the table" {
+  last = each("Lot 4", "Lot\u{200c}4")
+  sheet = "sample,label,SNP-1,M2\nLot 1–2,k-12,A,C\nLot  3,K–99,G,T\n{last},Oak,A,T"
+  expect rows_for(sheet, "variety,SNP–1,M2\nK–12,A,C\nOak,G,T") == [
+    "Lot 1–2,2,K–12,confirmed,,K–12,,",
+    "Lot  3,2,K–99,not in table,,Oak,,",
+    "{last},2,Oak,doubtful,SNP–1,,,K–12; Oak",
+  ]
+}
+
+test "a name loses only the spaces at its ends, and what would upset a terminal" {
+  (given, written) = each(
+    (" \u{a0}\ta\u{a0}b\u{3000}\n", "a\u{a0}b"),
+    ("a\tb\nc\r\nd\re\u{85}f\u{2028}g", "a b c d e f g"),
+    ("a \t\n\nb", "a    b"),
+    ("e\u{301}\u{200d}\u{200e}\u{200f}\u{61c}", "e\u{301}\u{200d}\u{200e}\u{200f}\u{61c}"),
+    ("a\x1b\x7f\u{9b}\u{202e}\u{2067}b", "a{"\u{fffd}".repeat(5)}b"),
+  )
+  table = "variety,\"{given}\"\n\"{given}\",A\nOak,G"
+  expect rows_for("sample,label\n\"{given}\",\"{given}\"", table)
+    == ["{written},0,{written},possible,{written},{written}; Oak,,"]
+  expect rows_for("sample,label\nS1,\"{given}\"", "variety,M1\nOak,G")
+    == ["S1,0,{written},not in table,,Oak,,"]
 }

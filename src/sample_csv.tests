@@ -50,6 +50,7 @@ test "a sheet that can't be trusted is refused, with the reason" {
   expect refusal("sample,label,Label\nS1,Ash,Ash") == "line 1: Label is listed twice"
   expect refusal("sample,M1,\nS1,A,") == "line 1: column 3 has no marker name"
   expect refusal("sample,M1\nS1,A\n\ns1,G") == "line 4: s1 is listed twice"
+  expect refusal("sample,M1\nLot 1–2,A\nLot 1-2,G") == "line 3: Lot 1-2 is listed twice"
   expect refusal("sample,M1\n ,A") == "line 2: the sample has no name"
   expect refusal("sample,M1\n\"S1,A") == "line 2: a quote isn't closed"
 }

@@ -2,7 +2,7 @@
 import random { Rng }
 import ./reference_csv
 import ./sample_csv
-import ./sheets { in_any_case, pick, write_csv }
+import ./sheets { disguise_some, in_any_case, pick, write_csv }
 import ./worlds { orchard }
 
 // Any of the orchard's markers in any order, and rows whose names have this prefix.
@@ -12,7 +12,8 @@ fn draw_file(edit rng: Rng, first_cell: Str, prefix: Str, separator: Str) -> Tex
   markers.truncate(1 + rng.below(markers.size))
   var rows: List<List<Text>> = [[in_any_case(edit rng, first_cell)] + markers]
   for at in 0..1 + rng.below(3) { rows.push(["{prefix}{at}"] + markers.map(_ => Text("A"))) }
-  text = pick(edit rng, ["", "\u{feff}"]) + write_csv(edit rng, rows, separator)
+  written = disguise_some(edit rng, rows)
+  text = pick(edit rng, ["", "\u{feff}"]) + write_csv(edit rng, written, separator)
   if text.ends_with("\n") { text } else { text + "\n" }
 }
 

@@ -334,7 +334,7 @@ pub fn Model.with_wells(take sheet: Sheet, wells: [Well]) -> Model {
 
 pub fn Model.after_opening(self, at: Int) -> Model {
   var wells = copy @wells
-  wells[@open_at] = Well { name: @sample_name(), label: @label, results: @results }
+  wells[@open_at] = Well { ..wells[@open_at], label: @label, results: @results }
   Model { ..self, results: wells[at].results, label: wells[at].label, wells, open_at: at }
 }
 
@@ -363,9 +363,21 @@ pub fn Model.sheet_summary(self) -> List<Text> {
   lines
 }
 
+// The drawn names have no spaces at their ends, and no control characters but line breaks.
+fn on_one_line(spelling: Str) -> Text { spelling.replace("\r\n", " ").replace("\n", " ") }
+
+fn Model.as_in_table(self, names: [Text]) -> Text {
+  names.map(name => on_one_line(@sheet.spellings[name])).join("; ")
+}
+
+fn Model.reported_label(self) -> Text {
+  name = @label else return ""
+  if @labeled() is none { on_one_line(@wells[@open_at].cells[1]) } else { @as_in_table([name]) }
+}
+
 fn Model.named_in_summary(self, start: Str) -> Text {
   names = @summary().filter_map(line => line.strip_prefix(start).map(rest => Text(rest.cut('.').0)))
-  names.join("; ")
+  @as_in_table(names)
 }
 
 // Tolerates as many conflicts as are within this percentage of the results, and always one.
@@ -379,11 +391,11 @@ pub fn Model.report_rows(self, percent: Int? = none) -> List<List<Text>> {
   samples =
     @each_opened().map(each => if percent is some(share) { each.tolerating(share) } else { each })
   samples.map(each => [
-    each.sample_name(),
+    on_one_line(each.wells[each.open_at].cells[0]),
     "{each.tested().size}",
-    each.label else "",
+    each.reported_label(),
     if each.label is none { "" } else { each.label_standing() },
-    each.test_next().join("; "),
+    each.as_in_table(each.test_next()),
     each.named_in_summary("Match: "),
     each.named_in_summary("Look-alike: "),
     each.named_in_summary("Near miss: "),

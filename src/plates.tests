@@ -1,11 +1,11 @@
 // Draws a sheet of samples for a drawn table, and writes it as CSV in one of the ways that a lab
 // might.
 import random { Rng }
-import ./sheets { Sheet, Written, draw_result, in_any_case, pick, write_csv }
+import ./sheets { Sheet, Written, disguise_some, draw_result, in_any_case, pick, write_csv }
 
 // `label` is spelled as the table has it, if it does. `results` has an item for each of its
-// markers.
-pub data Well { name: Text, label: Text?, results: List<Text?> }
+// markers, and `cells` is its row as the file has it.
+pub data Well { name: Text, label: Text?, results: List<Text?>, cells: List<Text> = [] }
 
 // `text` is the file, and `wells` is what it means.
 pub data Plate { text: Text, wells: List<Well> }
@@ -47,13 +47,15 @@ pub fn draw_plate(edit rng: Rng, table: Sheet) -> Plate {
 
   // One column shows no separator, so a comma in a name would be one cell too many, unless quoted.
   separator = if header.size == 1 { "," } else { pick(edit rng, [",", ";", "\t"]) }
-  Plate { text: write_csv(edit rng, rows, separator), wells }
+  written = disguise_some(edit rng, rows)
+  for at in 0..wells.size { wells[at].cells = written[at + 1] }
+  Plate { text: write_csv(edit rng, written, separator), wells }
 }
 
 fn draw_label(edit rng: Rng, table: Sheet, truth: Size) -> Written {
   name = match rng.below(8) {
     0 => return Written { spelling: "", value: none }
-    1 => return Written { spelling: "pINE", value: "pINE" }
+    1 => return Written { spelling: "pINE-2 é", value: "pINE-2 é" }
     2 | 3 => pick(edit rng, table.lines).name
     else => table.lines[truth].name
   }

@@ -5,8 +5,8 @@ import random { Rng }
 pub data Assay { name: Text, tenths: Int?, values: List<Text>, kind: Kind, cells: List<Written> }
 pub data Line { name: Text, cells: List<Text?> }
 
-// `text` is the file, and the rest is what it means.
-pub data Sheet { text: Text, assays: List<Assay>, lines: List<Line> }
+// `text` is the file, and the rest is what it means. `spellings` has each name as it is there.
+pub data Sheet { text: Text, assays: List<Assay>, lines: List<Line>, spellings: Map<Text, Text> }
 
 // Each kind of marker has three values. Their spellings are between bars, with the plain one first.
 // Any slash may be written as another divider.
@@ -130,7 +130,7 @@ pub fn draw_sheet(edit rng: Rng) -> Sheet {
     prices: List<Int?> = [none, 0, 5, 10, 10, 20, 100]
     values = kind.values.map(spellings => Text(spellings.cut('|').0))
     assays.push(Assay {
-      name: "M{column}",
+      name: "M-{column}",
       tenths: if has_costs { pick(edit rng, prices) } else { 10 },
       values: values.filter(value => cells.any(cell => cell.value == value)),
       kind,
@@ -151,7 +151,11 @@ pub fn draw_sheet(edit rng: Rng) -> Sheet {
   var header: List<Text> = [pick(edit rng, ["variety", "", "\u{feff}Sorte"])]
   header += assays.map(assay => assay.name)
   rows.insert(0, header)
-  Sheet { text: write_csv(edit rng, rows, separator), assays, lines }
+  written = disguise_some(edit rng, rows)
+  var spellings = Map<Text, Text>()
+  for at, name in rows[0] { spellings[name] = written[0][at] }
+  for at in 1..rows.size { spellings[rows[at][0]] = written[at][0] }
+  Sheet { text: write_csv(edit rng, written, separator), assays, lines, spellings }
 }
 
 // The minus sign, and then all of Unicode 17's dash punctuation.
@@ -171,7 +175,17 @@ table disguises(char: Char) -> List<Text> {
   else => ["{char}"]
 }
 
-const unseen: List<Text> = ["", "", "", "\u{200b}", "\u{feff}", "\u{200e}", "\u{2060}", "\u{ad}"]
+const unseen: List<Text> = [
+  "",
+  "",
+  "",
+  "\u{200b}",
+  "\u{200c}",
+  "\u{feff}",
+  "\u{200e}",
+  "\u{2060}",
+  "\u{ad}",
+]
 
 // Writes a cell as it might be if it was pasted from a web page or a paper.
 fn disguise(edit rng: Rng, cell: Str) -> Text {
@@ -184,14 +198,17 @@ fn disguise(edit rng: Rng, cell: Str) -> Text {
   text
 }
 
-fn write_cell(edit rng: Rng, cell: Str, separator: Str) -> Text {
-  text = if rng.below(4) == 0 { disguise(edit rng, cell) } else { Text(cell) }
-  if text.contains(separator) or text.has('\n') { "\"{text}\"" } else { text }
+pub fn disguise_some(edit rng: Rng, rows: [List<Text>]) -> List<List<Text>> {
+  rows.map(row => row.map(cell => if rng.below(4) == 0 { disguise(edit rng, cell) } else { cell }))
+}
+
+fn write_cell(cell: Str, separator: Str) -> Text {
+  if cell.contains(separator) or cell.has('\n') { "\"{cell}\"" } else { cell }
 }
 
 pub fn write_csv(edit rng: Rng, rows: [List<Text>], separator: Str) -> Text {
   line_end = pick(edit rng, ["\n", "\r\n"])
-  lines = rows.map(row => row.map(cell => write_cell(edit rng, cell, separator)).join(separator))
+  lines = rows.map(row => row.map(cell => write_cell(cell, separator)).join(separator))
   endings: List<Text> = ["", line_end, "{line_end}{separator.repeat(rows[0].size - 1)}{line_end}"]
   lines.join(line_end) + pick(edit rng, endings)
 }

@@ -68,12 +68,16 @@
   A label alone isn't a result.
 - Taking a label back leaves none, even if the sample had another before. In an opened variety, `l`
   acts on that variety and not on the selected rival, and the label's line is shown there too.
-- Only an empty label means none, so `NA` and `?` are names. One that isn't in the table is spelled
-  as the sheet has it.
+- Only an empty label means none, so `NA` and `?` are names. One that isn't in the table keeps the
+  sheet's capitals.
 - A sheet may have no markers, and has no row of costs. Its separator needn't be the table's. Only
   its second column can hold the labels, so a marker that's called `label` has to come later.
 - In a sheet, only two bases are a bare pair, so `98` and `AB` stay whole in any column.
 - A sheet's value that no variety has is spelled as the table's values are, so `TT` may be shown as
   `T`. Picking a result for that marker replaces it, even if "another value" is picked.
 - The list of samples starts at the one that's open.
-- The report's lines end in LF, and its control characters are replaced, as the summary's are.
+- Names are matched, and found to be repeated, as they look. The screen, the summaries and the
+  messages spell them that way too, and only the report has them as they're written.
+- The report's lines end in LF. The marks U+061C, U+200E and U+200F stay in its names. The codes
+  that embed, override or isolate a direction count as control characters, since they could turn the
+  rest of a row around.

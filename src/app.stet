@@ -5,6 +5,7 @@ part proofs/rules
 import ./allowance { Allowance }
 import ./candidates { Candidates, match_count_of }
 import ./labels { LabelCheck, LabelStanding, standing_of }
+import ./name { Name }
 import ./next_test { Suggestion, is_ranking, pairs_at, survivors_of }
 import ./profile { differ_at }
 import ./reference { Reference, Value }
@@ -186,7 +187,7 @@ pub fn App.has_sheet(self) -> Bool { @sample_count() > 0 }
 
 pub fn App.sample_count(self) -> Size { @sheet.value.size }
 
-pub fn App.sample_name(self, at: Size) -> Str { @sheet.value[at].name }
+pub fn App.sample_name(self, at: Size) -> read Name { @sheet.value[at].name }
 
 fn App.sample(self, at: Size) -> read Sample {
   if at == @open_at { @entered } else { @sheet.value[at].entered }

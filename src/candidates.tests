@@ -6,7 +6,7 @@ fn tiers(results: Str, tolerance: Size = 1) -> List<Text> {
   known = grove()
   found = narrow(known.varieties, sample_of(known, results).results, tolerance)
   [found.matches, found.near_misses, found.ruled_out].map(
-    tier => tier.map(at => known.varieties[at].name).join(" ")
+    tier => tier.map(at => known.varieties[at].name.seen).join(" ")
   )
 }
 

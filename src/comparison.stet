@@ -25,13 +25,13 @@ pub fn Comparison.new(state: App, variety: Size) -> Comparison {
 // Returns false once it has been closed.
 pub fn Comparison.show(edit self, edit state: App) -> Bool {
   var is_open = true
-  title = state.known.varieties[@variety].name
+  title = state.known.varieties[@variety].name.seen
   ui.dialog("comparison", title, width: :fill, height: :fill, () => {
     ui.text(wording.fit(state, @variety))
     label_view.line(state)
     ui.panel("Closest rivals", () => @rival_list(state))
     if @closest.value.get(@rival_row)?.variety is some(rival) {
-      name = state.known.varieties[rival].name
+      name = state.known.varieties[rival].name.seen
       ui.panel("What separates it from {name}", height: :fill, () => @marker_list(state, rival))
     }
 
@@ -55,7 +55,7 @@ fn Comparison.rival_list(edit self, state: App) {
     rival = closest[row]
     match column {
       0 => look.standing_label(state.findings.candidates.standing(rival.variety))
-      1 => ui.text(state.known.varieties[rival.variety].name)
+      1 => ui.text(state.known.varieties[rival.variety].name.seen)
       _ if rival.separators == 0 => ui.text("no available marker")
       else => ui.text(rival.separators.with_noun("available marker", "available markers"))
     }
@@ -82,15 +82,15 @@ fn Comparison.marker_list(edit self, state: App, rival: Size) {
 
   columns = [
     ui.TableColumn { title: "Marker" },
-    ui.TableColumn { title: heading(ours.name, "This variety") },
-    ui.TableColumn { title: heading(theirs.name, "Rival") },
+    ui.TableColumn { title: heading(ours.name.seen, "This variety") },
+    ui.TableColumn { title: heading(theirs.name.seen, "Rival") },
     ui.TableColumn { title: "Sample", width: :fixed(22) },
   ]
   @marker_row = ui.table_list("markers", columns, separating.size, @marker_row, (row, column) => {
     at = separating[row]
     marker = state.known.markers[at]
     text = match column {
-      0 => marker.name
+      0 => marker.name.seen
       1 => wording.value_name(marker, ours.profile[at])
       2 => wording.value_name(marker, theirs.profile[at])
       else => wording.sample_at(state, at)

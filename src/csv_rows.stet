@@ -1,11 +1,21 @@
 // Reads CSV that has a header, and a name at the start of each row.
 import csv
-import unicode
+import ./name { Name }
 import ./visible { as_seen }
 
 pub data BadTable { message: Text }
 
-pub data Row { line: Size, name: Text, cells: List<Text> }
+// `cells` are those after the name, as the file has them.
+pub type Row { line: Size, pub readonly name: Name, cells: List<Text> }
+
+pub fn Row.cell_count(self) -> Size { @cells.size }
+
+pub fn Row.cell(self, at: Size) -> Text { as_seen(@cells[at]) }
+
+pub fn Row.name_at(self, at: Size) -> Name { Name(@cells[at]) }
+
+// The names that a header gives its columns.
+pub fn Row.headings(self) -> List<Name> { @cells.map(cell => Name(cell)) }
 
 pub fn Row.problem(self, reason: Str) -> BadTable { BadTable { message: "line {@line}: {reason}" } }
 
@@ -37,10 +47,8 @@ pub fn read(text: Str, separator: csv.Separator) -> List<Row> {
     }
 
     if not has_row { return rows }
-    var cells = reader.row.map(cell => as_seen(cell))
-    if cells.all(cell => cell.is_empty()) { continue }
-    name = cells.remove(0)
-    rows.push(Row { line: reader.line, name, cells })
+    if reader.row.all(cell => as_seen(cell).is_empty()) { continue }
+    rows.push(Row { line: reader.line, name: Name(reader.row[0]), cells: copy reader.row[1..] })
   }
 }
 
@@ -49,31 +57,31 @@ const repeated_header = "the header is repeated"
 fn starts_with_header(text: Str, separator: csv.Separator, header: Row) -> Bool {
   var reader = csv.reader(text, separator)
   has_row = reader.next() catch _ { false }
-  has_row and unicode.name_key(as_seen(reader.row[0])) == unicode.name_key(header.name)
+  has_row and Name(reader.row[0]).key() == header.name.key()
 }
 
 pub fn check_header(header: Row) {
   var seen = Set<Text>()
-  for at, name in header.cells {
-    if name.is_empty() { fail header.problem("column {at + 2} has no marker name") }
-    if not seen.add(unicode.name_key(name)) { fail header.problem("{name} is listed twice") }
+  for at, name in header.headings() {
+    if name.seen.is_empty() { fail header.problem("column {at + 2} has no marker name") }
+    if not seen.add(name.key()) { fail header.problem("{name.seen} is listed twice") }
   }
 }
 
 // A short row is refused and not padded with blanks, since its cells may have slipped a column.
 // A second header is refused, since the rows under it may have their columns in another order.
 pub fn check_rows(header: Row, rows: [Row], noun: Str) {
-  (header_key, cell_count) = (unicode.name_key(header.name), header.cells.size)
+  (header_key, cell_count) = (header.name.key(), header.cells.size)
   var seen = Set<Text>()
   for row in rows {
-    key = unicode.name_key(row.name)
+    key = row.name.key()
     if key.is_empty() {
       also = if header_key.is_empty() { ", or {repeated_header}" } else { "" }
       fail row.problem("the {noun} has no name{also}")
     }
 
     if key == header_key { fail row.problem(repeated_header) }
-    if not seen.add(key) { fail row.problem("{row.name} is listed twice") }
+    if not seen.add(key) { fail row.problem("{row.name.seen} is listed twice") }
     if row.cells.size != cell_count {
       fail row.problem("expected {cell_count + 1} cells, but found {row.cells.size + 1}")
     }

@@ -7,7 +7,7 @@ import ./worlds { orchard }
 
 // Any of the orchard's markers in any order, and rows whose names have this prefix.
 fn draw_file(edit rng: Rng, first_cell: Str, prefix: Str, separator: Str) -> Text {
-  var markers = orchard().markers.map(marker => marker.name)
+  var markers = orchard().markers.map(marker => marker.name.seen)
   rng.shuffle(edit markers)
   markers.truncate(1 + rng.below(markers.size))
   var rows: List<List<Text>> = [[in_any_case(edit rng, first_cell)] + markers]

@@ -14,8 +14,8 @@ pub fn Finder.new(known: Reference) -> Finder { Finder { found: Frozen.of(search
 
 fn name_of(known: Reference, item: Item) -> Str {
   match item {
-    :marker(at) => known.markers[at].name
-    :variety(at) => known.varieties[at].name
+    :marker(at) => known.markers[at].name.seen
+    :variety(at) => known.varieties[at].name.seen
   }
 }
 

@@ -8,7 +8,7 @@ fn ranking(known: Reference, entered: Sample, tolerance: Size) -> List<Suggestio
 // Returns each suggested marker, with the pairs that it tells apart.
 fn order(known: Reference, results: Str = "", tolerance: Size = 1) -> Text {
   ranked = ranking(known, sample_of(known, results), tolerance)
-  ranked.map(each => "{known.markers[each.marker].name}:{each.pairs}").join(" ")
+  ranked.map(each => "{known.markers[each.marker].name.seen}:{each.pairs}").join(" ")
 }
 
 test "a cheap test that divides well beats a dear one that divides perfectly" {

@@ -35,7 +35,7 @@ pub fn Picker.show(edit self, edit state: App) -> Outcome {
   known = copy state.known
   marker = known.markers[@marker]
   ui.dialog("picker", "Pick one", () => {
-    ui.text("Result for {marker.name}", style: Style { bold: true })
+    ui.text("Result for {marker.name.seen}", style: Style { bold: true })
     @selected = ui.table_list(
       "values",
       columns,

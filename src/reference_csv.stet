@@ -6,8 +6,10 @@ import ./reference { Amount, Cost, Marker, Reference, Value, Variety }
 
 // Only the first word counts, so "Cost per test" has the costs, and "Costa" is a variety.
 fn is_costs(row: Row) -> Bool {
-  (word, _) =
-    unicode.split_prefix_where(row.name, char => unicode.is_letter(char) or unicode.is_digit(char))
+  (word, _) = unicode.split_prefix_where(
+    row.name.seen,
+    char => unicode.is_letter(char) or unicode.is_digit(char),
+  )
   unicode.name_key(word) is "cost" | "costs"
 }
 
@@ -16,11 +18,11 @@ pub fn parse(text: Str) -> Reference {
   var rows = csv_rows.read(text, separator)
   if rows.is_empty() { fail BadTable { message: "the table is empty" } }
   header = rows.remove(0)
-  if header.cells.is_empty() { fail header.problem("the header names no markers") }
+  if header.cell_count() == 0 { fail header.problem("the header names no markers") }
   csv_rows.check_header(header)
   csv_rows.check_rows(header, rows, "variety")
 
-  var markers = header.cells.map(name => Marker { name, cost: 1, values: [] })
+  var markers = header.headings().map(name => Marker { name, cost: 1, values: [] })
   if rows.find_where(row => is_costs(row)) is some(at) {
     read_costs(edit markers, rows.remove(at), has_decimal_comma: separator == ';')
   }
@@ -35,7 +37,8 @@ pub fn parse(text: Str) -> Reference {
 }
 
 fn read_costs(edit markers: List<Marker>, row: Row, has_decimal_comma: Bool) {
-  for at, cell in row.cells {
+  for at in 0..row.cell_count() {
+    cell = row.cell(at)
     edit marker = markers[at]
     if cell.equals_no_case_ascii("unavailable") {
       marker.cost = none
@@ -44,14 +47,14 @@ fn read_costs(edit markers: List<Marker>, row: Row, has_decimal_comma: Bool) {
 
     if has_decimal_comma and may_be_thousands(cell) {
       fail row.problem(
-        "the cost of {marker.name} is ambiguous: write {cell} as {cell.replace(".", "")} if the "
-          + "point marks thousands, or as {cell.replace(".", ",")} if it marks decimals"
+        "the cost of {marker.name.seen} is ambiguous: write {cell} as {cell.replace(".", "")} if "
+          + "the point marks thousands, or as {cell.replace(".", ",")} if it marks decimals"
       )
     }
 
     number = if has_decimal_comma { cell.replace(",", ".") } else { cell }
     marker.cost = read_cost(number) else fail row.problem(
-      "the cost of {marker.name} must be 0 or more, with up to 4 decimals, or \"unavailable\""
+      "the cost of {marker.name.seen} must be 0 or more, with up to 4 decimals, or \"unavailable\""
     )
   }
 }
@@ -71,7 +74,7 @@ fn read_cost(text: Str) -> Cost? { Cost.of(try Amount.read(text)) }
 fn read_varieties(edit markers: List<Marker>, rows: [Row]) -> List<Variety> {
   var varieties = rows.map(row => Variety { name: row.name, profile: [] })
   for column in 0..markers.size {
-    written = rows.map(row => row.cells[column])
+    written = rows.map(row => row.cell(column))
     scoring = Scoring(written)
     (values, cells) = number_values(written.map(cell => scoring.read(cell)))
     for at, cell in cells { varieties[at].profile.push(cell) }

@@ -1,4 +1,5 @@
 import random
+import ./name { Name }
 import ./sheets { draw_sheet }
 
 const base_pairs = Scoring { has_bases: true, is_in_pairs: true }
@@ -11,11 +12,13 @@ fn refusal(text: Str) -> Text {
 test "a table has markers, costs, varieties and blanks" {
   loaded = parse("variety,M1,M2\ncost,2.5,Unavailable\nAsh,104,G/A\nBirch,98,\n")
   expect loaded.markers == [
-    Marker { name: "M1", cost: 2.5, values: ["98", "104"] },
-    Marker { name: "M2", cost: none, values: ["A/G"], scoring: base_pairs },
+    Marker { name: Name("M1"), cost: 2.5, values: ["98", "104"] },
+    Marker { name: Name("M2"), cost: none, values: ["A/G"], scoring: base_pairs },
   ]
-  expect loaded.varieties
-    == [Variety { name: "Ash", profile: [1, 0] }, Variety { name: "Birch", profile: [0, none] }]
+  expect loaded.varieties == [
+    Variety { name: Name("Ash"), profile: [1, 0] },
+    Variety { name: Name("Birch"), profile: [0, none] },
+  ]
 }
 
 test "without a row of costs, every marker costs 1" {
@@ -24,7 +27,7 @@ test "without a row of costs, every marker costs 1" {
 
 test "the costs may come last, and name their unit" {
   loaded = parse("variety,M1\nCosta,A\nCost (EUR),0")
-  expect loaded.markers[0].cost == 0 and loaded.varieties.map(each => each.name) == ["Costa"]
+  expect loaded.markers[0].cost == 0 and loaded.varieties.map(each => each.name.seen) == ["Costa"]
 }
 
 test "a row has the costs exactly if its name's first word is cost or costs" (ending: Text) {
@@ -43,8 +46,9 @@ test "a row has the costs exactly if its name's first word is cost or costs" (en
 
 test "a spreadsheet's export is read" {
   loaded = parse("\u{feff}Sorte;M1;M2\r\ncost;1,25;3\r\n\"Ash; late\"; A ;B\r\n;;\r\n")
-  expect loaded.markers[0] == Marker { name: "M1", cost: 1.25, values: ["A"], scoring: base_pairs }
-  expect loaded.varieties == [Variety { name: "Ash; late", profile: [0, 0] }]
+  expect loaded.markers[0]
+    == Marker { name: Name("M1"), cost: 1.25, values: ["A"], scoring: base_pairs }
+  expect loaded.varieties == [Variety { name: Name("Ash; late"), profile: [0, 0] }]
   expect parse("\tM1\tM2\nAsh\t\tB\n").varieties[0].profile == [none, 0]
 }
 
@@ -67,11 +71,11 @@ test "any number of bars in a name or a genotype leaves each cell in its column"
   }
 
   loaded = parse("variety,{names.join(",")}\nAsh,{cells.join(",")}".replace(",", separator))
-  expect loaded.markers == names.map(name => Marker { name, cost: 1, values: ["98"] })
+  expect loaded.markers == names.map(name => Marker { name: Name(name), cost: 1, values: ["98"] })
 }
 
 test "bars do divide the cells if nothing else does" {
-  expect parse("variety|M1|Height, cm\nAsh|A|90").markers.map(marker => marker.name)
+  expect parse("variety|M1|Height, cm\nAsh|A|90").markers.map(marker => marker.name.seen)
     == ["M1", "Height, cm"]
   expect parse("variety|M1\nAsh|A").markers[0].values == ["A"]
 }
@@ -170,12 +174,12 @@ test "however a table is spelled, each cell is read as it was meant" (seed: u32)
   sheet = draw_sheet(edit rng)
   loaded = parse(sheet.text)
   expect loaded.markers.map(
-    marker => (marker.name, marker.cost.map(cost => cost.units), marker.values)
+    marker => (marker.name.seen, marker.cost.map(cost => cost.units), marker.values)
   )
     == sheet.assays.map(
       assay => (assay.name, assay.tenths.map(tenths => tenths * 1000), assay.values)
     )
-  expect loaded.varieties.map(variety => variety.name) == sheet.lines.map(line => line.name)
+  expect loaded.varieties.map(variety => variety.name.seen) == sheet.lines.map(line => line.name)
   for at, line in sheet.lines {
     for column, cell in line.cells {
       value = loaded.varieties[at].profile[column]

@@ -1,6 +1,5 @@
 // The report on a sheet: CSV, with a row for each sample.
 import csv
-import printf
 import ./allowance { Allowance }
 import ./app { App }
 import ./wording
@@ -15,9 +14,7 @@ pub fn write(take state: App, allowance: Allowance? = none) -> Text {
 
   for at in 0..state.sample_count() {
     state.open_sample(at, allowance)
-
-    // It may be going to a terminal, which a name mustn't send commands to.
-    out.write_row(row(state).map(cell => printf.replace_control_chars(cell)))
+    out.write_row(row(state))
   }
 
   out.take_text()
@@ -25,7 +22,8 @@ pub fn write(take state: App, allowance: Allowance? = none) -> Text {
 
 fn row(state: App) -> List<Text> {
   found = state.findings.candidates
-  [Text(state.sample_name(state.open_at)), "{state.entered.tested().size}"] + label_cells(state) + [
+  sample = state.sample_name(state.open_at)
+  [sample.written, "{state.entered.tested().size}"] + label_cells(state) + [
     names(state, found.matches),
     names(state, state.look_alikes_of_matches()),
     names(state, found.near_misses),
@@ -35,12 +33,12 @@ fn row(state: App) -> List<Text> {
 fn label_cells(state: App) -> List<Text> {
   checked = state.findings.label_check else return ["", "", ""]
   [
-    wording.label_name(state, checked.label),
+    wording.label_name(state, checked.label).written,
     checked.standing.words,
-    checked.test_next.map(at => state.known.markers[at].name).join("; "),
+    checked.test_next.map(at => state.known.markers[at].name.written).join("; "),
   ]
 }
 
 fn names(state: App, varieties: [Size]) -> Text {
-  varieties.map(at => state.known.varieties[at].name).join("; ")
+  varieties.map(at => state.known.varieties[at].name.written).join("; ")
 }

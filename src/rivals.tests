@@ -7,7 +7,7 @@ fn rivals_of(opened: Size, results: Str, unavailable: [Size] = []) -> Text {
   for marker in unavailable { entered.toggle_available(marker) }
   conflicts = narrow(known.varieties, entered.results, 1).conflicts
   found = closest(known.varieties, entered, conflicts, opened)
-  found.map(rival => "{known.varieties[rival.variety].name}:{rival.separators}").join(" ")
+  found.map(rival => "{known.varieties[rival.variety].name.seen}:{rival.separators}").join(" ")
 }
 
 test "before any result, the closest rivals are the most similar varieties" {

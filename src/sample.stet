@@ -1,8 +1,9 @@
 // What the technician has found out about the sample, and which tests she can still run.
+import ./name { Name }
 import ./reference { Marker, Value }
 
 // The variety that a sample is said to be: its position in the table, or a name that isn't there.
-pub type Label = listed(Size) | unlisted(Text)
+pub type Label = listed(Size) | unlisted(Name)
 
 // Each list has an item for each marker. No trace is kept of the order of entry.
 pub type Sample {
@@ -12,7 +13,7 @@ pub type Sample {
   pub readonly label: Label? = none,
 } where results.size == can_run.size and results.size == unlisted.size
 
-pub data NamedSample { name: Text, entered: Sample }
+pub data NamedSample { name: Name, entered: Sample }
 
 pub fn Sample.new(markers: [Marker]) -> Sample {
   claim result.results.size == markers.size and result.results.all(value => value is none)

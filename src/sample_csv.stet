@@ -1,6 +1,6 @@
 // Reads a sheet of samples from CSV. README.md describes the layout.
-import unicode
 import ./csv_rows { BadTable, Row }
+import ./name { Name }
 import ./reference { Reference }
 import ./sample { Label, NamedSample, Sample }
 
@@ -20,10 +20,10 @@ pub fn parse(text: Str, known: Reference) -> List<NamedSample> {
   })
 }
 
-// Its keys are those of `unicode.name_key`, so that a name is found in any case.
-fn positions(names: [Text]) -> Map<Text, Size> {
+// Its keys are those of `Name.key`, so that a name is found in any case.
+fn positions(names: [Name]) -> Map<Text, Size> {
   var found = Map<Text, Size>()
-  for at, name in names { found[unicode.name_key(name)] = at }
+  for at, name in names { found[name.key()] = at }
   found
 }
 
@@ -32,12 +32,13 @@ type Column = label | marker(Size)
 fn read_columns(header: Row, known: Reference) -> List<Column> {
   markers = positions(known.markers.map(marker => marker.name))
   var columns = List<Column>()
-  for at, heading in header.cells {
-    key = unicode.name_key(heading)
+  for at, heading in header.headings() {
+    key = heading.key()
     if at == 0 and key == "label" {
       columns.push(:label)
     } else {
-      marker = markers.get(key) else fail header.problem("{heading} isn't a marker in the table")
+      marker =
+        markers.get(key) else fail header.problem("{heading.seen} isn't a marker in the table")
       columns.push(:marker(marker))
     }
   }
@@ -53,10 +54,10 @@ fn read_sample(
   varieties: Map<Text, Size>,
 ) -> Sample {
   var entered = Sample(known.markers)
-  for at, cell in row.cells {
-    match columns[at] {
-      :label => entered.set_label(read_label(cell, varieties))
-      :marker(marker) => if known.markers[marker].scoring.read(cell) is some(written) {
+  for at, column in columns {
+    match column {
+      :label => entered.set_label(read_label(row.name_at(at), varieties))
+      :marker(marker) => if known.markers[marker].scoring.read(row.cell(at)) is some(written) {
         entered.record_written(marker, known.markers[marker].values, written)
       }
     }
@@ -65,7 +66,7 @@ fn read_sample(
   entered
 }
 
-fn read_label(cell: Str, varieties: Map<Text, Size>) -> Label? {
-  if cell.is_empty() { return none }
-  if varieties.get(unicode.name_key(cell)) is some(at) { :listed(at) } else { :unlisted(cell) }
+fn read_label(name: Name, varieties: Map<Text, Size>) -> Label? {
+  if name.seen.is_empty() { return none }
+  if varieties.get(name.key()) is some(at) { :listed(at) } else { :unlisted(name) }
 }

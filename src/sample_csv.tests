@@ -11,14 +11,14 @@ fn labels_in(text: Str, known: Reference = orchard()) -> List<Label?> {
 
 test "a sheet has any of the table's markers, in any order and case" {
   expect parse("sample;m3;M1\nS1;-;GA\ncost;;NN\n;;\n", orchard()) == [
-    NamedSample { name: "S1", entered: sample_of(orchard(), "M1=A/G M3=-") },
-    NamedSample { name: "cost", entered: sample_of(orchard(), "") },
+    NamedSample { name: Name("S1"), entered: sample_of(orchard(), "M1=A/G M3=-") },
+    NamedSample { name: Name("cost"), entered: sample_of(orchard(), "") },
   ]
 }
 
 test "a label matches in any case, and only an empty one is none" {
   expect labels_in("sample,LABEL\nS1,oAK\nS2, \nS3,Pine\nS4,NA")
-    == [:listed(1), none, :unlisted("Pine"), :unlisted("NA")]
+    == [:listed(1), none, :unlisted(Name("Pine")), :unlisted(Name("NA"))]
   expect labels_in("sample\nS1") == [none]
 }
 
@@ -64,5 +64,5 @@ test "a row with the wrong number of cells is refused, whatever divides them" {
 
 test "under a header of one cell, a comma that isn't quoted is refused, as it may hide a result" {
   expect refusal("sample\nS1\nLot 6, bag 2") == "line 3: expected 1 cells, but found 2"
-  expect parse("sample\nS1\n\"Lot 6, bag 2\"", orchard())[1].name == "Lot 6, bag 2"
+  expect parse("sample\nS1\n\"Lot 6, bag 2\"", orchard())[1].name.seen == "Lot 6, bag 2"
 }

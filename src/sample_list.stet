@@ -36,8 +36,8 @@ pub fn SampleList.show(edit self, state: App) -> Outcome {
 fn cell(state: App, row: Size, column: Size) {
   shown = state.overview(row)
   match column {
-    0 => ui.text(state.sample_name(row))
-    1 => if shown.label is some(label) { ui.text(wording.label_name(state, label)) }
+    0 => ui.text(state.sample_name(row).seen)
+    1 => if shown.label is some(label) { ui.text(wording.label_name(state, label).seen) }
     2 => if shown.standing is some(standing) {
       ui.text(standing.words, style: Style { color: label_view.color(standing) })
     }

@@ -151,7 +151,7 @@ fn tests_panel(edit screen: Screen) {
       screen.test_row,
       (row, column) => {
         if row < ranked.size { return test_cell(state, row, column) }
-        cells = [state.known.markers[markers[row]].name, "", "unavailable"]
+        cells = [state.known.markers[markers[row]].name.seen, "", "unavailable"]
         ui.text(cells[column], style: look.muted)
       },
     )
@@ -168,7 +168,7 @@ fn test_cell(state: App, row: Size, column: Size) {
   marker = state.known.markers[suggestion.marker]
   style = Style { dim: suggestion.pairs == 0 and suggestion.checks == 0 }
   match column {
-    0 => ui.text(marker.name, style: style)
+    0 => ui.text(marker.name.seen, style: style)
     1 => ui.text(wording.price(suggestion.cost), style: style, align: :right)
     else => ui.text(wording.benefit(state, suggestion), style: style)
   }
@@ -202,7 +202,9 @@ fn results_panel(edit screen: Screen) {
 }
 
 fn result_cell(state: App, at: Size, column: Size) {
-  ui.text(if column == 0 { state.known.markers[at].name } else { wording.sample_at(state, at) })
+  ui.text(
+    if column == 0 { state.known.markers[at].name.seen } else { wording.sample_at(state, at) }
+  )
 }
 
 const candidate_columns = [
@@ -239,7 +241,7 @@ fn candidate_cell(state: App, row: Size, column: Size) {
   style = Style { dim: standing is :ruled_out }
   match column {
     0 => look.standing_label(standing)
-    1 => ui.text(state.known.varieties[variety].name, style: style)
+    1 => ui.text(state.known.varieties[variety].name.seen, style: style)
     else => ui.text(wording.remarks(state, variety), style: style)
   }
 }

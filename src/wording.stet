@@ -1,6 +1,7 @@
 // The findings, in the technician's words.
 import ./app { App }
 import ./labels { LabelCheck }
+import ./name { Name }
 import ./next_test { Suggestion }
 import ./profile { differences }
 import ./reference { Cost, Marker, Value }
@@ -22,7 +23,7 @@ fn short_list(items: [Size], describe: fn(Size) -> Text) -> Text {
 }
 
 fn some_names(state: App, varieties: [Size]) -> Text {
-  short_list(varieties, at => state.known.varieties[at].name)
+  short_list(varieties, at => state.known.varieties[at].name.seen)
 }
 
 // Counts the results that the table can neither confirm nor deny for this variety.
@@ -35,7 +36,7 @@ fn unchecked_results(state: App, variety: Size) -> Size {
   count
 }
 
-pub fn sample_heading(state: App) -> Text { "Sample: {state.sample_name(state.open_at)}" }
+pub fn sample_heading(state: App) -> Text { "Sample: {state.sample_name(state.open_at).seen}" }
 
 pub fn headline(state: App) -> Text {
   found = state.findings.candidates
@@ -43,7 +44,7 @@ pub fn headline(state: App) -> Text {
     :undecided => "{found.matches.size} of {state.known.varieties.size} varieties match."
     :tied => "No available marker can separate these: {some_names(state, found.matches)}."
     :unconfirmed(variety, others) => {
-      survivor = "{state.known.varieties[variety].name}, which matches only through a blank"
+      survivor = "{state.known.varieties[variety].name.seen}, which matches only through a blank"
       "No available marker can separate {survivor}, from {some_names(state, others)}."
     }
     :only(variety) => "Only {some_names(state, [variety])} matches.{doubts(state, variety)}"
@@ -51,7 +52,7 @@ pub fn headline(state: App) -> Text {
   }
 }
 
-pub fn label_name(state: App, label: Label) -> Text {
+pub fn label_name(state: App, label: Label) -> Name {
   match label {
     :listed(variety) => state.known.varieties[variety].name
     :unlisted(name) => name
@@ -59,9 +60,9 @@ pub fn label_name(state: App, label: Label) -> Text {
 }
 
 pub fn label_line(state: App, checked: LabelCheck) -> Text {
-  standing = "Label {label_name(state, checked.label)}: {checked.standing.words}."
+  standing = "Label {label_name(state, checked.label).seen}: {checked.standing.words}."
   if checked.test_next.is_empty() { return standing }
-  "{standing} Test next: {short_list(checked.test_next, at => state.known.markers[at].name)}."
+  "{standing} Test next: {short_list(checked.test_next, at => state.known.markers[at].name.seen)}."
 }
 
 fn blanks_warning(state: App, variety: Size) -> Text {
@@ -85,7 +86,7 @@ pub fn remarks(state: App, variety: Size) -> Text {
   var parts = List<Text>()
   conflicts = differences(state.known.varieties[variety].profile, state.entered.results)
   if not conflicts.is_empty() {
-    parts.push("conflicts at {short_list(conflicts, at => state.known.markers[at].name)}")
+    parts.push("conflicts at {short_list(conflicts, at => state.known.markers[at].name.seen)}")
   }
 
   others = look_alikes(state.known.varieties, state.entered, variety)
@@ -132,7 +133,7 @@ pub fn fit(state: App, variety: Size) -> Text {
 
   details = short_list(conflicts, at => {
     marker = state.known.markers[at]
-    "{marker.name} (has {value_name(marker, known[at])}, sample has {sample_at(state, at)})"
+    "{marker.name.seen} (has {value_name(marker, known[at])}, sample has {sample_at(state, at)})"
   })
 
   "It conflicts at {details}.{blanks_warning(state, variety)}"
@@ -147,12 +148,12 @@ pub fn summary(state: App) -> List<Text> {
   }
 
   claim every at, variety in state.known.varieties {
-    if state.findings.candidates.matches.has(at) { result.has("Match: {variety.name}") }
+    if state.findings.candidates.matches.has(at) { result.has("Match: {variety.name.seen}") }
   }
 
   claim every at, variety in state.known.varieties {
     if state.findings.candidates.near_misses.has(at) {
-      result.has("Near miss: {variety.name}. {fit(state, at)}")
+      result.has("Near miss: {variety.name.seen}. {fit(state, at)}")
     }
   }
 
@@ -163,30 +164,34 @@ pub fn summary(state: App) -> List<Text> {
       every at, variety in state.known.varieties {
         matches.has(at)
           or separable(state.entered, state.known.varieties[kept], variety)
-          or result.has("Look-alike: {variety.name}")
+          or result.has("Look-alike: {variety.name.seen}")
       }
     }
   }
 
   claim every at, marker in state.known.markers {
-    if not state.entered.is_available(at) { result.has("Unavailable: {marker.name}") }
+    if not state.entered.is_available(at) { result.has("Unavailable: {marker.name.seen}") }
   }
 
   found = state.findings.candidates
   var lines: List<Text> = [headline(state)]
   if state.findings.label_check is some(checked) { lines.push(label_line(state, checked)) }
   for at in state.entered.tested() {
-    lines.push("Result: {state.known.markers[at].name} = {sample_at(state, at)}")
+    lines.push("Result: {state.known.markers[at].name.seen} = {sample_at(state, at)}")
   }
 
   for at in state.entered.unavailable() {
-    lines.push("Unavailable: {state.known.markers[at].name}")
+    lines.push("Unavailable: {state.known.markers[at].name.seen}")
   }
 
-  for variety in found.matches { lines.push("Match: {state.known.varieties[variety].name}") }
-  lines += state.look_alikes_of_matches().map(at => "Look-alike: {state.known.varieties[at].name}")
+  for variety in found.matches {
+    lines.push("Match: {state.known.varieties[variety].name.seen}")
+  }
+
+  lines += state.look_alikes_of_matches()
+    .map(at => "Look-alike: {state.known.varieties[at].name.seen}")
   for variety in found.near_misses {
-    lines.push("Near miss: {state.known.varieties[variety].name}. {fit(state, variety)}")
+    lines.push("Near miss: {state.known.varieties[variety].name.seen}. {fit(state, variety)}")
   }
 
   lines

@@ -1,5 +1,6 @@
 // Tables and samples for the other tests.
 import ./app { App }
+import ./name { Name }
 import ./reference { Amount, Cost, Marker, Reference, Value, Variety }
 import ./reference_csv
 import ./sample { Sample }
@@ -67,7 +68,7 @@ pub fn sample_of(known: Reference, results: Str) -> Sample {
   var entered = Sample(known.markers)
   for word in results.words() {
     (name, some(value)) = word.cut('=') else panic("a result has an =")
-    marker = known.markers.find_where(each => each.name == name) else panic("no such marker")
+    marker = known.markers.find_where(each => each.name.seen == name) else panic("no such marker")
     values = known.markers[marker].values
     entered.record(marker, values.find_where(each => each == value) else values.size)
   }
@@ -90,12 +91,12 @@ pub fn World.rows(self) -> List<[Cell?; 4]> { [@first] + @others.first_items(8) 
 pub fn World.reference(self) -> Reference {
   Reference {
     markers: List.filled_by(4, at => Marker {
-      name: "M{at}",
+      name: Name("M{at}"),
       cost: @columns[at].cost(),
       values: ["A", "B", "C"],
     }),
     varieties: List.filled_by(@rows().size, at => Variety {
-      name: "V{at}",
+      name: Name("V{at}"),
       profile: @rows()[at].map(cell => cell.map(value => Value(value))),
     }),
   }

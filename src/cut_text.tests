@@ -1,7 +1,11 @@
 // Lists whose rows don't fit: what's shown in part is marked, and can be read whole by r.
+import random { Rng }
 import extra/term_ui as ui
 import extra/tui
+import ./app { App }
+import ./sheets { pick }
 import ./view { Screen }
+import ./wording
 import ./worlds { app_with_sheet, table_of }
 
 const down = "\x1b[B"
@@ -20,15 +24,27 @@ fn Terminal.press(edit self, keys: Str) -> tui.Frame {
 
 fn squeezed(text: Str) -> Text { text.replace("│", " ").words().list().join(" ") }
 
+// The lines of a dialog that fills the screen, without its border and its keys.
+fn body_of(frame: tui.Frame) -> List<Text> {
+  frame.text().lines()[1..frame.rows - 2].map(line => line.replace("┃", " "))
+}
+
 fn Terminal.selected(edit self) -> Text { squeezed(ui.highlighted_text(@press(""))) }
 
-// Returns what r shows, and goes back.
+// Returns what r shows, scrolling to its end, and goes back.
 fn Terminal.read(edit self) -> Text {
   before = copy @screen.app
-  shown = squeezed(@press("r").text())
+  var seen = body_of(@press("r")), shown = seen.join(" ")
+  loop {
+    scrolled = body_of(@press(down))
+    if scrolled == seen { break }
+    shown.add(" {scrolled[scrolled.size - 1]}")
+    seen = scrolled
+  }
+
   _ = @press(escape)
   expect @screen.app == before
-  shown
+  squeezed(shown)
 }
 
 const marker = "Triticum_aestivum_chr3B_scaffold_pos_"
@@ -71,4 +87,167 @@ test "remarks that are longer than the list are marked as cut, and can be read" 
   _ = terminal.press("\t\t{down}")
   expect terminal.selected().ends_with("…")
   expect terminal.read().contains("accession 5 and 1 more")
+}
+
+// The rest draws names, screens and keys, and checks every row that each list shows.
+
+// One of the three lists, with the whole text of each cell, under its headings.
+data Listed { name: Text, title: Text, headings: List<Text>, rows: List<List<Text>> }
+
+fn lists_of(state: App) -> List<Listed> {
+  names = state.known.markers.map(each => each.name.seen)
+  var tests = List<List<Text>>(), results = List<List<Text>>(), candidates = List<List<Text>>()
+  for each in state.findings.suggestions {
+    tests.push([names[each.marker], wording.price(each.cost), wording.benefit(state, each)])
+  }
+
+  for at in state.entered.unavailable() { tests.push([names[at], "", "unavailable"]) }
+  for at in state.entered.tested() { results.push([names[at], wording.sample_at(state, at)]) }
+  for row in 0..state.known.varieties.size {
+    (at, standing) = state.findings.candidates.at_row(row)
+    fit: Text = match standing {
+      :matching => "● match"
+      :near_miss => "○ near miss"
+      :ruled_out => "· ruled out"
+    }
+
+    candidates.push([fit, state.known.varieties[at].name.seen, wording.remarks(state, at)])
+  }
+
+  [
+    Listed {
+      name: "tests",
+      title: "Next test",
+      headings: ["Marker", "Cost", "Tells apart"],
+      rows: tests,
+    },
+    Listed { name: "results", title: "Results: ", headings: ["Marker", "Result"], rows: results },
+    Listed {
+      name: "candidates",
+      title: "Candidates: ",
+      headings: ["Fit", "Variety", "Remarks"],
+      rows: candidates,
+    },
+  ]
+}
+
+// Lines may break anywhere, so texts are compared without their spaces, borders and scrollbars.
+fn packed(text: Str) -> Text {
+  text.replace("│", "").replace("┃", "").words().list().join("")
+}
+
+fn between(line: Str, left: Int, right: Int) -> Text {
+  var part = "", column = 0
+  for char in line.chars {
+    if left <= column < right { part.push_char(char) }
+    column += tui.display_width("{char}")
+  }
+
+  part
+}
+
+fn column_of(line: Str, text: Str) -> Int { tui.display_width(line.cut_text(text).0) }
+
+// Returns all that's under each heading, or nothing if the list has no room for a row.
+fn columns_shown(frame: tui.Frame, list: Listed) -> List<Text> {
+  screen = frame.text()
+  lines = screen.lines()
+  top = lines.find_where(line => line.contains("╭ {list.title}")) else return []
+  left = column_of(lines[top], "╭ {list.title}")
+  right = left + column_of(between(lines[top], left, frame.columns), "╮")
+  box = lines[top + 1..].map(line => between(line, left, right))
+  inside = box.first_items(box.find_where(line => not line.starts_with("│")) else box.size)
+  if inside.size < 2 { return [] }
+  edges = list.headings.map(heading => column_of(inside[0], heading)) + [right - left]
+  List.filled_by(list.headings.size, at => {
+    packed(inside[1..].map(line => between(line, edges[at], edges[at + 1])).join(""))
+  })
+}
+
+// The column has these rows' cells whole, except that the last may be a start that ends in ….
+fn has_cells(shown: Str, rows: [List<Text>], column: Size) -> Bool {
+  cells = rows.map(row => packed(row[column]))
+  whole = cells.join("")
+  start = shown.strip_suffix("…") else return shown == whole
+  whole.starts_with(start) and whole.size - cells[cells.size - 1].size <= start.size < whole.size
+}
+
+fn shows_only_its_rows(frame: tui.Frame, list: Listed) -> Bool {
+  shown = columns_shown(frame, list)
+  if shown.is_empty() or list.rows.is_empty() { return true }
+  for first in 0..list.rows.size {
+    for last in first..list.rows.size {
+      columns = List.filled_by(shown.size, at => at)
+      if columns.all(at => has_cells(shown[at], list.rows[first..=last], at)) { return true }
+    }
+  }
+
+  false
+}
+
+// The number at its end sets it apart from the others.
+fn draw_name(edit rng: Rng, longest: Size, number: Size) -> Text {
+  letters = pick(edit rng, ["ab", "abcdefgh ", "abc_-", "小麦a"]).char_list()
+  var name = "x"
+  for _ in 0..rng.below(longest) { name.push_char(pick(edit rng, letters)) }
+  "{name}{number}"
+}
+
+fn draw_terminal(edit rng: Rng) -> Terminal {
+  longest = pick(edit rng, [8, 30, 60, 150])
+  markers = List.filled_by(1 + rng.below(9), at => draw_name(edit rng, longest, at))
+  values = List.filled_by(2, at => draw_name(edit rng, longest, at))
+  varieties = List.filled_by(1 + rng.below(12), at => draw_name(edit rng, longest, at))
+  var table = "variety,{markers.join(",")}"
+  for name in varieties {
+    table.add("\n{name},{markers.map(_ => pick(edit rng, values)).join(",")}")
+  }
+
+  results = markers.map(_ => pick(edit rng, values + ["", ""]))
+  sheet = "sample,label,{markers.join(",")}\nS1,{varieties[0]},{results.join(",")}"
+  Terminal(table, sheet, draw_size(edit rng))
+}
+
+fn draw_size(edit rng: Rng) -> (Int, Int) {
+  if rng.below(2) == 0 { (80, 24) } else { (80 + rng.below(60), 24 + rng.below(20)) }
+}
+
+const moves: List<Text> = [
+  "\t",
+  "\t",
+  down,
+  down,
+  "\x1b[A",
+  "\x1b[5~",
+  "\x1b[6~",
+  "\x1b[H",
+  "\x1b[F",
+  "+",
+  "-",
+  "x",
+  "d",
+]
+
+test "each list shows whole cells, or starts that end in …, and r shows a row whole" (seed: u32) {
+  set_time_limit(120s)
+  var rng = random.new(seed)
+  var terminal = draw_terminal(edit rng)
+  for _ in 0..12 {
+    if rng.below(6) == 0 { terminal.session.resize(draw_size(edit rng)) }
+    frame = terminal.press(pick(edit rng, moves))
+    lists = lists_of(terminal.screen.app)
+    for list in lists { expect shows_only_its_rows(frame, list) }
+
+    // It's the row that's highlighted, if there's room for that.
+    focused = lists.first_where(list => list.name == terminal.session.focused_name())
+      else panic("a list has the focus")
+    if focused.rows.is_empty() { continue }
+    highlighted = terminal.selected()
+    expect highlighted.is_empty() == columns_shown(frame, focused).is_empty()
+    read = packed(terminal.read())
+    first_word = highlighted.cut(' ').0.trim_suffix("…")
+    expect focused.rows.any(
+      row => row[0].starts_with(first_word) and row.all(cell => read.contains(packed(cell)))
+    )
+  }
 }

@@ -20,6 +20,8 @@
 12. `--tolerance` never changes a sample's matches or look-alikes, or whether its label is
     `confirmed`.
 13. Raising the percentage of `--tolerance` never drops a near miss.
+14. At 80 by 24 or larger, the three lists never show part of a name, a value or a remark as if it
+    were the whole. The selected row can always be read whole, and that changes no result or label.
 
 ## Other rules
 - Every marker is available, unless the table or the technician says that the lab can't run it. One
@@ -58,8 +60,10 @@
   results, and then by fewest available markers that separate them from it.
 - A sentence names four varieties or markers at most, and counts the rest. That includes a doubtful
   label's markers to repeat. The report's lists are whole.
-- Long names and values wrap, and only a box's title is cut. Where two varieties are compared, one
-  with a name of over 16 columns is headed "This variety" or "Rival".
+- Long names and values wrap. A list scrolls by whole rows, so only the last one in view is ever
+  cut. A box's title may be cut too.
+- Where two varieties are compared, one with a name of over 16 columns is headed "This variety" or
+  "Rival".
 - A new sample keeps the tolerance and the unavailable markers, and has no label.
 - For a tie or a lone match, the summary has one `Look-alike:` line for each variety that isn't a
   match, and that no available marker separates from at least one match. These follow the `Match:`

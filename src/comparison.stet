@@ -54,7 +54,7 @@ fn Comparison.rival_list(edit self, state: App) {
   selected = ui.table_list("rivals", rival_columns, closest.size, @rival_row, (row, column) => {
     rival = closest[row]
     match column {
-      0 => look.standing_label(state.findings.candidates.standing(rival.variety))
+      0 => ui.styled_text([look.standing_cell(state.findings.candidates.standing(rival.variety))])
       1 => ui.text(state.known.varieties[rival.variety].name.seen)
       _ if rival.separators == 0 => ui.text("no available marker")
       else => ui.text(rival.separators.with_noun("available marker", "available markers"))

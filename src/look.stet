@@ -1,6 +1,6 @@
 // The colors and small widgets that the screens share.
 import extra/term_ui as ui
-import extra/tui { Style }
+import extra/tui { Run, Style }
 import ./candidates { Standing }
 
 pub const muted = Style { dim: true }
@@ -13,7 +13,7 @@ table describe(standing: Standing) -> (Str, Style) {
 
 pub const standing_column = ui.TableColumn { title: "Fit", width: :fixed(12) }
 
-pub fn standing_label(standing: Standing) {
-  (title, style) = describe(standing)
-  ui.label(title, style: style)
+pub fn standing_cell(standing: Standing) -> Run {
+  (text, style) = describe(standing)
+  Run { text, style }
 }

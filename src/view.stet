@@ -7,6 +7,7 @@ import ./finder { Finder }
 import ./label_view
 import ./look
 import ./picker { Picker }
+import ./row_list { RowList }
 import ./sample_list { SampleList }
 import ./verdict { Verdict }
 import ./wording
@@ -21,9 +22,9 @@ type Dialog =
 
 pub type Screen {
   pub readonly app: App,
-  test_row: Size = 0,
-  result_row: Size = 0,
-  candidate_row: Size = 0,
+  tests: RowList = RowList.starting_at(0),
+  results: RowList = RowList.starting_at(0),
+  candidates: RowList = RowList.starting_at(0),
   dialog: Dialog = :closed,
 }
 
@@ -130,7 +131,7 @@ fn Screen.start_from_the_top(edit self) {
 }
 
 // A change reorders both lists, so the rows that were selected no longer mean anything.
-fn Screen.scroll_to_best(edit self) { (@test_row, @candidate_row) = (0, 0) }
+fn Screen.scroll_to_best(edit self) { (@tests.selected, @candidates.selected) = (0, 0) }
 
 const test_columns = [
   ui.TableColumn { title: "Marker", width: :at_most(24) },
@@ -144,18 +145,13 @@ fn tests_panel(edit screen: Screen) {
   ranked = state.findings.suggestions
   markers = ranked.map(suggestion => suggestion.marker) + state.entered.unavailable()
   ui.panel("Next test, best first", width: :weighted(3), () => {
-    screen.test_row = ui.table_list(
-      "tests",
-      test_columns,
-      markers.size,
-      screen.test_row,
-      (row, column) => {
-        if row < ranked.size { return test_cell(state, row, column) }
-        cells = [state.known.markers[markers[row]].name.seen, "", "unavailable"]
-        ui.text(cells[column], style: look.muted)
-      },
-    )
-    marker = markers.get(screen.test_row) else return
+    screen.tests.show("tests", test_columns, markers.size, (row, column) => {
+      if row < ranked.size { return test_cell(state, row, column) }
+      cells = [state.known.markers[markers[row]].name.seen, "", "unavailable"]
+      Run { text: cells[column], style: look.muted }
+    })
+
+    marker = markers.get(screen.tests.selected) else return
     if ui.is_pressed(:enter, help: "result") { screen.dialog = :picking(Picker(state, marker)) }
     if state.known.markers[marker].cost is none { return }
     toggle_help = if state.entered.can_run[marker] { "unavailable" } else { "available" }
@@ -163,15 +159,15 @@ fn tests_panel(edit screen: Screen) {
   })
 }
 
-fn test_cell(state: App, row: Size, column: Size) {
+fn test_cell(state: App, row: Size, column: Size) -> Run {
   suggestion = state.findings.suggestions[row]
-  marker = state.known.markers[suggestion.marker]
-  style = Style { dim: suggestion.pairs == 0 and suggestion.checks == 0 }
-  match column {
-    0 => ui.text(marker.name.seen, style: style)
-    1 => ui.text(wording.price(suggestion.cost), style: style, align: :right)
-    else => ui.text(wording.benefit(state, suggestion), style: style)
+  text = match column {
+    0 => state.known.markers[suggestion.marker].name.seen
+    1 => wording.price(suggestion.cost)
+    else => wording.benefit(state, suggestion)
   }
+
+  Run { text, style: Style { dim: suggestion.pairs == 0 and suggestion.checks == 0 } }
 }
 
 const result_columns = [
@@ -182,14 +178,11 @@ const result_columns = [
 fn results_panel(edit screen: Screen) {
   tested = screen.app.entered.tested()
   ui.panel("Results: {tested.size}", width: :weighted(2), () => {
-    screen.result_row = ui.table_list(
-      "results",
-      result_columns,
-      tested.size,
-      screen.result_row,
-      (row, column) => result_cell(screen.app, tested[row], column),
-    )
-    marker = tested.get(screen.result_row) else return
+    screen.results.show("results", result_columns, tested.size, (row, column) => {
+      result_cell(screen.app, tested[row], column)
+    })
+
+    marker = tested.get(screen.results.selected) else return
     if ui.is_pressed(:enter, help: "change") {
       screen.dialog = :picking(Picker(screen.app, marker))
     }
@@ -201,10 +194,9 @@ fn results_panel(edit screen: Screen) {
   })
 }
 
-fn result_cell(state: App, at: Size, column: Size) {
-  ui.text(
-    if column == 0 { state.known.markers[at].name.seen } else { wording.sample_at(state, at) }
-  )
+fn result_cell(state: App, at: Size, column: Size) -> Run {
+  text = if column == 0 { state.known.markers[at].name.seen } else { wording.sample_at(state, at) }
+  Run { text }
 }
 
 const candidate_columns = [
@@ -220,14 +212,12 @@ fn candidates_panel(edit screen: Screen) {
     "{found.matches.size} matching, {found.near_misses.size} near, {found.ruled_out.size} out"
   mistakes = state.tolerance.with_noun("mistake", "mistakes")
   ui.panel("Candidates: {counts}. Tolerating {mistakes} (+/-)", height: :weighted(5), () => {
-    screen.candidate_row = ui.table_list(
-      "candidates",
-      candidate_columns,
-      state.known.varieties.size,
-      screen.candidate_row,
-      (row, column) => candidate_cell(state, row, column),
-    )
-    (variety, _) = found.at_row(screen.candidate_row)
+    count = state.known.varieties.size
+    screen.candidates.show("candidates", candidate_columns, count, (row, column) => {
+      candidate_cell(state, row, column)
+    })
+
+    (variety, _) = found.at_row(screen.candidates.selected)
     if ui.is_pressed(:enter, help: "open") {
       screen.dialog = :comparing(Comparison(state, variety))
     }
@@ -236,12 +226,12 @@ fn candidates_panel(edit screen: Screen) {
   })
 }
 
-fn candidate_cell(state: App, row: Size, column: Size) {
+fn candidate_cell(state: App, row: Size, column: Size) -> Run {
   (variety, standing) = state.findings.candidates.at_row(row)
   style = Style { dim: standing is :ruled_out }
   match column {
-    0 => look.standing_label(standing)
-    1 => ui.text(state.known.varieties[variety].name.seen, style: style)
-    else => ui.text(wording.remarks(state, variety), style: style)
+    0 => look.standing_cell(standing)
+    1 => Run { text: state.known.varieties[variety].name.seen, style }
+    else => Run { text: wording.remarks(state, variety), style }
   }
 }

@@ -292,7 +292,8 @@ test "with a sheet, all keys are shown at 80 by 24, and long names can be read t
     ("\t\t", "enter open l label"),
     ("\t\tl", "enter open l unlabel"),
   )
-  expect sheet_after(keys, sheet).lines()[23] == "tab next list {own} / find s samples q quit"
+  expect sheet_after(keys, sheet).lines()[23]
+    == "tab next list r read {own} / find s samples q quit"
   shown = sheet_after(each("", "s"), sheet)
   expect shown.contains("α") and shown.contains("β") and not shown.contains("…")
 }
@@ -312,6 +313,28 @@ test "a list that's longer than the screen can be scrolled to its last row" {
   expect selected_after("\t\t\r{end}", known) == "● match V29 30 available markers"
   expect selected_after("\t\t\r{end}\t{end}", known) == "M29 0 29 untested, costs 1"
   expect screen_after("/{down.repeat(59)}\r", known).contains("Marker V29 V0 Sample")
+}
+
+test "the page keys, the wheel and a click move the selection, and stop at the list's ends" {
+  (page_up, page_down) = ("\x1b[5~", "\x1b[6~")
+  (wheel_up, wheel_down) = ("\x1b[<64;10;15M", "\x1b[<65;10;15M")
+  (keys, variety) = each(
+    ("\t\t{page_down}", "V10"),
+    ("\t\t{page_down.repeat(4)}", "V29"),
+    ("\t\t{end}{page_up}", "V19"),
+    ("\t\t{down}{page_up}", "V0"),
+    ("\t\t{wheel_down}{wheel_down}{wheel_up}", "V1"),
+    ("\x1b[<0;10;18M", "V6"),
+    ("\t\t{end}\x1b[<0;10;12M", "V19"),
+  )
+  expect selected_after(keys, long_table()) == "● match {variety}"
+}
+
+test "while a row is being read, the list's keys do nothing, and then it's as it was" {
+  keys = "\r\r{each("", "\t", "\t\t")}{down}"
+  expect screen_after("{keys}r\rdxl+n{down}{each(escape, "q")}") == screen_after(keys)
+  expect selected_after("{keys}r{end}{escape}") == selected_after(keys)
+  expect screen_after("\tr") == screen_after("\t")
 }
 
 test "another rival's markers are shown from the first" {

@@ -61,7 +61,8 @@
 - A sentence names four varieties or markers at most, and counts the rest. That includes a doubtful
   label's markers to repeat. The report's lists are whole.
 - Long names and values wrap. A list scrolls by whole rows, so only the last one in view is ever
-  cut. A box's title may be cut too.
+  cut. A box's title may be cut too. The dialogs' lists also have `…` and `r`, except the finder's,
+  which scrolls by lines.
 - Where two varieties are compared, one with a name of over 16 columns is headed "This variety" or
   "Rival".
 - A new sample keeps the tolerance and the unavailable markers, and has no label.

@@ -1,19 +1,20 @@
 // The dialog for an opened variety: its closest rivals, and what separates it from each.
 import unicode
 import extra/term_ui as ui
-import extra/tui { Style }
+import extra/tui { Run, Style }
 import ./app { App }
 import ./label_view
 import ./look
 import ./profile { differences }
 import ./rivals { Rival }
+import ./row_list { RowList }
 import ./wording
 
 pub type Comparison {
   variety: Size,
   closest: Frozen<List<Rival>>,
-  rival_row: Size = 0,
-  marker_row: Size = 0,
+  rival_rows: RowList = RowList.starting_at(0),
+  marker_rows: RowList = RowList.starting_at(0),
 }
 
 pub fn Comparison.new(state: App, variety: Size) -> Comparison {
@@ -30,7 +31,7 @@ pub fn Comparison.show(edit self, edit state: App) -> Bool {
     ui.text(wording.fit(state, @variety))
     label_view.line(state)
     ui.panel("Closest rivals", () => @rival_list(state))
-    if @closest.value.get(@rival_row)?.variety is some(rival) {
+    if @closest.value.get(@rival_rows.selected)?.variety is some(rival) {
       name = state.known.varieties[rival].name.seen
       ui.panel("What separates it from {name}", height: :fill, () => @marker_list(state, rival))
     }
@@ -51,17 +52,18 @@ const rival_columns = [
 
 fn Comparison.rival_list(edit self, state: App) {
   closest = @closest.value
-  selected = ui.table_list("rivals", rival_columns, closest.size, @rival_row, (row, column) => {
+  before = @rival_rows.selected
+  @rival_rows.show("rivals", rival_columns, closest.size, (row, column) => {
     rival = closest[row]
     match column {
-      0 => ui.styled_text([look.standing_cell(state.findings.candidates.standing(rival.variety))])
-      1 => ui.text(state.known.varieties[rival.variety].name.seen)
-      _ if rival.separators == 0 => ui.text("no available marker")
-      else => ui.text(rival.separators.with_noun("available marker", "available markers"))
+      0 => look.standing_cell(state.findings.candidates.standing(rival.variety))
+      1 => Run { text: state.known.varieties[rival.variety].name.seen }
+      _ if rival.separators == 0 => Run { text: "no available marker" }
+      else => Run { text: rival.separators.with_noun("available marker", "available markers") }
     }
   })
 
-  if selected != @rival_row { (@rival_row, @marker_row) = (selected, 0) }
+  if @rival_rows.selected != before { @marker_rows.selected = 0 }
 }
 
 // A heading can't wrap, and has room for this much at 80 columns.
@@ -86,7 +88,7 @@ fn Comparison.marker_list(edit self, state: App, rival: Size) {
     ui.TableColumn { title: heading(theirs.name.seen, "Rival") },
     ui.TableColumn { title: "Sample", width: :fixed(22) },
   ]
-  @marker_row = ui.table_list("markers", columns, separating.size, @marker_row, (row, column) => {
+  @marker_rows.show("markers", columns, separating.size, (row, column) => {
     at = separating[row]
     marker = state.known.markers[at]
     text = match column {
@@ -96,6 +98,6 @@ fn Comparison.marker_list(edit self, state: App, rival: Size) {
       else => wording.sample_at(state, at)
     }
 
-    ui.text(text, style: Style { dim: not state.entered.is_available(at) })
+    Run { text, style: Style { dim: not state.entered.is_available(at) } }
   })
 }

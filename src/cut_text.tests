@@ -89,6 +89,33 @@ test "remarks that are longer than the list are marked as cut, and can be read" 
   expect terminal.read().contains("accession 5 and 1 more")
 }
 
+test "an opened variety's lists mark what they cut, and r reads it" {
+  (rival, value) = ("Oak".repeat(150), "174".repeat(100))
+  var terminal = Terminal("variety,M1\nAsh,A\n{rival},{value}", "sample\nS1")
+  _ = terminal.press("/ash\r")
+  for whole in [rival, value] {
+    expect terminal.selected().ends_with("…") and terminal.read().replace(" ", "").contains(whole)
+    _ = terminal.press("\t")
+  }
+}
+
+test "so does the list of samples" {
+  name = "lot ".repeat(200)
+  var terminal = Terminal("variety,M1\nAsh,A", "sample\n{name}1\n{name}2")
+  _ = terminal.press("s{down}")
+  expect terminal.selected().ends_with("…") and terminal.read().contains("{name}2")
+}
+
+test "so does the picker" {
+  genotype = "174/180/196/204/" + List.filled_by(16, at => "{300 + at}").join("/")
+  rows = List.filled_by(6, at => "V{at},{genotype}/40{at}")
+  var terminal = Terminal("variety,M1\nAsh,98\n{rows.join("\n")}", "sample\nS1")
+  shown = terminal.press("\r").text()
+  expect shown.count("174/") == 4 and shown.count("/40") == 3 and shown.count("…") == 1
+  _ = terminal.press("\x1b[F\x1b[A")
+  expect terminal.read().replace(" ", "").contains("{genotype}/405")
+}
+
 // The rest draws names, screens and keys, and checks every row that each list shows.
 
 // One of the three lists, with the whole text of each cell, under its headings.

@@ -1,14 +1,15 @@
 // The dialog in which a marker's result is picked.
 import extra/term_ui as ui
-import extra/tui { Style }
+import extra/tui { Run, Style }
 import ./app { App }
 import ./next_test { tally }
-import ./reference { Value }
+import ./reference { Marker }
+import ./row_list { RowList }
 import ./wording
 
 // `remaining` has how many of the matches would be left by each of the marker's values, and last by
 // a value that no variety has. An earlier result for this marker is left out of those counts.
-pub type Picker { marker: Size, selected: Value, remaining: List<Size> }
+pub type Picker { marker: Size, values: RowList, remaining: List<Size> }
 
 pub fn Picker.new(state: App, marker: Size) -> Picker {
   var untested = copy state
@@ -18,15 +19,26 @@ pub fn Picker.new(state: App, marker: Size) -> Picker {
   blanks = matches.size - counts.sum()
   Picker {
     marker,
-    selected: state.entered.results[marker] else 0,
+    values: RowList.starting_at(state.entered.results[marker] else 0),
     remaining: (counts + [0]).map(count => count + blanks),
   }
 }
+
+// What the dialog's width leaves beside the counts.
+const value_width = 32
 
 const columns = [
   ui.TableColumn { title: "Result" },
   ui.TableColumn { title: "Matches left", width: :fixed(12), align: :right },
 ]
+
+const max_list_height = 13
+
+// The headings and "another value" have a line each.
+fn list_height(marker: Marker) -> Size {
+  values = marker.values.first_items(max_list_height)
+  min(2 + values.sum(text => tui.wrap([Run { text }], value_width).size), max_list_height)
+}
 
 pub type Outcome = open | canceled | recorded
 
@@ -36,21 +48,14 @@ pub fn Picker.show(edit self, edit state: App) -> Outcome {
   marker = known.markers[@marker]
   ui.dialog("picker", "Pick one", () => {
     ui.text("Result for {marker.name.seen}", style: Style { bold: true })
-    @selected = ui.table_list(
-      "values",
-      columns,
-      @remaining.size,
-      @selected,
-      height: :at_most(13),
-      (value, column) => {
-        match column {
-          0 => ui.text(wording.value_name(marker, value))
-          else => ui.text("{@remaining[value]}", align: :right)
-        }
-      },
-    )
+    ui.column(height: :fixed(list_height(marker)), () => {
+      @values.show("values", columns, @remaining.size, (value, column) => Run {
+        text: if column == 0 { wording.value_name(marker, value) } else { "{@remaining[value]}" },
+      })
+    })
+
     if ui.is_pressed(:enter, help: "record") {
-      state.record(@marker, @selected)
+      state.record(@marker, @values.selected)
       outcome = :recorded
     }
 

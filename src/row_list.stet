@@ -72,6 +72,9 @@ fn RowList.measure(
   }
 }
 
+// So that a very wide cost can't push the next column out of sight.
+const min_fill_width = 8
+
 fn RowList.column_widths(self, columns: [ui.TableColumn], width: Size) -> List<Size> {
   constraints = List.filled_by(columns.size, at => {
     title = tui.display_width(columns[at].title)
@@ -80,7 +83,7 @@ fn RowList.column_widths(self, columns: [ui.TableColumn], width: Size) -> List<S
       :fixed(size) => Constraint { basis: size, shrink: 0 }
       :fit => Constraint { basis: widest, shrink: 0 }
       :at_most(size) => Constraint { basis: min(widest, size), min_size: title }
-      else => Constraint { basis: 0, min_size: title, grow: 1 }
+      else => Constraint { basis: 0, min_size: min_fill_width, grow: 1 }
     }
   })
 

@@ -1,15 +1,18 @@
 // The dialog that lists a sheet's samples.
 import extra/term_ui as ui
-import extra/tui { Style }
+import extra/tui { Run, Style }
 import ./app { App }
 import ./label_view
+import ./row_list { RowList }
 import ./wording
 
 pub type Outcome = open | canceled | chosen(Size)
 
-pub type SampleList { row: Size }
+pub type SampleList { rows: RowList }
 
-pub fn SampleList.new(state: App) -> SampleList { SampleList { row: state.open_at } }
+pub fn SampleList.new(state: App) -> SampleList {
+  SampleList { rows: RowList.starting_at(state.open_at) }
+}
 
 const columns = [
   ui.TableColumn { title: "Sample" },
@@ -21,11 +24,8 @@ const columns = [
 pub fn SampleList.show(edit self, state: App) -> Outcome {
   var outcome = Outcome.open
   ui.dialog("samples", "Samples", width: :fill, height: :fill, () => {
-    @row = ui.table_list("samples", columns, state.sample_count(), @row, (row, column) => {
-      cell(state, row, column)
-    })
-
-    if ui.is_pressed(:enter, help: "open") { outcome = :chosen(@row) }
+    @rows.show("samples", columns, state.sample_count(), (row, column) => cell(state, row, column))
+    if ui.is_pressed(:enter, help: "open") { outcome = :chosen(@rows.selected) }
     if ui.is_pressed(:escape, help: "back") or ui.is_pressed(:char('q')) { outcome = :canceled }
     ui.key_help()
   })
@@ -33,14 +33,16 @@ pub fn SampleList.show(edit self, state: App) -> Outcome {
   outcome
 }
 
-fn cell(state: App, row: Size, column: Size) {
+fn cell(state: App, row: Size, column: Size) -> Run {
   shown = state.overview(row)
   match column {
-    0 => ui.text(state.sample_name(row).seen)
-    1 => if shown.label is some(label) { ui.text(wording.label_name(state, label).seen) }
-    2 => if shown.standing is some(standing) {
-      ui.text(standing.words, style: Style { color: label_view.color(standing) })
+    0 => Run { text: state.sample_name(row).seen }
+    1 if shown.label is some(label) => Run { text: wording.label_name(state, label).seen }
+    2 if shown.standing is some(standing) => Run {
+      text: standing.words,
+      style: Style { color: label_view.color(standing) },
     }
-    else => ui.text("{shown.match_count}", align: :right)
+    3 => Run { text: "{shown.match_count}" }
+    else => Run { text: "" }
   }
 }

@@ -5,17 +5,9 @@ import ./visible { as_seen }
 
 pub data BadTable { message: Text }
 
-// `cells` are those after the name, as the file has them.
-pub type Row { line: Size, pub readonly name: Name, cells: List<Text> }
-
-pub fn Row.cell_count(self) -> Size { @cells.size }
-
-pub fn Row.cell(self, at: Size) -> Text { as_seen(@cells[at]) }
-
-pub fn Row.name_at(self, at: Size) -> Name { Name(@cells[at]) }
-
-// The names that a header gives its columns.
-pub fn Row.headings(self) -> List<Name> { @cells.map(cell => Name(cell)) }
+// `cells` are those after the name, as they look. Those that may be names are in `names` too: all
+// of the header's, and any other row's first, which may be a label.
+pub data Row { line: Size, name: Name, cells: List<Text>, names: List<Name> }
 
 pub fn Row.problem(self, reason: Str) -> BadTable { BadTable { message: "line {@line}: {reason}" } }
 
@@ -47,8 +39,11 @@ pub fn read(text: Str, separator: csv.Separator) -> List<Row> {
     }
 
     if not has_row { return rows }
-    if reader.row.all(cell => as_seen(cell).is_empty()) { continue }
-    rows.push(Row { line: reader.line, name: Name(reader.row[0]), cells: copy reader.row[1..] })
+    (name, written) = (Name(reader.row[0]), reader.row[1..])
+    cells = written.map(cell => as_seen(cell))
+    if name.seen.is_empty() and cells.all(cell => cell.is_empty()) { continue }
+    names = written.first_items(if rows.is_empty() { written.size } else { 1 })
+    rows.push(Row { line: reader.line, name, cells, names: names.map(cell => Name(cell)) })
   }
 }
 
@@ -62,7 +57,7 @@ fn starts_with_header(text: Str, separator: csv.Separator, header: Row) -> Bool 
 
 pub fn check_header(header: Row) {
   var seen = Set<Text>()
-  for at, name in header.headings() {
+  for at, name in header.names {
     if name.seen.is_empty() { fail header.problem("column {at + 2} has no marker name") }
     if not seen.add(name.key()) { fail header.problem("{name.seen} is listed twice") }
   }

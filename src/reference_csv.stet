@@ -18,11 +18,11 @@ pub fn parse(text: Str) -> Reference {
   var rows = csv_rows.read(text, separator)
   if rows.is_empty() { fail BadTable { message: "the table is empty" } }
   header = rows.remove(0)
-  if header.cell_count() == 0 { fail header.problem("the header names no markers") }
+  if header.cells.is_empty() { fail header.problem("the header names no markers") }
   csv_rows.check_header(header)
   csv_rows.check_rows(header, rows, "variety")
 
-  var markers = header.headings().map(name => Marker { name, cost: 1, values: [] })
+  var markers = header.names.map(name => Marker { name, cost: 1, values: [] })
   if rows.find_where(row => is_costs(row)) is some(at) {
     read_costs(edit markers, rows.remove(at), has_decimal_comma: separator == ';')
   }
@@ -37,8 +37,7 @@ pub fn parse(text: Str) -> Reference {
 }
 
 fn read_costs(edit markers: List<Marker>, row: Row, has_decimal_comma: Bool) {
-  for at in 0..row.cell_count() {
-    cell = row.cell(at)
+  for at, cell in row.cells {
     edit marker = markers[at]
     if cell.equals_no_case_ascii("unavailable") {
       marker.cost = none
@@ -74,7 +73,7 @@ fn read_cost(text: Str) -> Cost? { Cost.of(try Amount.read(text)) }
 fn read_varieties(edit markers: List<Marker>, rows: [Row]) -> List<Variety> {
   var varieties = rows.map(row => Variety { name: row.name, profile: [] })
   for column in 0..markers.size {
-    written = rows.map(row => row.cell(column))
+    written = rows.map(row => row.cells[column])
     scoring = Scoring(written)
     (values, cells) = number_values(written.map(cell => scoring.read(cell)))
     for at, cell in cells { varieties[at].profile.push(cell) }

@@ -32,7 +32,7 @@ type Column = label | marker(Size)
 fn read_columns(header: Row, known: Reference) -> List<Column> {
   markers = positions(known.markers.map(marker => marker.name))
   var columns = List<Column>()
-  for at, heading in header.headings() {
+  for at, heading in header.names {
     key = heading.key()
     if at == 0 and key == "label" {
       columns.push(:label)
@@ -54,10 +54,10 @@ fn read_sample(
   varieties: Map<Text, Size>,
 ) -> Sample {
   var entered = Sample(known.markers)
-  for at, column in columns {
-    match column {
-      :label => entered.set_label(read_label(row.name_at(at), varieties))
-      :marker(marker) => if known.markers[marker].scoring.read(row.cell(at)) is some(written) {
+  for at, cell in row.cells {
+    match columns[at] {
+      :label => entered.set_label(read_label(row.names[at], varieties))
+      :marker(marker) => if known.markers[marker].scoring.read(cell) is some(written) {
         entered.record_written(marker, known.markers[marker].values, written)
       }
     }

@@ -45,7 +45,8 @@ fn main() {
   for (first, end) in [(0, 0), (0, 8), (280, 300), (0, 300)] {
     identify(large_table(10_000, 300, marker => first <= marker < end), [
       ("", "Next test"),
-      ("\t\t{"\x1b[B".repeat(100)}\r", "╭ V100 ─"),
+      ("\t\t{"\x1b[B".repeat(100)}r", "╭ Selected row ─"),
+      ("q\r", "╭ V100 ─"),
       ("\x1b", "Next test"),
     ])
   }

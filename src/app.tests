@@ -1,4 +1,4 @@
-import ./worlds { app_with_sheet, orchard, plate_csv, sample_of }
+import ./worlds { app_with_sheet, orchard, standings_csv, sample_of }
 
 fn overviews(state: App) -> List<(LabelStanding?, Size)> {
   List
@@ -7,7 +7,7 @@ fn overviews(state: App) -> List<(LabelStanding?, Size)> {
 }
 
 test "a sample's overview is the same whichever sample is open" {
-  var state = app_with_sheet(plate_csv)
+  var state = app_with_sheet(standings_csv)
   state.open_sample(each(0..7))
   expect overviews(state) == [
     (:confirmed, 1),
@@ -21,7 +21,7 @@ test "a sample's overview is the same whichever sample is open" {
 }
 
 test "each sample keeps its own results and label, and shares the lab's settings" {
-  var state = app_with_sheet(plate_csv)
+  var state = app_with_sheet(standings_csv)
   state.record(2, none)
   state.toggle_label(1)
   state.toggle_available(3)

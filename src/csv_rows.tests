@@ -2,7 +2,7 @@
 import random { Rng }
 import ./reference_csv
 import ./sample_csv
-import ./sheets { disguise_some, in_any_case, pick, write_csv }
+import ./drawn_csv { disguise_some, in_any_case, pick, write_csv }
 import ./worlds { orchard }
 
 // Any of the orchard's markers in any order, and rows whose names have this prefix.
@@ -18,7 +18,7 @@ fn draw_file(edit rng: Rng, first_cell: Str, prefix: Str, separator: Str) -> Tex
 }
 
 // What's said of this text as a table, and as a sheet.
-fn verdicts(text: Str) -> List<Text> {
+fn answers(text: Str) -> List<Text> {
   as_table = {
     _ = reference_csv.parse(text)
     Text("accepted")
@@ -42,9 +42,9 @@ test "two files that are each accepted are refused together, at the second heade
   separator = pick(edit rng, [",", ";", "\t"])
   first = draw_file(edit rng, first_cell, "{first_cell}s", separator)
   second = draw_file(edit rng, first_cell, "{first_cell} ", separator)
-  for verdict in verdicts(first) + verdicts(second) { expect verdict == "accepted" }
-  for verdict in verdicts(first + second) {
-    expect verdict.starts_with("line {first.count("\n") + 1}: ")
-    expect verdict.ends_with("the header is repeated")
+  for answer in answers(first) + answers(second) { expect answer == "accepted" }
+  for answer in answers(first + second) {
+    expect answer.starts_with("line {first.count("\n") + 1}: ")
+    expect answer.ends_with("the header is repeated")
   }
 }

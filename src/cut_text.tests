@@ -3,7 +3,7 @@ import random { Rng }
 import extra/term_ui as ui
 import extra/tui
 import ./app { App }
-import ./sheets { pick }
+import ./drawn_csv { pick }
 import ./view { Screen }
 import ./wording
 import ./worlds { app_with_sheet, table_of }

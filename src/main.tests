@@ -2,7 +2,7 @@
 import sockets { FakeSignals }
 import system { FakeDisk, FakeEnv, FakeLog, FakeStdin, FakeStdout }
 import unix { FakeTerminal }
-import ./worlds { miscalled_csv, orchard_csv, plate_csv }
+import ./worlds { miscalled_csv, orchard_csv, standings_csv }
 
 fn disk_with_table() -> FakeDisk {
   var disk = FakeDisk.new()
@@ -178,7 +178,7 @@ test "the report has a row for each sample, in the sheet's order, and needs no t
     "Lot 6, bag 2",2,Pine,not in table,,Fir,,Ash
     S7,3,,,,,,
     """
-  var given = plate_csv.lines(), expected = report.lines()
+  var given = standings_csv.lines(), expected = report.lines()
   if each(false, true) {
     given[1..].reverse()
     expected[1..].reverse()

@@ -1,25 +1,25 @@
 // A slow, plain model of the whole key, written from README.md and NOTES.md. It works on the cells'
 // text, and calls none of the program's code. It gives each list as the rows that should be shown.
-import ./plates { Well }
-import ./sheets { Sheet }
+import ./drawn_sheets { DrawnSample }
+import ./drawn_tables { DrawnTable }
 
 const unlisted = "another value"
 
 pub data Model {
-  sheet: Sheet,
+  table: DrawnTable,
   results: List<Text?>,
   can_run: List<Bool>,
   tolerance: Int = 1,
   label: Text? = none,
-  wells: List<Well> = [],  // the samples, if there's a sheet of them
+  samples: List<DrawnSample> = [],  // the samples, if there's a sheet of them
   open_at: Int = 0,
 }
 
-pub fn Model.new(take sheet: Sheet) -> Model {
+pub fn Model.new(take table: DrawnTable) -> Model {
   Model {
-    results: sheet.assays.map(_ => none),
-    can_run: sheet.assays.map(assay => assay.tenths is not none),
-    sheet,
+    results: table.markers.map(_ => none),
+    can_run: table.markers.map(marker => marker.tenths is not none),
+    table,
   }
 }
 
@@ -36,11 +36,11 @@ fn sentence(names: [Text]) -> Text {
 }
 
 fn Model.markers(self) -> List<Int> { List.filled_by(@results.size, at => at) }
-fn Model.varieties(self) -> List<Int> { List.filled_by(@sheet.lines.size, at => at) }
-pub fn Model.marker_name(self, marker: Int) -> Text { @sheet.assays[marker].name }
-pub fn Model.name(self, variety: Int) -> Text { @sheet.lines[variety].name }
+fn Model.varieties(self) -> List<Int> { List.filled_by(@table.varieties.size, at => at) }
+pub fn Model.marker_name(self, marker: Int) -> Text { @table.markers[marker].name }
+pub fn Model.name(self, variety: Int) -> Text { @table.varieties[variety].name }
 fn Model.names(self, varieties: [Int]) -> Text { sentence(varieties.map(at => @name(at))) }
-fn Model.cells(self, variety: Int) -> [Text?] { @sheet.lines[variety].cells }
+fn Model.cells(self, variety: Int) -> [Text?] { @table.varieties[variety].cells }
 pub fn Model.tested(self) -> List<Int> { @markers().filter(at => @results[at] is not none) }
 fn Model.is_available(self, marker: Int) -> Bool { @can_run[marker] or @tested().has(marker) }
 fn Model.unavailable(self) -> List<Int> { @markers().filter(at => not @is_available(at)) }
@@ -97,7 +97,7 @@ pub fn Model.headline(self) -> Text {
   first = matches.first()
     else return "No variety matches. A result may be mistaken, or the table incomplete."
   if @is_undecided() {
-    return "{matches.size} of {@sheet.lines.size} varieties match."
+    return "{matches.size} of {@table.varieties.size} varieties match."
   }
 
   if matches.size > 1 {
@@ -120,7 +120,7 @@ pub fn Model.headline(self) -> Text {
 
 pub fn Model.candidates_title(self) -> Text {
   (matching, near) = (@matches().size, @near_misses().size)
-  "Candidates: {matching} matching, {near} near, {@sheet.lines.size - matching - near} out. "
+  "Candidates: {matching} matching, {near} near, {@table.varieties.size - matching - near} out. "
     + "Tolerating {counted(@tolerance, "mistake")} (+/-)"
 }
 
@@ -174,7 +174,7 @@ pub fn Model.summary(self) -> List<Text> {
 // The ranking.
 
 fn Model.tenths(self, marker: Int) -> Int {
-  @sheet.assays[marker].tenths else panic("it has no cost")
+  @table.markers[marker].tenths else panic("it has no cost")
 }
 
 fn Model.price(self, marker: Int) -> Text { "{F64(@tenths(marker)) / 10.0}" }
@@ -278,7 +278,7 @@ pub fn Model.toggle_label(edit self, variety: Int) {
 // The dialogs.
 
 pub fn Model.choices(self, marker: Int) -> List<Text> {
-  @sheet.assays[marker].values + [Text(unlisted)]
+  @table.markers[marker].values + [Text(unlisted)]
 }
 
 pub fn Model.choice_rows(self, marker: Int) -> List<Text> {
@@ -328,21 +328,24 @@ pub fn Model.separator_rows(self, opened: Int, rival: Int) -> List<Text> {
 
 // The samples.
 
-pub fn Model.with_wells(take sheet: Sheet, wells: [Well]) -> Model {
-  Model { ..Model(sheet), wells, results: wells[0].results, label: wells[0].label }
+pub fn Model.with_sheet(take table: DrawnTable, samples: [DrawnSample]) -> Model {
+  Model { ..Model(table), samples, results: samples[0].results, label: samples[0].label }
 }
 
 pub fn Model.after_opening(self, at: Int) -> Model {
-  var wells = copy @wells
-  wells[@open_at] = Well { ..wells[@open_at], label: @label, results: @results }
-  Model { ..self, results: wells[at].results, label: wells[at].label, wells, open_at: at }
+  var samples = copy @samples
+  samples[@open_at] = DrawnSample { ..samples[@open_at], label: @label, results: @results }
+  Model { ..self, results: samples[at].results, label: samples[at].label, samples, open_at: at }
 }
 
-fn Model.each_opened(self) -> List<Model> { List.filled_by(@wells.size, at => @after_opening(at)) }
-fn Model.sample_name(self) -> Text { @wells[@open_at].name }
+fn Model.each_opened(self) -> List<Model> {
+  List.filled_by(@samples.size, at => @after_opening(at))
+}
+
+fn Model.sample_name(self) -> Text { @samples[@open_at].name }
 
 pub fn Model.top_lines(self) -> List<Text> {
-  name: List<Text> = if @wells.is_empty() { [] } else { ["Sample: {@sample_name()}"] }
+  name: List<Text> = if @samples.is_empty() { [] } else { ["Sample: {@sample_name()}"] }
   name + [@headline()] + @label_lines()
 }
 
@@ -367,12 +370,12 @@ pub fn Model.sheet_summary(self) -> List<Text> {
 fn on_one_line(spelling: Str) -> Text { spelling.replace("\r\n", " ").replace("\n", " ") }
 
 fn Model.as_in_table(self, names: [Text]) -> Text {
-  names.map(name => on_one_line(@sheet.spellings[name])).join("; ")
+  names.map(name => on_one_line(@table.spellings[name])).join("; ")
 }
 
 fn Model.reported_label(self) -> Text {
   name = @label else return ""
-  if @labeled() is none { on_one_line(@wells[@open_at].cells[1]) } else { @as_in_table([name]) }
+  if @labeled() is none { on_one_line(@samples[@open_at].cells[1]) } else { @as_in_table([name]) }
 }
 
 fn Model.named_in_summary(self, start: Str) -> Text {
@@ -388,10 +391,10 @@ fn Model.tolerating(self, percent: Int) -> Model {
 }
 
 pub fn Model.report_rows(self, percent: Int? = none) -> List<List<Text>> {
-  samples =
+  opened =
     @each_opened().map(each => if percent is some(share) { each.tolerating(share) } else { each })
-  samples.map(each => [
-    on_one_line(each.wells[each.open_at].cells[0]),
+  opened.map(each => [
+    on_one_line(each.samples[each.open_at].cells[0]),
     "{each.tested().size}",
     each.reported_label(),
     if each.label is none { "" } else { each.label_standing() },

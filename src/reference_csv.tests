@@ -1,6 +1,6 @@
 import random
 import ./name { Name }
-import ./sheets { draw_sheet }
+import ./drawn_tables { draw_table }
 
 const base_pairs = Scoring { has_bases: true, is_in_pairs: true }
 
@@ -171,17 +171,18 @@ test "a point that can't mark thousands is a decimal point" {
 
 test "however a table is spelled, each cell is read as it was meant" (seed: u32) {
   var rng = random.new(seed)
-  sheet = draw_sheet(edit rng)
-  loaded = parse(sheet.text)
+  drawn = draw_table(edit rng)
+  loaded = parse(drawn.text)
   expect loaded.markers.map(
     marker => (marker.name.seen, marker.cost.map(cost => cost.units), marker.values)
   )
-    == sheet.assays.map(
-      assay => (assay.name, assay.tenths.map(tenths => tenths * 1000), assay.values)
+    == drawn.markers.map(
+      marker => (marker.name, marker.tenths.map(tenths => tenths * 1000), marker.values)
     )
-  expect loaded.varieties.map(variety => variety.name.seen) == sheet.lines.map(line => line.name)
-  for at, line in sheet.lines {
-    for column, cell in line.cells {
+  expect loaded.varieties.map(variety => variety.name.seen)
+    == drawn.varieties.map(variety => variety.name)
+  for at, variety in drawn.varieties {
+    for column, cell in variety.cells {
       value = loaded.varieties[at].profile[column]
       expect value.map(position => loaded.markers[column].values[position]) == cell
     }

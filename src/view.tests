@@ -1,6 +1,6 @@
 // A Session runs the view with no terminal.
 import ./reference { Reference, Value }
-import ./worlds { World, app_with_sheet, grove, orchard, plate_csv, table_of }
+import ./worlds { World, app_with_sheet, grove, orchard, standings_csv, table_of }
 
 const down = "\x1b[B"
 const home = "\x1b[H"
@@ -222,13 +222,13 @@ test "taking a label back, or starting a new sample, leaves no trace of it" {
   expect screen_after("\t\tlny") == screen_after("")
 }
 
-fn sheet_frame_after(keys: Str, sheet: Str = plate_csv) -> tui.Frame {
+fn sheet_frame_after(keys: Str, sheet: Str = standings_csv) -> tui.Frame {
   var screen = Screen(app_with_sheet(sheet)), session = ui.Session.new((80, 24))
   session.send_keys(keys, uses_alt: false)
   render(edit session, edit screen)
 }
 
-fn sheet_after(keys: Str, sheet: Str = plate_csv) -> Text {
+fn sheet_after(keys: Str, sheet: Str = standings_csv) -> Text {
   squeezed(sheet_frame_after(keys, sheet).text())
 }
 

@@ -1,4 +1,4 @@
-import ./sheets { dashes, pluses }
+import ./drawn_csv { dashes, pluses }
 
 test "of all characters, just the dashes are read as - and just the plus signs as +" {
   set_time_limit(120s)

@@ -6,9 +6,9 @@ import extra/term_ui as ui
 import ./allowance { Allowance }
 import ./app { App }
 import ./model { Model }
-import ./plates { draw_plate }
+import ./drawn_sheets { draw_sheet }
 import ./report
-import ./sheets { draw_sheet }
+import ./drawn_tables { draw_table }
 import ./view { Screen }
 import ./wording
 import ./worlds { app_with_sheet, table_of }
@@ -155,7 +155,7 @@ fn act(edit terminal: Terminal, edit model: Model, edit rng: Rng) {
     }
     :toggle => if select_any(edit terminal, edit rng, "tests", model.tests()) is some(marker) {
       terminal.press("x")
-      if model.sheet.assays[marker].tenths is not none {
+      if model.table.markers[marker].tenths is not none {
         model.can_run[marker] = not model.can_run[marker]
       }
     }
@@ -184,7 +184,7 @@ fn act(edit terminal: Terminal, edit model: Model, edit rng: Rng) {
     }
     :start_again => {
       terminal.press("ny")
-      if not model.wells.is_empty() { return }
+      if not model.samples.is_empty() { return }
       (model.results, model.label) = (model.results.map(_ => none), none)
     }
   }
@@ -193,7 +193,7 @@ fn act(edit terminal: Terminal, edit model: Model, edit rng: Rng) {
 test "the screen and the summary are the model's after every action" (seed: u32) {
   set_time_limit(120s)
   var rng = random.new(seed)
-  var model = Model(draw_sheet(edit rng)), terminal = Terminal(model.sheet.text)
+  var model = Model(draw_table(edit rng)), terminal = Terminal(model.table.text)
   check_main_screen(terminal, model)
   for _ in 0..16 {
     act(edit terminal, edit model, edit rng)
@@ -204,9 +204,9 @@ test "the screen and the summary are the model's after every action" (seed: u32)
 test "with a sheet, so are the list of samples and all that's printed at the end" (seed: u32) {
   set_time_limit(120s)
   var rng = random.new(seed)
-  table = draw_sheet(edit rng)
-  plate = draw_plate(edit rng, table)
-  var model = Model.with_wells(table, plate.wells), terminal = Terminal(table.text, plate.text)
+  table = draw_table(edit rng)
+  sheet = draw_sheet(edit rng, table)
+  var model = Model.with_sheet(table, sheet.samples), terminal = Terminal(table.text, sheet.text)
   check_main_screen(terminal, model)
   for _ in 0..4 {
     for _ in 0..3 {
@@ -215,8 +215,8 @@ test "with a sheet, so are the list of samples and all that's printed at the end
     }
 
     terminal.press("s")
-    expect terminal.rows("Samples")[1..=plate.wells.size] == model.sample_rows()
-    row = rng.below(plate.wells.size)
+    expect terminal.rows("Samples")[1..=sheet.samples.size] == model.sample_rows()
+    row = rng.below(sheet.samples.size)
     terminal.press("{home}{down.repeat(row)}\r")
     model = model.after_opening(row)
     check_main_screen(terminal, model)
@@ -230,20 +230,20 @@ test "with a sheet, so are the list of samples and all that's printed at the end
 test "however a sheet is spelled, its report is the model's" (seed: u32) {
   set_time_limit(120s)
   var rng = random.new(seed)
-  table = draw_sheet(edit rng)
-  plate = draw_plate(edit rng, table)
-  written = report.write(app_with_sheet(plate.text, table_of(table.text)))
-  expect csv.rows(written, ',')[1..] == Model.with_wells(table, plate.wells).report_rows()
+  table = draw_table(edit rng)
+  sheet = draw_sheet(edit rng, table)
+  written = report.write(app_with_sheet(sheet.text, table_of(table.text)))
+  expect csv.rows(written, ',')[1..] == Model.with_sheet(table, sheet.samples).report_rows()
 }
 
 test "so is its report at any percentage" (seed: u32) {
   set_time_limit(120s)
   var rng = random.new(seed)
-  table = draw_sheet(edit rng)
-  plate = draw_plate(edit rng, table)
+  table = draw_table(edit rng)
+  sheet = draw_sheet(edit rng, table)
   percent = 1 + rng.below(100)
-  written = report.write(app_with_sheet(plate.text, table_of(table.text)), Allowance { percent })
-  expect csv.rows(written, ',')[1..] == Model.with_wells(table, plate.wells).report_rows(percent)
+  written = report.write(app_with_sheet(sheet.text, table_of(table.text)), Allowance { percent })
+  expect csv.rows(written, ',')[1..] == Model.with_sheet(table, sheet.samples).report_rows(percent)
 }
 
 // This asks the model for no answers, so it would catch a mistake that the model shared.
@@ -252,8 +252,8 @@ test "raising the percentage keeps a row's matches, look-alikes, near misses and
 ) {
   set_time_limit(120s)
   var rng = random.new(seed)
-  table = draw_sheet(edit rng)
-  state = app_with_sheet(draw_plate(edit rng, table).text, table_of(table.text))
+  table = draw_table(edit rng)
+  state = app_with_sheet(draw_sheet(edit rng, table).text, table_of(table.text))
   var before = csv.rows(report.write(state), ',')
   for percent in [1, 34, 50, 67, 99, 100] {
     after = csv.rows(report.write(state, Allowance { percent }), ',')
@@ -272,15 +272,15 @@ test "raising the percentage keeps a row's matches, look-alikes, near misses and
 test "a sample from a sheet has the candidates that picking its results by hand gives" (seed: u32) {
   set_time_limit(120s)
   var rng = random.new(seed)
-  table = draw_sheet(edit rng)
-  plate = draw_plate(edit rng, table)
-  row = rng.below(plate.wells.size)
-  var from_sheet = Terminal(table.text, plate.text), by_hand = Terminal(table.text)
+  table = draw_table(edit rng)
+  sheet = draw_sheet(edit rng, table)
+  row = rng.below(sheet.samples.size)
+  var from_sheet = Terminal(table.text, sheet.text), by_hand = Terminal(table.text)
   from_sheet.press("s{down.repeat(row)}\r")
-  for marker, assay in table.assays {
-    found = plate.wells[row].results[marker] else continue
-    choice = assay.values.find_where(value => value == found) else assay.values.size
-    by_hand.press("/{assay.name}\r{down.repeat(choice)}\r")
+  for marker, drawn in table.markers {
+    found = sheet.samples[row].results[marker] else continue
+    choice = drawn.values.find_where(value => value == found) else drawn.values.size
+    by_hand.press("/{drawn.name}\r{down.repeat(choice)}\r")
   }
 
   expect from_sheet.rows_under("╭ Candidates: ") == by_hand.rows_under("╭ Candidates: ")
@@ -292,30 +292,30 @@ test "a variety's own results, in any order, leave it a match, or a near miss if
 ) {
   set_time_limit(120s)
   var rng = random.new(seed)
-  sheet = draw_sheet(edit rng)
-  truth = sheet.lines[rng.below(sheet.lines.size)]
-  mistaken = rng.below(2 * sheet.assays.size)  // Half of the samples have no mistake.
+  table = draw_table(edit rng)
+  truth = table.varieties[rng.below(table.varieties.size)]
+  mistaken = rng.below(2 * table.markers.size)  // Half of the samples have no mistake.
 
   // Where the table is blank, the sample may show anything.
   var entries = List<Text>()
-  for marker, assay in sheet.assays {
-    right_row = assay.values.find_where(value => value == truth.cells[marker])
+  for marker, drawn in table.markers {
+    right_row = drawn.values.find_where(value => value == truth.cells[marker])
     row = if marker != mistaken and right_row is some(at) {
       at
     } else {
-      rng.below(assay.values.size + 1)
+      rng.below(drawn.values.size + 1)
     }
 
-    entries.push("/{assay.name}\r{down.repeat(row)}\r")
+    entries.push("/{drawn.name}\r{down.repeat(row)}\r")
   }
 
-  var terminal = Terminal(sheet.text), reordered = Terminal(sheet.text)
+  var terminal = Terminal(table.text), reordered = Terminal(table.text)
   for keys in entries {
     terminal.press(keys)
     shown = terminal.rows_under("╭ Candidates: ")
     is_match = shown.any(row => row.starts_with("● match {truth.name}"))
     is_near = shown.any(row => row.starts_with("○ near miss {truth.name}"))
-    expect is_match or (is_near and mistaken < sheet.assays.size)
+    expect is_match or (is_near and mistaken < table.markers.size)
   }
 
   rng.shuffle(edit entries)

@@ -34,7 +34,7 @@ pub const orchard_csv = """
 pub fn orchard() -> Reference { table_of(orchard_csv) }
 
 // Samples for the orchard, with each standing that a label can have.
-pub const plate_csv = """
+pub const standings_csv = """
   sample,Label,m2,M1,M3
   S1,ash,174,A/A,+
   S2,Ash,174,GA,-

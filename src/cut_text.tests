@@ -1,119 +1,108 @@
 // Lists whose rows don't fit: what's shown in part is marked, and can be read whole by r.
 import random { Rng }
-import extra/term_ui as ui
 import extra/tui
 import ./app { App }
 import ./drawn_csv { pick }
-import ./view { Screen }
+import ./driver { Terminal, down, end, escape, home, page_down, page_up, up }
 import ./wording
-import ./worlds { app_with_sheet, table_of }
+import ./worlds { app_of }
 
-const down = "\x1b[B"
-const escape = "\x1b"
-
-data Terminal { screen: Screen, session: ui.Session }
-
-fn Terminal.new(table: Str, sheet: Str, size: (Int, Int) = (80, 24)) -> Terminal {
-  Terminal { screen: Screen(app_with_sheet(sheet, table_of(table))), session: ui.Session.new(size) }
-}
-
-fn Terminal.press(edit self, keys: Str) -> tui.Frame {
-  @session.send_keys(keys, uses_alt: false)
-  @session.render((edit provider) => with ui.View = edit provider { view.show(edit @screen) })
-}
-
-fn squeezed(text: Str) -> Text { text.replace("│", " ").words().list().join(" ") }
+// Joins wrapped lines into one, and drops the borders beside them.
+fn unwrapped(text: Str) -> Text { text.replace("│", " ").words().list().join(" ") }
 
 // The lines of a dialog that fills the screen, without its border and its keys.
 fn body_of(frame: tui.Frame) -> List<Text> {
   frame.text().lines()[1..frame.rows - 2].map(line => line.replace("┃", " "))
 }
 
-fn Terminal.selected(edit self) -> Text { squeezed(ui.highlighted_text(@press(""))) }
-
 // Returns what r shows, scrolling to its end, and goes back.
-fn Terminal.read(edit self) -> Text {
-  before = copy @screen.app
-  var seen = body_of(@press("r")), shown = seen.join(" ")
+fn read_selected(edit terminal: Terminal) -> Text {
+  before = copy terminal.screen.app
+  terminal.press("r")
+  var seen = body_of(terminal.frame), shown = seen.join(" ")
   loop {
-    scrolled = body_of(@press(down))
+    terminal.press(down)
+    scrolled = body_of(terminal.frame)
     if scrolled == seen { break }
     shown.add(" {scrolled[scrolled.size - 1]}")
     seen = scrolled
   }
 
-  _ = @press(escape)
-  expect @screen.app == before
-  squeezed(shown)
+  terminal.press(escape)
+  expect terminal.screen.app == before
+  unwrapped(shown)
 }
 
 const marker = "Triticum_aestivum_chr3B_scaffold_pos_"
 const variety = "Triticum aestivum Chinese Spring accession "
 
-fn long_names() -> Terminal {
+fn long_names() -> App {
   markers = List.filled_by(6, at => "{marker}{at + 1}")
   var table = "variety,{markers.join(",")}\n{variety}1{",G".repeat(6)}"
   for number in 2..=6 {
     table.add("\n{variety}{number}{",174/180/196/204".repeat(6)}")
   }
 
-  Terminal(
+  app_of(
     table,
     "sample,label,{markers[..4].join(",")}\nS1,{variety}1{",174/180/196/204".repeat(4)}",
   )
 }
 
 test "under a long headline and label, each test and result is marked as cut, and can be read" {
-  var terminal = long_names()
-  _ = terminal.press("+++")
+  var terminal = Terminal(long_names())
+  terminal.press("+++")
   for number in 5..=6 {
     expect terminal.selected() == "Triticum_aestivum_chr3B… 1 near misses"
-    expect terminal.read().contains("{marker}{number}")
-    _ = terminal.press(down)
+    expect read_selected(edit terminal).contains("{marker}{number}")
+    terminal.press(down)
   }
 
-  _ = terminal.press("\t")
+  terminal.press("\t")
   for number in 1..=4 {
     expect terminal.selected() == "Triticum_aest… 174/180/196/2…"
-    expect terminal.read().contains("{marker}{number} Result 174/180/196/204")
-    _ = terminal.press(down)
+    expect read_selected(edit terminal).contains("{marker}{number} Result 174/180/196/204")
+    terminal.press(down)
   }
 }
 
 test "remarks that are longer than the list are marked as cut, and can be read" {
   var table = "variety,SNP-1A,SNP-2B,SNP-3D,SNP-4A"
   for number in 1..=6 { table.add("\n{variety}{number},A,A,A,A") }
-  var terminal = Terminal("{table}\nAsh,G,G,G,G", "sample,SNP-1A,SNP-2B,SNP-3D,SNP-4A\nS1,G,G,G,G")
-  _ = terminal.press("\t\t{down}")
+  var terminal =
+    Terminal(app_of("{table}\nAsh,G,G,G,G", "sample,SNP-1A,SNP-2B,SNP-3D,SNP-4A\nS1,G,G,G,G"))
+  terminal.press("\t\t{down}")
   expect terminal.selected().ends_with("…")
-  expect terminal.read().contains("accession 5 and 1 more")
+  expect read_selected(edit terminal).contains("accession 5 and 1 more")
 }
 
 test "an opened variety's lists mark what they cut, and r reads it" {
   (rival, value) = ("Oak".repeat(150), "174".repeat(100))
-  var terminal = Terminal("variety,M1\nAsh,A\n{rival},{value}", "sample\nS1")
-  _ = terminal.press("/ash\r")
+  var terminal = Terminal(app_of("variety,M1\nAsh,A\n{rival},{value}", "sample\nS1"))
+  terminal.press("/ash\r")
   for whole in [rival, value] {
-    expect terminal.selected().ends_with("…") and terminal.read().replace(" ", "").contains(whole)
-    _ = terminal.press("\t")
+    expect terminal.selected().ends_with("…")
+      and read_selected(edit terminal).replace(" ", "").contains(whole)
+    terminal.press("\t")
   }
 }
 
 test "so does the list of samples" {
   name = "lot ".repeat(200)
-  var terminal = Terminal("variety,M1\nAsh,A", "sample\n{name}1\n{name}2")
-  _ = terminal.press("s{down}")
-  expect terminal.selected().ends_with("…") and terminal.read().contains("{name}2")
+  var terminal = Terminal(app_of("variety,M1\nAsh,A", "sample\n{name}1\n{name}2"))
+  terminal.press("s{down}")
+  expect terminal.selected().ends_with("…") and read_selected(edit terminal).contains("{name}2")
 }
 
 test "so does the picker" {
   genotype = "174/180/196/204/" + List.filled_by(16, at => "{300 + at}").join("/")
   rows = List.filled_by(6, at => "V{at},{genotype}/40{at}")
-  var terminal = Terminal("variety,M1\nAsh,98\n{rows.join("\n")}", "sample\nS1")
-  shown = terminal.press("\r").text()
+  var terminal = Terminal(app_of("variety,M1\nAsh,98\n{rows.join("\n")}", "sample\nS1"))
+  terminal.press("\r")
+  shown = terminal.text()
   expect shown.count("174/") == 4 and shown.count("/40") == 3 and shown.count("…") == 1
-  _ = terminal.press("\x1b[F\x1b[A")
-  expect terminal.read().replace(" ", "").contains("{genotype}/405")
+  terminal.press("{end}{up}")
+  expect read_selected(edit terminal).replace(" ", "").contains("{genotype}/405")
 }
 
 // The rest draws names, screens and keys, and checks every row that each list shows.
@@ -232,7 +221,7 @@ fn draw_terminal(edit rng: Rng) -> Terminal {
 
   results = markers.map(_ => pick(edit rng, values + ["", ""]))
   sheet = "sample,label,{markers.join(",")}\nS1,{varieties[0]},{results.join(",")}"
-  Terminal(table, sheet, draw_size(edit rng))
+  Terminal(app_of(table, sheet), draw_size(edit rng))
 }
 
 fn draw_size(edit rng: Rng) -> (Int, Int) {
@@ -244,11 +233,11 @@ const moves: List<Text> = [
   "\t",
   down,
   down,
-  "\x1b[A",
-  "\x1b[5~",
-  "\x1b[6~",
-  "\x1b[H",
-  "\x1b[F",
+  up,
+  page_up,
+  page_down,
+  home,
+  end,
   "+",
   "-",
   "x",
@@ -261,7 +250,8 @@ test "each list shows whole cells, or starts that end in …, and r shows a row 
   var terminal = draw_terminal(edit rng)
   for _ in 0..12 {
     if rng.below(6) == 0 { terminal.session.resize(draw_size(edit rng)) }
-    frame = terminal.press(pick(edit rng, moves))
+    terminal.press(pick(edit rng, moves))
+    frame = terminal.frame
     lists = lists_of(terminal.screen.app)
     for list in lists { expect shows_only_its_rows(frame, list) }
 
@@ -269,9 +259,9 @@ test "each list shows whole cells, or starts that end in …, and r shows a row 
     focused = lists.first_where(list => list.name == terminal.session.focused_name())
       else panic("a list has the focus")
     if focused.rows.is_empty() { continue }
-    highlighted = terminal.selected()
+    highlighted = unwrapped(terminal.selected())
     expect highlighted.is_empty() == columns_shown(frame, focused).is_empty()
-    read = packed(terminal.read())
+    read = packed(read_selected(edit terminal))
     first_word = highlighted.cut(' ').0.trim_suffix("…")
     expect focused.rows.any(
       row => row[0].starts_with(first_word) and row.all(cell => read.contains(packed(cell)))

@@ -2,6 +2,7 @@
 import sockets { FakeSignals }
 import system { FakeDisk, FakeEnv, FakeLog, FakeStdin, FakeStdout }
 import unix { FakeTerminal }
+import ./driver { down }
 import ./worlds { miscalled_csv, orchard_csv, standings_csv }
 
 fn disk_with_table() -> FakeDisk {
@@ -118,7 +119,7 @@ fn give_sheet(sheet: Str, table: Str = orchard_csv) {
 test "each sample's summary is printed in order, whichever is open, and even after Ctrl-C" {
   run_as_written()
   give_sheet("sample,label,M1,M2,M3\nS1,Oak,R,174,-\nS2,Elm,NN,,")
-  (keys, exit_code) = each(("q", 0), ("s\x1b[B\rq", 0), ("\x03", 130))
+  (keys, exit_code) = each(("q", 0), ("s{down}\rq", 0), ("\x03", 130))
   Stdin.after(1s, keys)
   expect main() == exit_code
   summary = """
@@ -139,7 +140,7 @@ test "each sample's summary is printed in order, whichever is open, and even aft
 test "the summaries have what was changed on the screen" {
   run_as_written()
   give_sheet("sample,M1\nS1,A\nS2,", table: "variety,M1\nAsh,A")
-  Stdin.after(1s, "\tds\x1b[B\r\r\r\t\tlq")
+  Stdin.after(1s, "\tds{down}\r\r\r\t\tlq")
   expect main() == 0
   expect Stdout.out.ends_with(
     "Sample: S1\nNo results.\n"

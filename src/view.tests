@@ -1,41 +1,12 @@
-// A Session runs the view with no terminal.
+import ./driver {
+  Terminal, delete, down, end, escape, home, page_down, page_up, screen_after, selected_after,
+  terminal_after,
+}
 import ./reference { Reference, Value }
 import ./worlds { World, app_with_sheet, grove, orchard, standings_csv, table_of }
 
-const down = "\x1b[B"
-const home = "\x1b[H"
-const end = "\x1b[F"
-const escape = "\x1b"
-
-fn render(edit session: ui.Session, edit screen: Screen) -> tui.Frame {
-  session.render((edit provider) => with ui.View = edit provider { show(edit screen) })
-}
-
-fn frame_after(keys: Str, known: Reference = grove()) -> tui.Frame {
-  var screen = Screen(App(known)), session = ui.Session.new((80, 24))
-  session.send_keys(keys, uses_alt: false)
-  render(edit session, edit screen)
-}
-
-fn squeezed(text: Str) -> Text {
-  text.lines().map(line => line.words().list().join(" ")).join("\n")
-}
-
-// Returns the screen after these keys, with each run of spaces made into one.
-fn screen_after(keys: Str, known: Reference = grove()) -> Text {
-  squeezed(frame_after(keys, known).text())
-}
-
-// Returns the row that Enter would act on.
-fn selected_after(keys: Str, known: Reference = grove()) -> Text {
-  squeezed(ui.highlighted_text(frame_after(keys, known)))
-}
-
 fn results_after(keys: Str) -> List<Value?> {
-  var screen = Screen(App(grove())), session = ui.Session.new((80, 24))
-  session.send_keys(keys, uses_alt: false)
-  _ = render(edit session, edit screen)
-  screen.app.entered.results
+  terminal_after(keys, App(grove())).screen.app.entered.results
 }
 
 test "every variety starts as a match, and look-alikes name each other" {
@@ -94,7 +65,7 @@ test "changing or deleting acts on the selected result, and on no other" {
   expect results_after(entered) == [0, 0, 0]
   expect results_after("{entered}{down}\r{down}\r") == [0, 1, 0]
   expect results_after("{entered}{down}{down}\r{down}\r") == [0, 0, 1]
-  expect results_after("{entered}{down}{each("d", "\x1b[3~")}") == [0, none, 0]
+  expect results_after("{entered}{down}{each("d", delete)}") == [0, none, 0]
   expect results_after("{entered}{down}{down}d") == [0, 0, none]
 }
 
@@ -222,14 +193,8 @@ test "taking a label back, or starting a new sample, leaves no trace of it" {
   expect screen_after("\t\tlny") == screen_after("")
 }
 
-fn sheet_frame_after(keys: Str, sheet: Str = standings_csv) -> tui.Frame {
-  var screen = Screen(app_with_sheet(sheet)), session = ui.Session.new((80, 24))
-  session.send_keys(keys, uses_alt: false)
-  render(edit session, edit screen)
-}
-
 fn sheet_after(keys: Str, sheet: Str = standings_csv) -> Text {
-  squeezed(sheet_frame_after(keys, sheet).text())
+  terminal_after(keys, app_with_sheet(sheet)).text()
 }
 
 fn opening(row: Size) -> Text { "s{home}{down.repeat(row)}\r" }
@@ -266,8 +231,7 @@ test "each sample keeps its results, and they share the tolerance and the unavai
 
 test "the list of samples starts at the open one, and can be scrolled to its last" {
   sheet = "sample,label\n" + List.filled_by(384, at => "S{at},Ash").join("\n")
-  expect squeezed(ui.highlighted_text(sheet_frame_after("s{end}\rs", sheet)))
-    == "S383 Ash possible 5"
+  expect terminal_after("s{end}\rs", app_with_sheet(sheet)).selected() == "S383 Ash possible 5"
 }
 
 test "a value that no variety has is shown as itself, until another result is picked" {
@@ -316,7 +280,6 @@ test "a list that's longer than the screen can be scrolled to its last row" {
 }
 
 test "the page keys, the wheel and a click move the selection, and stop at the list's ends" {
-  (page_up, page_down) = ("\x1b[5~", "\x1b[6~")
   (wheel_up, wheel_down) = ("\x1b[<64;10;15M", "\x1b[<65;10;15M")
   (keys, variety) = each(
     ("\t\t{page_down}", "V10"),
@@ -420,7 +383,8 @@ test "an opened variety's conflicts wrap" {
 }
 
 fn headline_color(keys: Str, known: Reference = grove()) -> Color? {
-  frame_after(keys, known).runs()[0].first_where(run => not run.text.is_blank())?.style.color
+  frame = terminal_after(keys, App(known)).frame
+  frame.runs()[0].first_where(run => not run.text.is_blank())?.style.color
 }
 
 test "only a winner is announced in green" {
@@ -438,13 +402,12 @@ test "no keys or clicks, at any size, lose a variety" (
   size: (Extent, Extent),
 ) {
   set_time_limit(120s)
-  var screen = Screen(App(world.reference())), session = ui.Session.new(size)
-  _ = render(edit session, edit screen)
+  var terminal = Terminal(App(world.reference()), size)
   for choice in choices {
-    events = session.active_events().filter(event => event is not :key(:char('q'), _))
-    session.send_event(events[choice % events.size])
-    _ = render(edit session, edit screen)
-    found = screen.app.findings.candidates
+    events = terminal.session.active_events().filter(event => event is not :key(:char('q'), _))
+    terminal.session.send_event(events[choice % events.size])
+    terminal.draw()
+    found = terminal.screen.app.findings.candidates
     listed = List.filled_by(world.rows().size, row => found.at_row(row).0)
     expect Set.of(listed).size == world.rows().size
   }

@@ -2,41 +2,14 @@
 // first, and then examples of what labs write.
 import csv
 import random { Rng }
-import extra/term_ui as ui
 import ./allowance { Allowance }
-import ./app { App }
+import ./driver { Terminal, down, escape, home, roomy, terminal_after }
 import ./model { Model }
 import ./drawn_sheets { draw_sheet }
 import ./report
 import ./drawn_tables { draw_table }
-import ./view { Screen }
 import ./wording
-import ./worlds { app_with_sheet, table_of }
-
-const down = "\x1b[B"
-const home = "\x1b[H"
-
-// `lines` is what the screen shows, which is large enough that nothing is wrapped or scrolled. The
-// longest line has four conflicts and a warning about blanks, in some 240 columns.
-data Terminal { screen: Screen, session: ui.Session, lines: List<Text> = [] }
-
-fn Terminal.new(table: Str, samples: Str? = none) -> Terminal {
-  known = table_of(table)
-  var terminal = Terminal {
-    screen: Screen(if samples is some(text) { app_with_sheet(text, known) } else { App(known) }),
-    session: ui.Session.new((260, 38)),
-  }
-
-  terminal.press("")
-  terminal
-}
-
-fn Terminal.press(edit self, keys: Str) {
-  @session.send_keys(keys, uses_alt: false)
-  frame =
-    @session.render((edit provider) => with ui.View = edit provider { view.show(edit @screen) })
-  @lines = frame.text().lines().map(line => Text(line))
-}
+import ./worlds { app_of }
 
 fn Terminal.select(edit self, list: Str, row: Int) {
   for _ in 0..3 {
@@ -45,36 +18,6 @@ fn Terminal.select(edit self, list: Str, row: Int) {
 
   expect @session.focused_name() == list
   @press(home + down.repeat(row))
-}
-
-// Returns the lines above the first box.
-fn Terminal.top_lines(self) -> List<Text> {
-  end = @lines.find_where(line => line.starts_with("╭")) else panic("there's no box")
-  @lines[..end].map(line => Text(line.trim()))
-}
-
-// Returns the rows in the box with this title, with each run of spaces made into
-// one.
-fn Terminal.rows(self, title: Str) -> List<Text> { @rows_under("╭ {title} ─") }
-
-fn Terminal.rows_under(self, corner: Str) -> List<Text> {
-  top = @lines.find_where(line => line.contains(corner))
-    else panic("no {corner} in {@lines.join("\n")}")
-  left = @lines[top].cut_text(corner).0.char_count()
-  var rows = List<Text>()
-  for line in @lines[top + 1..] {
-    chars = line.char_list()
-    if chars[left] == '╰' { break }
-    var row = ""
-    for char in chars[left + 1..] {
-      if char == '│' { break }
-      row.push_char(char)
-    }
-
-    if not row.is_blank() { rows.push(row.words().list().join(" ")) }
-  }
-
-  rows
 }
 
 fn check_main_screen(terminal: Terminal, model: Model) {
@@ -108,7 +51,7 @@ fn check_comparison(edit terminal: Terminal, model: Model, opened: Int) {
     terminal.press(down)
   }
 
-  terminal.press("\x1b")
+  terminal.press(escape)
 }
 
 // Selects one of these items in a list on the main screen, and returns it.
@@ -193,7 +136,7 @@ fn act(edit terminal: Terminal, edit model: Model, edit rng: Rng) {
 test "the screen and the summary are the model's after every action" (seed: u32) {
   set_time_limit(120s)
   var rng = random.new(seed)
-  var model = Model(draw_table(edit rng)), terminal = Terminal(model.table.text)
+  var model = Model(draw_table(edit rng)), terminal = Terminal(app_of(model.table.text), roomy)
   check_main_screen(terminal, model)
   for _ in 0..16 {
     act(edit terminal, edit model, edit rng)
@@ -206,7 +149,8 @@ test "with a sheet, so are the list of samples and all that's printed at the end
   var rng = random.new(seed)
   table = draw_table(edit rng)
   sheet = draw_sheet(edit rng, table)
-  var model = Model.with_sheet(table, sheet.samples), terminal = Terminal(table.text, sheet.text)
+  var model = Model.with_sheet(table, sheet.samples)
+  var terminal = Terminal(app_of(table.text, sheet.text), roomy)
   check_main_screen(terminal, model)
   for _ in 0..4 {
     for _ in 0..3 {
@@ -232,7 +176,7 @@ test "however a sheet is spelled, its report is the model's" (seed: u32) {
   var rng = random.new(seed)
   table = draw_table(edit rng)
   sheet = draw_sheet(edit rng, table)
-  written = report.write(app_with_sheet(sheet.text, table_of(table.text)))
+  written = report.write(app_of(table.text, sheet.text))
   expect csv.rows(written, ',')[1..] == Model.with_sheet(table, sheet.samples).report_rows()
 }
 
@@ -242,7 +186,7 @@ test "so is its report at any percentage" (seed: u32) {
   table = draw_table(edit rng)
   sheet = draw_sheet(edit rng, table)
   percent = 1 + rng.below(100)
-  written = report.write(app_with_sheet(sheet.text, table_of(table.text)), Allowance { percent })
+  written = report.write(app_of(table.text, sheet.text), Allowance { percent })
   expect csv.rows(written, ',')[1..] == Model.with_sheet(table, sheet.samples).report_rows(percent)
 }
 
@@ -253,7 +197,7 @@ test "raising the percentage keeps a row's matches, look-alikes, near misses and
   set_time_limit(120s)
   var rng = random.new(seed)
   table = draw_table(edit rng)
-  state = app_with_sheet(draw_sheet(edit rng, table).text, table_of(table.text))
+  state = app_of(table.text, draw_sheet(edit rng, table).text)
   var before = csv.rows(report.write(state), ',')
   for percent in [1, 34, 50, 67, 99, 100] {
     after = csv.rows(report.write(state, Allowance { percent }), ',')
@@ -275,7 +219,8 @@ test "a sample from a sheet has the candidates that picking its results by hand 
   table = draw_table(edit rng)
   sheet = draw_sheet(edit rng, table)
   row = rng.below(sheet.samples.size)
-  var from_sheet = Terminal(table.text, sheet.text), by_hand = Terminal(table.text)
+  var from_sheet = Terminal(app_of(table.text, sheet.text), roomy)
+  var by_hand = Terminal(app_of(table.text), roomy)
   from_sheet.press("s{down.repeat(row)}\r")
   for marker, drawn in table.markers {
     found = sheet.samples[row].results[marker] else continue
@@ -309,7 +254,8 @@ test "a variety's own results, in any order, leave it a match, or a near miss if
     entries.push("/{drawn.name}\r{down.repeat(row)}\r")
   }
 
-  var terminal = Terminal(table.text), reordered = Terminal(table.text)
+  var terminal = Terminal(app_of(table.text), roomy)
+  var reordered = Terminal(app_of(table.text), roomy)
   for keys in entries {
     terminal.press(keys)
     shown = terminal.rows_under("╭ Candidates: ")
@@ -320,21 +266,17 @@ test "a variety's own results, in any order, leave it a match, or a near miss if
 
   rng.shuffle(edit entries)
   reordered.press(entries.join(""))
-  expect reordered.lines == terminal.lines
+  expect reordered.frame.text() == terminal.frame.text()
 }
 
 // Returns the rows of a marker's picker, each with a value and the matches that it would leave.
 fn offered(table: Str, marker: Str = "M1") -> List<Text> {
-  var terminal = Terminal(table)
-  terminal.press("/{marker}\r")
-  shown = terminal.rows("Pick one")
+  shown = terminal_after("/{marker}\r", app_of(table), roomy).rows("Pick one")
   shown[2..shown.size - 1]
 }
 
 fn summary_after(table: Str, keys: Str) -> List<Text> {
-  var terminal = Terminal(table)
-  terminal.press(keys)
-  wording.summary(terminal.screen.app)
+  wording.summary(terminal_after(keys, app_of(table), roomy).screen.app)
 }
 
 test "a failed call among bases doesn't count against its variety" {
@@ -378,9 +320,11 @@ test "each column decides for itself what its letters mean" {
 }
 
 test "the row of costs may say what they are for, and Costa and Price are varieties" {
-  terminal =
-    Terminal("variety,M1,M2\n{each("Cost per test", "COSTS/sample")},9,2\nCosta,A,C\nPrice,G,T")
-  expect terminal.lines[0].trim() == "2 of 2 varieties match."
+  terminal = Terminal(
+    app_of("variety,M1,M2\n{each("Cost per test", "COSTS/sample")},9,2\nCosta,A,C\nPrice,G,T"),
+    roomy,
+  )
+  expect terminal.top_lines()[0] == "2 of 2 varieties match."
   expect terminal.rows("Next test, best first")[1..] == ["M2 2 1 of 1 pair", "M1 9 1 of 1 pair"]
 }
 
@@ -393,6 +337,9 @@ test "a cost that can only be read one way is ranked by that" {
     (",", "1.200", ["M1 1.2", "M2 50"]),
     ("\t", "1.200", ["M1 1.2", "M2 50"]),
   )
-  terminal = Terminal("variety;M1;M2\ncost;{cost};50\nAsh;A;C\nOak;G;T".replace(";", separator))
+  terminal = Terminal(
+    app_of("variety;M1;M2\ncost;{cost};50\nAsh;A;C\nOak;G;T".replace(";", separator)),
+    roomy,
+  )
   expect terminal.rows("Next test, best first")[1..] == ranked.map(row => "{row} 1 of 1 pair")
 }

@@ -59,6 +59,12 @@ pub fn app_with_sheet(sheet: Str, known: Reference = orchard()) -> App {
   App.with_sheet(known, sample_csv.parse(sheet, known) catch e { panic("{e.message}") })
 }
 
+// Starts as the program does when it's given these files.
+pub fn app_of(table: Str, sheet: Str? = none) -> App {
+  known = table_of(table)
+  if sheet is some(text) { app_with_sheet(text, known) } else { App(known) }
+}
+
 pub fn table_of(text: Str) -> Reference {
   reference_csv.parse(text) catch e { panic("{e.message}") }
 }

@@ -3,7 +3,7 @@ import sockets { FakeSignals }
 import system { FakeDisk, FakeEnv, FakeLog, FakeStdin, FakeStdout }
 import unix { FakeTerminal }
 import ./driver { down }
-import ./worlds { miscalled_csv, orchard_csv, standings_csv }
+import ./worlds { five_labels, miscalled_csv, orchard_csv, standings_csv, three_trees, two_ambers }
 
 fn disk_with_table() -> FakeDisk {
   var disk = FakeDisk.new()
@@ -33,6 +33,14 @@ test "without a result, there's no summary" {
   expect main() == 0 and not Stdout.out.contains("Match: ")
 }
 
+test "a sample that n has cleared has no summary" {
+  run_as_written()
+  Fs.files["trees.csv"] = copy two_ambers.bytes
+  Stdin.after(1s, "\r\r")
+  Stdin.after(2s, "nyq")
+  expect main() == 0 and Stdout.out.contains("Only") and not Stdout.out.contains("Match: ")
+}
+
 test "Ctrl-C isn't a success" {
   run_as_written()
   Stdin.after(1s, "\x03")
@@ -55,6 +63,18 @@ test "a faulty table is reported before the screen opens" {
   Fs.files["trees.csv"] = copy "variety,M1\nAsh,A\nAsh,B\n".bytes
   expect main() == 1 and Stdout.out.is_empty()
   expect Log.lines == ["which-variety: line 3: Ash is listed twice"]
+}
+
+test "a table that could be refused for two reasons always gets the same message" {
+  (table, problem) = each(
+    ("variety,M1\ncost,cheap\nAsh,A\nash,G", "line 4: ash is listed twice"),
+    (",M1\nAsh,A\n,G", "line 3: the variety has no name, or the header is repeated"),
+    ("variety,M1\nAsh,A\nash,G\nvariety,M1", "line 3: ash is listed twice"),
+    ("variety,M1\nAsh,A\nash,G\n\u{feff}\"variety\",M1", "line 4: the header is repeated"),
+    ("variety,M1\nAsh,A\nash,G\n\"Oak,A", "line 4: a quote isn't closed"),
+  )
+  Fs.files["trees.csv"] = copy table.bytes
+  expect main() == 1 and Log.lines == ["which-variety: {problem}"]
 }
 
 test "a cost that may or may not be in thousands is refused, with both ways to write it" {
@@ -148,6 +168,27 @@ test "the summaries have what was changed on the screen" {
   )
 }
 
+test "a label that l has replaced leaves no trace in its sample's summary" {
+  run_as_written()
+  give_sheet(five_labels, table: three_trees)
+  Stdin.after(1s, "s{down.repeat(3)}\r\t\tlq")
+  expect main() == 0
+  printed = Stdout.out.utf8_lossy()
+  (_, some(rest)) = printed.cut_text("\nSample: S4\n") else panic("S4 has no summary")
+  summary = rest.cut_text("Sample: S5").0
+  expect summary.contains("\nLabel Elm: confirmed.\n") and not summary.contains("Oak")
+}
+
+test "a marker that was made unavailable is so in every summary that has no result for it" {
+  run_as_written()
+  give_sheet("sample,label,M1,M2\nS1,Ash,A,\nS2,Oak,A,G", table: three_trees)
+  Stdin.after(1s, "xs{down}\r\t{down}dq")
+  expect main() == 0
+  printed = Stdout.out.utf8_lossy()
+  (first, some(second)) = printed.cut_text("\nSample: S2\n") else panic("S2 has no summary")
+  expect first.contains("\nUnavailable: M2\n") and second.contains("\nUnavailable: M2\n")
+}
+
 test "a faulty sheet is reported with its name, and nothing else is printed" {
   (sheet, problem) = each(
     ("sample,M9\nS1,A", "line 1: M9 isn't a marker in the table"),
@@ -160,6 +201,12 @@ test "a faulty sheet is reported with its name, and nothing else is printed" {
   if each(false, true) { Env.arguments.push("--report") }
   expect main() == 1 and Stdout.out.is_empty()
   expect Log.lines == ["which-variety: plate.csv: {problem}"]
+}
+
+test "an unknown marker is reported before any fault in a sheet's rows" {
+  give_sheet(each("sample,M9", "sample,M9\nS1,A\nS1,A"), table: three_trees)
+  expect main() == 1
+  expect Log.lines == ["which-variety: plate.csv: line 1: M9 isn't a marker in the table"]
 }
 
 test "a missing sheet is reported" {
@@ -243,8 +290,6 @@ test "a tolerance with no report is a wrong argument" {
   expect main() == 2 and Stdout.out.is_empty()
   expect Log.lines.any(line => line.contains("--tolerance needs --report"))
 }
-
-const three_trees = "variety,M1,M2\nAsh,A,A\nOak,A,G\nElm,G,A"
 
 test "two plates that were joined into one sheet are refused" {
   header = each(

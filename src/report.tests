@@ -1,5 +1,5 @@
 import ./allowance { Percent }
-import ./worlds { app_with_sheet, miscalled_csv, orchard_csv, table_of }
+import ./worlds { app_with_sheet, miscalled_csv, orchard_csv, table_of, three_trees }
 
 fn rows_for(sheet: Str, table: Str = orchard_csv, percent: Percent? = none) -> List<Text> {
   allowance = percent.map(share => Allowance { percent: share })
@@ -23,6 +23,11 @@ test "a table's only variety is confirmed by a result, and not without one" {
   table = "variety,M1\nAsh,A"
   expect rows_for("sample,label,M1\nS1,Ash,A", table) == ["S1,1,Ash,confirmed,,Ash,,"]
   expect rows_for("sample,label,M1\nS1,Ash,", table) == ["S1,0,Ash,possible,,Ash,,"]
+}
+
+test "a row with only a name matches every sample, and keeps a label from being confirmed" {
+  expect rows_for("sample,label,M1,M2\nS1,Ash,A,A", "{three_trees}\nYew,,")
+    == ["S1,2,Ash,possible,,Ash; Yew,Oak; Elm,Oak; Elm"]
 }
 
 test "a name is quoted where needed, and can't send commands to the terminal" {
@@ -118,9 +123,12 @@ test "so does its example of a tolerance" {
 }
 
 test "a name that only starts as the header does is a sample's" {
-  table = "variety,M1,M2\nAsh,A,A\nOak,A,G\nElm,G,A"
-  expect rows_for("sample,label,M1,M2\nSample 1,Ash,A,A\nsamples,Oak,A,G", table)
+  expect rows_for("sample,label,M1,M2\nSample 1,Ash,A,A\nsamples,Oak,A,G", three_trees)
     == ["Sample 1,2,Ash,confirmed,,Ash,,Oak; Elm", "samples,2,Oak,confirmed,,Oak,,Ash"]
+}
+
+test "a sheet may be divided by bars, though its table isn't" {
+  expect rows_for("sample|label|M1|M2\nS1|Oak|A|G", three_trees) == ["S1,2,Oak,confirmed,,Oak,,Ash"]
 }
 
 test "a size with a point and only zeros is that size, and other numbers stay as written" {
@@ -137,6 +145,15 @@ test "a size with a point and only zeros is that size, and other numbers stay as
     "S2,2,Elm,confirmed,,Elm,,Yew",
     "S3,1,Yew,confirmed,,Yew,,Ash; Oak; Elm",
     "4.0,2,Oak,doubtful,M2,,,Ash; Oak; Yew",
+  ]
+}
+
+test "a leading zero is kept, and so is a point with nothing after it" {
+  table = "variety,M1\nAsh,098.0\nOak,98\nElm,98."
+  expect rows_for("sample,label,M1\nS1,Ash,098\nS2,Ash,98.0\nS3,Elm,98.", table) == [
+    "S1,1,Ash,confirmed,,Ash,,Oak; Elm",
+    "S2,1,Ash,doubtful,M1,Oak,,Ash; Elm",
+    "S3,1,Elm,confirmed,,Elm,,Ash; Oak",
   ]
 }
 

@@ -3,7 +3,10 @@ import ./driver {
   terminal_after,
 }
 import ./reference { Reference, Value }
-import ./worlds { World, app_with_sheet, grove, orchard, standings_csv, table_of }
+import ./worlds {
+  World, app_of, app_with_sheet, five_labels, grove, orchard, standings_csv, table_of, three_trees,
+  two_ambers,
+}
 
 fn results_after(keys: Str) -> List<Value?> {
   terminal_after(keys, App(grove())).screen.app.entered.results
@@ -173,6 +176,20 @@ test "a search that finds nothing does nothing" {
   expect screen_after("/quince\r{escape}") == screen_after("")
 }
 
+test "q does nothing in the picker or at the question that n asks, and is typed into the finder" {
+  for keys in ["\r", "n", "/"] {
+    var terminal = terminal_after(keys, app_of(two_ambers))
+    before = terminal.text()
+    terminal.press("q")
+    expect not terminal.session.has_quit()
+    if keys == "/" {
+      expect terminal.rows("Find a marker or a variety")[0] == "q"
+    } else {
+      expect terminal.text() == before
+    }
+  }
+}
+
 test "l makes a selected or opened variety the label, and leaves the ranked tests as they are" {
   shown = screen_after("\t\tl", orchard()).lines().map(line => Text(line))
   expect shown[1] == "Label Ash: possible. Test next: M1." and shown[4].starts_with("│M3 ")
@@ -227,6 +244,27 @@ test "each sample keeps its results, and they share the tolerance and the unavai
   expect sheet_after("{keys}s").contains("S5 Ash confirmed 1")
   shown = sheet_after(keys + opening(4))
   expect shown.contains("Results: 2") and shown.contains("M2 174") and shown.contains("M3 +")
+}
+
+test "a marker that's made unavailable for one sample counts for another, until its result goes" {
+  sheet = "sample,label,M1,M2\nS1,Ash,A,\nS2,Oak,A,G"
+  var terminal = terminal_after("x", app_of(three_trees, sheet))
+  expect terminal.top_lines().last() == "Label Ash: possible."
+  terminal.press(opening(1))
+  expect terminal.top_lines().last() == "Label Oak: confirmed."
+  terminal.press("\t{down}d")
+  expect terminal.top_lines()
+    == ["Sample: S2", "No available marker can separate these: Ash, Oak.", "Label Oak: possible."]
+  expect terminal.rows("Next test, best first")[1..] == ["M2 unavailable"]
+}
+
+test "a doubtful label's line names four markers to repeat, and counts the rest" {
+  table = "variety,M1,M2,M3,M4,M5\nAsh,A,A,A,A,A\nOak,G,G,G,G,G"
+  var terminal =
+    terminal_after("+++", app_of(table, "sample,label,M1,M2,M3,M4,M5\nS1,Ash,G,G,G,G,G"))
+  expect terminal.top_lines().last() == "Label Ash: contradicted."
+  terminal.press("+")
+  expect terminal.top_lines().last() == "Label Ash: doubtful. Test next: M1, M2, M3, M4 and 1 more."
 }
 
 test "the list of samples starts at the open one, and can be scrolled to its last" {
@@ -377,6 +415,12 @@ test "whatever she chooses between can be read to its end" (
   expect headings.size == 1 and not headings[0].contains("…")
 }
 
+test "a compared variety whose name is over 16 columns is headed by its role" {
+  known = table_of(two_ambers)
+  expect screen_after("\t\t\r", known).contains("Marker Amber Ridge Late Rival Sample")
+  expect screen_after("\t\t{down}\r", known).contains("Marker This variety Amber Ridge Late Sample")
+}
+
 test "an opened variety's conflicts wrap" {
   shown = screen_after("{"\r\r".repeat(5)}/v1\r", long_table())
   expect shown.contains("and 1 more.")
@@ -392,6 +436,25 @@ test "only a winner is announced in green" {
   expect headline_color("\r\r\r{down}\r") == :yellow
   expect headline_color("\r{down}\r", table_of("v,M1\nAsh,\nElm,B")) == :yellow
   expect headline_color("\r{down}{down}\r") == :red
+}
+
+fn color_of(text: Str, terminal: Terminal) -> Color? {
+  terminal.frame.runs()
+    .flat_map(line => line)
+    .first_where(run => run.text.contains(text))?.style.color
+}
+
+test "each standing has its color, in the label's line and in the list of samples" {
+  (row, standing, color) = each(
+    (0, "confirmed", Color.green),
+    (1, "possible", Color.usual),
+    (2, "doubtful", Color.yellow),
+    (3, "contradicted", Color.red),
+    (4, "not in table", Color.yellow),
+  )
+  state = app_of(three_trees, five_labels)
+  expect color_of(": {standing}.", terminal_after(opening(row), state)) == color
+  expect color_of(standing, terminal_after("s", state)) == color
 }
 
 type Extent = Int where 1 <= it <= 100

@@ -20,6 +20,11 @@ pub fn grove() -> Reference {
   table_of(text)
 }
 
+pub const three_trees = "variety,M1,M2\nAsh,A,A\nOak,A,G\nElm,G,A"
+
+// These names are 16 and 17 columns wide.
+pub const two_ambers = "variety,M1\nAmber Ridge Late,A\nAmber Ridge Early,G"
+
 // Only an unavailable marker separates Elm from Yew, and Fir has two blanks.
 pub const orchard_csv = """
   variety,M1,M2,M3,M4,M5
@@ -43,6 +48,16 @@ pub const standings_csv = """
   S5,Ash,-9,NN,+
   "Lot 6, bag 2",Pine,186,,+
   S7,,176,R,-
+  """
+
+// Samples for the three trees, with each standing from the best to the worst.
+pub const five_labels = """
+  sample,label,M1,M2
+  S1,Ash,A,A
+  S2,Ash,A,
+  S3,Ash,A,G
+  S4,Oak,G,A
+  S5,Pine,A,A
   """
 
 // S2 has a blank, S4 has a value that no variety has, and M5 is unavailable.

@@ -178,7 +178,7 @@ pub fn App.look_alikes_of_matches(self) -> List<Size> {
 
   match @findings.verdict {
     :no_match | :undecided | :only(_) => []
-    :unconfirmed(_, others) => others
+    :through_blank(_, others) => others
     :tied => verdict.look_alikes_of_group(@known.varieties, @entered, @findings.candidates.matches)
   }
 }

@@ -11,9 +11,10 @@ pub data Candidates {
   ruled_out: List<Size>,
 }
 
-pub type Standing = matching | near_miss | ruled_out
+// How well a variety fits the results.
+pub type Fit = matching | near_miss | ruled_out
 
-pub fn Candidates.standing(self, variety: Size) -> Standing {
+pub fn Candidates.fit(self, variety: Size) -> Fit {
   claim (result is :matching) == @matches.has(variety)
   claim (result is :near_miss) == (@near_misses.has(variety) and not @matches.has(variety))
 
@@ -22,7 +23,7 @@ pub fn Candidates.standing(self, variety: Size) -> Standing {
 }
 
 // Returns the variety in this row of the whole list, which runs from the best fit to the worst.
-pub fn Candidates.at_row(self, row: Size) -> (Size, Standing) {
+pub fn Candidates.at_row(self, row: Size) -> (Size, Fit) {
   claim result.0 == (@matches + @near_misses + @ruled_out)[row]
   claim (result.1 is :matching) == (row < @matches.size)
   claim (result.1 is :ruled_out) == (row >= @matches.size + @near_misses.size)

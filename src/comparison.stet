@@ -28,7 +28,7 @@ pub fn Comparison.show(edit self, edit state: App) -> Bool {
   var is_open = true
   title = state.known.varieties[@variety].name.seen
   ui.dialog("comparison", title, width: :fill, height: :fill, () => {
-    ui.text(wording.fit(state, @variety))
+    ui.text(wording.conflicts_line(state, @variety))
     label_view.line(state)
     ui.panel("Closest rivals", () => @rival_list(state))
     if @closest.value.get(@rival_rows.selected)?.variety is some(rival) {
@@ -45,7 +45,7 @@ pub fn Comparison.show(edit self, edit state: App) -> Bool {
 }
 
 const rival_columns = [
-  look.standing_column,
+  look.fit_column,
   ui.TableColumn { title: "Rival", width: :at_most(40) },
   ui.TableColumn { title: "Separated by" },
 ]
@@ -56,7 +56,7 @@ fn Comparison.rival_list(edit self, state: App) {
   @rival_rows.show("rivals", rival_columns, closest.size, (row, column) => {
     rival = closest[row]
     match column {
-      0 => look.standing_cell(state.findings.candidates.standing(rival.variety))
+      0 => look.fit_cell(state.findings.candidates.fit(rival.variety))
       1 => Run { text: state.known.varieties[rival.variety].name.seen }
       _ if rival.separators == 0 => Run { text: "no available marker" }
       else => Run { text: rival.separators.with_noun("available marker", "available markers") }

@@ -3,13 +3,14 @@ import csv
 import ./name { Name }
 import ./visible { as_seen }
 
-pub data BadTable { message: Text }
+// Why a table or a sheet is refused.
+pub data BadFile { message: Text }
 
 // `cells` are those after the name, as they look. Those that may be names are in `names` too: all
 // of the header's, and any other row's first, which may be a label.
 pub data Row { line: Size, name: Name, cells: List<Text>, names: List<Name> }
 
-pub fn Row.problem(self, reason: Str) -> BadTable { BadTable { message: "line {@line}: {reason}" } }
+pub fn Row.problem(self, reason: Str) -> BadFile { BadFile { message: "line {@line}: {reason}" } }
 
 // Bars also divide alleles, so they only divide cells if nothing else divides every row alike.
 pub fn find_separator(text: Str) -> csv.Separator {
@@ -32,10 +33,10 @@ pub fn read(text: Str, separator: csv.Separator) -> List<Row> {
       // A joined file may bring a byte order mark, which makes a stray of a quote after it.
       rest = text.split('\n').list()[e.line - 1..].join("\n")
       if rows.first() is some(header) and starts_with_header(rest, separator, header) {
-        fail BadTable { message: "line {e.line}: {repeated_header}" }
+        fail BadFile { message: "line {e.line}: {repeated_header}" }
       }
 
-      fail BadTable { message: "line {e.line}: {e.kind.message()}" }
+      fail BadFile { message: "line {e.line}: {e.kind.message()}" }
     }
 
     if not has_row { return rows }

@@ -120,14 +120,14 @@ fn lists_of(state: App) -> List<Listed> {
   for at in state.entered.unavailable() { tests.push([names[at], "", "unavailable"]) }
   for at in state.entered.tested() { results.push([names[at], wording.sample_at(state, at)]) }
   for row in 0..state.known.varieties.size {
-    (at, standing) = state.findings.candidates.at_row(row)
-    fit: Text = match standing {
+    (at, fit) = state.findings.candidates.at_row(row)
+    words: Text = match fit {
       :matching => "● match"
       :near_miss => "○ near miss"
       :ruled_out => "· ruled out"
     }
 
-    candidates.push([fit, state.known.varieties[at].name.seen, wording.remarks(state, at)])
+    candidates.push([words, state.known.varieties[at].name.seen, wording.remarks(state, at)])
   }
 
   [

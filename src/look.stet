@@ -1,19 +1,19 @@
 // The colors and small widgets that the screens share.
 import extra/term_ui as ui
 import extra/tui { Run, Style }
-import ./candidates { Standing }
+import ./candidates { Fit }
 
 pub const muted = Style { dim: true }
 
-table describe(standing: Standing) -> (Str, Style) {
+table describe(fit: Fit) -> (Str, Style) {
   :matching  => ("● match", Style { color: :green })
   :near_miss => ("○ near miss", Style { color: :yellow })
   :ruled_out => ("· ruled out", muted)
 }
 
-pub const standing_column = ui.TableColumn { title: "Fit", width: :fixed(12) }
+pub const fit_column = ui.TableColumn { title: "Fit", width: :fixed(12) }
 
-pub fn standing_cell(standing: Standing) -> Run {
-  (text, style) = describe(standing)
+pub fn fit_cell(fit: Fit) -> Run {
+  (text, style) = describe(fit)
   Run { text, style }
 }

@@ -9,7 +9,7 @@ import terminal
 import extra/term_ui as ui
 import ./allowance { Allowance }
 import ./app { App }
-import ./csv_rows { BadTable }
+import ./csv_rows { BadFile }
 import ./reference_csv
 import ./report
 import ./sample_csv
@@ -53,7 +53,7 @@ fn load(options: Options) -> App {
   sheet = options.sheet else return App(known)
   text = io.read_text(sheet.path())
   samples = sample_csv.parse(text, known) catch e {
-    fail BadTable { message: "{sheet.text()}: {e.message}" }
+    fail BadFile { message: "{sheet.text()}: {e.message}" }
   }
 
   App.with_sheet(known, samples)
@@ -64,7 +64,7 @@ fn main() -> u8 {
   loaded = load(options) catch e {
     return match e {
       io.Error(unread) => io.report(1, "which-variety: {unread}")
-      BadTable(bad) => io.report(1, "which-variety: {system.unquoted_line(bad.message)}")
+      BadFile(bad) => io.report(1, "which-variety: {system.unquoted_line(bad.message)}")
     }
   }
 

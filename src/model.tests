@@ -3,7 +3,7 @@
 import ./drawn_sheets { DrawnSample }
 import ./drawn_tables { DrawnTable }
 
-const unlisted = "another value"
+const another_value = "another value"
 
 pub data Model {
   table: DrawnTable,
@@ -74,7 +74,7 @@ fn Model.matches(self) -> List<Int> { @with_conflicts(0, 0) }
 fn Model.near_misses(self) -> List<Int> { @with_conflicts(1, @tolerance) }
 pub fn Model.candidates(self) -> List<Int> { @with_conflicts(0, @results.size) }
 
-fn Model.standing(self, variety: Int) -> Text {
+fn Model.fit(self, variety: Int) -> Text {
   count = @conflicts(variety).size
   if count == 0 { "● match" } else if count <= @tolerance { "○ near miss" } else { "· ruled out" }
 }
@@ -135,7 +135,7 @@ pub fn Model.candidate_rows(self) -> List<Text> {
       remarks.push("blank at {counted(@blanks(variety), "tested marker")}")
     }
 
-    Text("{@standing(variety)} {@name(variety)} {remarks.join("; ")}".trim())
+    Text("{@fit(variety)} {@name(variety)} {remarks.join("; ")}".trim())
   })
 }
 
@@ -148,7 +148,7 @@ pub fn Model.result_rows(self) -> List<Text> {
   @tested().map(at => "{@marker_name(at)} {@sample_at(at)}")
 }
 
-pub fn Model.fit(self, variety: Int) -> Text {
+pub fn Model.conflicts_line(self, variety: Int) -> Text {
   details = @conflicts(variety).map(at => {
     "{@marker_name(at)} (has {@cells(variety)[at] else ""}, sample has {@sample_at(at)})"
   })
@@ -168,7 +168,7 @@ pub fn Model.summary(self) -> List<Text> {
     lines += alike.map(at => "Look-alike: {@name(at)}")
   }
 
-  lines + @near_misses().map(at => "Near miss: {@name(at)}. {@fit(at)}")
+  lines + @near_misses().map(at => "Near miss: {@name(at)}. {@conflicts_line(at)}")
 }
 
 // The ranking.
@@ -278,7 +278,7 @@ pub fn Model.toggle_label(edit self, variety: Int) {
 // The dialogs.
 
 pub fn Model.choices(self, marker: Int) -> List<Text> {
-  @table.markers[marker].values + [Text(unlisted)]
+  @table.markers[marker].values + [Text(another_value)]
 }
 
 pub fn Model.choice_rows(self, marker: Int) -> List<Text> {
@@ -308,7 +308,7 @@ pub fn Model.rival_rows(self, opened: Int) -> List<Text> {
       counted(count, "available marker")
     }
 
-    "{@standing(rival)} {@name(rival)} {separated_by}"
+    "{@fit(rival)} {@name(rival)} {separated_by}"
   })
 }
 

@@ -1,6 +1,6 @@
 // Reads a reference table from CSV. README.md describes the layout.
 import unicode
-import ./csv_rows { BadTable, Row }
+import ./csv_rows { BadFile, Row }
 import ./genotype { Scoring }
 import ./reference { Amount, Cost, Marker, Reference, Value, Variety }
 
@@ -16,7 +16,7 @@ fn is_costs(row: Row) -> Bool {
 pub fn parse(text: Str) -> Reference {
   separator = csv_rows.find_separator(text)
   var rows = csv_rows.read(text, separator)
-  if rows.is_empty() { fail BadTable { message: "the table is empty" } }
+  if rows.is_empty() { fail BadFile { message: "the table is empty" } }
   header = rows.remove(0)
   if header.cells.is_empty() { fail header.problem("the header names no markers") }
   csv_rows.check_header(header)
@@ -31,7 +31,7 @@ pub fn parse(text: Str) -> Reference {
     fail second.problem("the costs are given twice")
   }
 
-  if rows.is_empty() { fail BadTable { message: "the table has no varieties" } }
+  if rows.is_empty() { fail BadFile { message: "the table has no varieties" } }
   varieties = read_varieties(edit markers, rows)
   Reference { markers, varieties }
 }

@@ -8,10 +8,10 @@ pub type Label = listed(Size) | unlisted(Name)
 // Each list has an item for each marker. No trace is kept of the order of entry.
 pub type Sample {
   pub readonly results: List<Value?>,
-  pub readonly unlisted: List<Text?>,  // how a sheet spelled a result that no variety has
+  pub readonly other_values: List<Text?>,  // how a sheet spelled a result that no variety has
   pub readonly can_run: List<Bool>,
   pub readonly label: Label? = none,
-} where results.size == can_run.size and results.size == unlisted.size
+} where results.size == can_run.size and results.size == other_values.size
 
 pub data NamedSample { name: Name, entered: Sample }
 
@@ -22,7 +22,7 @@ pub fn Sample.new(markers: [Marker]) -> Sample {
 
   Sample {
     results: List.filled(markers.size, none),
-    unlisted: List.filled(markers.size, none),
+    other_values: List.filled(markers.size, none),
     can_run: markers.map(marker => marker.cost is not none),
   }
 }
@@ -34,7 +34,7 @@ pub fn Sample.record(edit self, marker: Size, value: Value?) {
   claim @results == (old @results).with_item_at(marker, value) and @can_run == old @can_run
 
   @results[marker] = value
-  @unlisted[marker] = none
+  @other_values[marker] = none
 }
 
 // Records a result by its spelling. One that isn't among the marker's values is "another value".
@@ -43,14 +43,14 @@ pub fn Sample.record_written(edit self, marker: Size, values: [Text], written: S
 
   listed = values.find_where(value => value == written)
   @record(marker, listed else values.size)
-  if listed is none { @unlisted[marker] = written }
+  if listed is none { @other_values[marker] = written }
 }
 
 pub fn Sample.clear_results(edit self) {
   claim @results.all(value => value is none) and @can_run == old @can_run
 
   @results = List.filled(@results.size, none)
-  @unlisted = List.filled(@results.size, none)
+  @other_values = List.filled(@results.size, none)
 }
 
 pub fn Sample.set_label(edit self, take label: Label?) {
@@ -67,7 +67,7 @@ pub fn Sample.switch_to(edit self, other: Sample) {
 }
 
 pub spec fn Sample.is_same_sample(self, other: Sample) -> Bool {
-  @results == other.results and @unlisted == other.unlisted and @label == other.label
+  @results == other.results and @other_values == other.other_values and @label == other.label
 }
 
 pub fn Sample.toggle_available(edit self, marker: Size) {

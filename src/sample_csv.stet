@@ -1,12 +1,12 @@
 // Reads a sheet of samples from CSV. README.md describes the layout.
-import ./csv_rows { BadTable, Row }
+import ./csv_rows { BadFile, Row }
 import ./name { Name }
 import ./reference { Reference }
 import ./sample { Label, NamedSample, Sample }
 
 pub fn parse(text: Str, known: Reference) -> List<NamedSample> {
   var rows = csv_rows.read(text, csv_rows.find_separator(text))
-  if rows.is_empty() { fail BadTable { message: "the sheet is empty" } }
+  if rows.is_empty() { fail BadFile { message: "the sheet is empty" } }
   header = rows.remove(0)
   csv_rows.check_header(header)
   columns = read_columns(header, known)

@@ -31,14 +31,14 @@ test "a marker that's called label is one only after the second column" {
 test "a value that no variety has is another value, and keeps its spelling" {
   entered = parse("sample,M1,M2\nS1,TC,174", orchard())[0].entered
   expect entered.results == sample_of(orchard(), "M1=new M2=174").results
-  expect entered.unlisted == ["C/T", none, none, none, none]
+  expect entered.other_values == ["C/T", none, none, none, none]
 }
 
 test "the table alone decides what N, a dash and a bare pair mean" {
   known = table_of("v,M1,M2,M3,M4\nAsh,Y,174,AG,+/?\nElm,N,180,ATG,-")
   entered = parse("sample,M1,M2,M3,M4\nS1,N,-,GA,-\nS2,A,+,AG,", known)[0].entered
   expect entered.results == sample_of(known, "M1=N M3=new M4=-").results
-  expect entered.unlisted[2] == "GA"
+  expect entered.other_values[2] == "GA"
 }
 
 test "a sheet that can't be trusted is refused, with the reason" {

@@ -10,7 +10,7 @@ pub type Verdict =
   // There are several matches, and no available marker separates any two.
   | tied
   // There's one match, but it has look-alikes, which it outlasted only by its blanks.
-  | unconfirmed(variety: Size, look_alikes: List<Size>)
+  | through_blank(variety: Size, look_alikes: List<Size>)
   | only(Size)
 
 pub spec fn separable(entered: Sample, a: Variety, b: Variety) -> Bool {
@@ -133,7 +133,7 @@ pub spec fn Verdict.is_right_for(
     :undecided => matches.size > 1 and not are_alike(varieties, entered, matches)
     :tied => matches.size > 1 and are_alike(varieties, entered, matches)
     :only(winner) => matches == [winner] and is_distinct(varieties, entered, winner)
-    :unconfirmed(variety, others) => matches == [variety]
+    :through_blank(variety, others) => matches == [variety]
       and variety < varieties.size
       and others.size > 0
       and every other: Size {
@@ -154,7 +154,7 @@ pub fn decide(varieties: [Variety], entered: Sample, matches: [Size]) -> Verdict
   if matches.is_empty() { return :no_match }
   if matches is [variety] {
     others = look_alikes(varieties, entered, variety)
-    return if others.is_empty() { :only(variety) } else { :unconfirmed(variety, others) }
+    return if others.is_empty() { :only(variety) } else { :through_blank(variety, others) }
   }
 
   for marker in 0..entered.results.size {

@@ -25,7 +25,7 @@ test "a result still counts once its test is unavailable" {
 }
 
 test "a variety doesn't beat its look-alike by having a blank" {
-  expect verdict_for(table_of("v,M1,M2\nAsh,A,\nElm,A,B"), "M2=new") == :unconfirmed(0, [1])
+  expect verdict_for(table_of("v,M1,M2\nAsh,A,\nElm,A,B"), "M2=new") == :through_blank(0, [1])
 }
 
 test "a blank between two varieties doesn't make them look-alikes" {

@@ -31,10 +31,10 @@ pub type Screen {
 pub fn Screen.new(take app: App) -> Screen { Screen { app } }
 
 table verdict_color(verdict: Verdict) -> Color {
-  :undecided                  => :usual
-  :only(_)                    => :green
-  :tied or :unconfirmed(_, _) => :yellow
-  :no_match                   => :red
+  :undecided                    => :usual
+  :only(_)                      => :green
+  :tied or :through_blank(_, _) => :yellow
+  :no_match                     => :red
 }
 
 pub fn show(edit screen: Screen) {
@@ -200,7 +200,7 @@ fn result_cell(state: App, at: Size, column: Size) -> Run {
 }
 
 const candidate_columns = [
-  look.standing_column,
+  look.fit_column,
   ui.TableColumn { title: "Variety", width: :at_most(40) },
   ui.TableColumn { title: "Remarks" },
 ]
@@ -227,10 +227,10 @@ fn candidates_panel(edit screen: Screen) {
 }
 
 fn candidate_cell(state: App, row: Size, column: Size) -> Run {
-  (variety, standing) = state.findings.candidates.at_row(row)
-  style = Style { dim: standing is :ruled_out }
+  (variety, fit) = state.findings.candidates.at_row(row)
+  style = Style { dim: fit is :ruled_out }
   match column {
-    0 => look.standing_cell(standing)
+    0 => look.fit_cell(fit)
     1 => Run { text: state.known.varieties[variety].name.seen, style }
     else => Run { text: wording.remarks(state, variety), style }
   }

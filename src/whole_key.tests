@@ -41,7 +41,7 @@ fn pick_result(edit terminal: Terminal, edit model: Model, edit rng: Rng, marker
 
 // Goes through the rivals of the variety that has just been opened, and then closes it.
 fn check_comparison(edit terminal: Terminal, model: Model, opened: Int) {
-  top = [model.fit(opened)] + model.label_lines()
+  top = [model.conflicts_line(opened)] + model.label_lines()
   expect terminal.rows(model.name(opened))[..top.size] == top
   expect terminal.rows(model.name(opened))[top.size].starts_with("╭ Closest rivals")
   expect terminal.rows("Closest rivals")[1..] == model.rival_rows(opened)

@@ -43,7 +43,7 @@ pub fn headline(state: App) -> Text {
   match state.findings.verdict {
     :undecided => "{found.matches.size} of {state.known.varieties.size} varieties match."
     :tied => "No available marker can separate these: {some_names(state, found.matches)}."
-    :unconfirmed(variety, others) => {
+    :through_blank(variety, others) => {
       survivor = "{state.known.varieties[variety].name.seen}, which matches only through a blank"
       "No available marker can separate {survivor}, from {some_names(state, others)}."
     }
@@ -114,7 +114,7 @@ pub fn price(cost: Cost) -> Text { cost.text().without_trailing_zeros() }
 // The sample's result for a marker, or else what it would take to get one.
 pub fn sample_at(state: App, at: Size) -> Text {
   marker = state.known.markers[at]
-  if state.entered.unlisted[at] is some(written) { return written }
+  if state.entered.other_values[at] is some(written) { return written }
   if state.entered.results[at] is some(value) { return value_name(marker, value) }
   if state.entered.can_run[at] and marker.cost is some(cost) {
     return "untested, costs {price(cost)}"
@@ -124,7 +124,7 @@ pub fn sample_at(state: App, at: Size) -> Text {
 }
 
 // How an opened variety compares with the results so far.
-pub fn fit(state: App, variety: Size) -> Text {
+pub fn conflicts_line(state: App, variety: Size) -> Text {
   known = state.known.varieties[variety].profile
   conflicts = differences(known, state.entered.results)
   if conflicts.is_empty() {
@@ -153,7 +153,7 @@ pub fn summary(state: App) -> List<Text> {
 
   claim every at, variety in state.known.varieties {
     if state.findings.candidates.near_misses.has(at) {
-      result.has("Near miss: {variety.name.seen}. {fit(state, at)}")
+      result.has("Near miss: {variety.name.seen}. {conflicts_line(state, at)}")
     }
   }
 
@@ -191,7 +191,9 @@ pub fn summary(state: App) -> List<Text> {
   lines += state.look_alikes_of_matches()
     .map(at => "Look-alike: {state.known.varieties[at].name.seen}")
   for variety in found.near_misses {
-    lines.push("Near miss: {state.known.varieties[variety].name.seen}. {fit(state, variety)}")
+    lines.push(
+      "Near miss: {state.known.varieties[variety].name.seen}. {conflicts_line(state, variety)}"
+    )
   }
 
   lines

@@ -84,7 +84,7 @@ pub fn table_of(text: Str) -> Reference {
   reference_csv.parse(text) catch e { panic("{e.message}") }
 }
 
-// Takes results such as "M1=A M2=C". A value that the table lacks is entered as an unlisted one.
+// Takes results such as "M1=A M2=C". A value that the table lacks is entered as "another value".
 pub fn sample_of(known: Reference, results: Str) -> Sample {
   var entered = Sample(known.markers)
   for word in results.words() {

@@ -49,7 +49,7 @@ pub proof fn a_look_alike_never_wins(state: App, a: Size, b: Size) {
 
   claim state.findings.verdict != :only(a)
   claim if state.findings.candidates.matches == [a] {
-    state.findings.verdict is :unconfirmed(variety, others) and variety == a and others.has(b)
+    state.findings.verdict is :through_blank(variety, others) and variety == a and others.has(b)
   }
 }
 
@@ -63,7 +63,7 @@ pub proof fn look_alikes_stand_together(state: App, a: Size, b: Size) {
         == (state.known.varieties[b].profile[marker] is none)
   }
 
-  claim state.findings.candidates.standing(a) == state.findings.candidates.standing(b)
+  claim state.findings.candidates.fit(a) == state.findings.candidates.fit(b)
 }
 
 // Rule 3. The matches are called tied exactly if there are several, and all are look-alikes.

@@ -3,6 +3,7 @@ import unicode
 import ./csv_rows { BadFile, Row }
 import ./genotype { Scoring }
 import ./reference { Amount, Cost, Marker, Reference, Value, Variety }
+import ./visible { as_seen }
 
 // Only the first word counts, so "Cost per test" has the costs, and "Costa" is a variety.
 fn is_costs(row: Row) -> Bool {
@@ -15,14 +16,13 @@ fn is_costs(row: Row) -> Bool {
 
 pub fn parse(text: Str) -> Reference {
   separator = csv_rows.find_separator(text)
-  var rows = csv_rows.read(text, separator)
-  if rows.is_empty() { fail BadFile { message: "the table is empty" } }
-  header = rows.remove(0)
-  if header.cells.is_empty() { fail header.problem("the header names no markers") }
+  var (header, rows) = csv_rows.read(text, separator, cell => as_seen(cell))
+    else fail BadFile { message: "the table is empty" }
+  if header.headings.is_empty() { fail header.problem("the header names no markers") }
   csv_rows.check_header(header)
   csv_rows.check_rows(header, rows, "variety")
 
-  var markers = header.names.map(name => Marker { name, cost: 1, values: [] })
+  var markers = header.headings.map(name => Marker { name, cost: 1, values: [] })
   if rows.find_where(row => is_costs(row)) is some(at) {
     read_costs(edit markers, rows.remove(at), has_decimal_comma: separator == ';')
   }
@@ -73,9 +73,9 @@ fn read_cost(text: Str) -> Cost? { Cost.of(try Amount.read(text)) }
 fn read_varieties(edit markers: List<Marker>, rows: [Row]) -> List<Variety> {
   var varieties = rows.map(row => Variety { name: row.name, profile: [] })
   for column in 0..markers.size {
-    written = rows.map(row => row.cells[column])
-    scoring = Scoring(written)
-    (values, cells) = number_values(written.map(cell => scoring.read(cell)))
+    seen = rows.map(row => row.cells[column])
+    scoring = Scoring(seen)
+    (values, cells) = number_values(seen.map(cell => scoring.read(cell)))
     for at, cell in cells { varieties[at].profile.push(cell) }
     markers[column].values = values
     markers[column].scoring = scoring

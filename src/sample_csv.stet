@@ -1,13 +1,14 @@
 // Reads a sheet of samples from CSV. README.md describes the layout.
-import ./csv_rows { BadFile, Row }
+import ./csv_rows { BadFile, Header, Row }
 import ./name { Name }
 import ./reference { Reference }
 import ./sample { Label, NamedSample, Sample }
+import ./visible { as_seen }
 
 pub fn parse(text: Str, known: Reference) -> List<NamedSample> {
-  var rows = csv_rows.read(text, csv_rows.find_separator(text))
-  if rows.is_empty() { fail BadFile { message: "the sheet is empty" } }
-  header = rows.remove(0)
+  // The cells stay as they're written, since the report may have to spell a label that way.
+  (header, rows) = csv_rows.read(text, csv_rows.find_separator(text), cell => cell)
+    else fail BadFile { message: "the sheet is empty" }
   csv_rows.check_header(header)
   columns = read_columns(header, known)
   csv_rows.check_rows(header, rows, "sample")
@@ -29,10 +30,10 @@ fn positions(names: [Name]) -> Map<Text, Size> {
 
 type Column = label | marker(Size)
 
-fn read_columns(header: Row, known: Reference) -> List<Column> {
+fn read_columns(header: Header, known: Reference) -> List<Column> {
   markers = positions(known.markers.map(marker => marker.name))
   var columns = List<Column>()
-  for at, heading in header.names {
+  for at, heading in header.headings {
     key = heading.key()
     if at == 0 and key == "label" {
       columns.push(:label)
@@ -56,8 +57,8 @@ fn read_sample(
   var entered = Sample(known.markers)
   for at, cell in row.cells {
     match columns[at] {
-      :label => entered.set_label(read_label(row.names[at], varieties))
-      :marker(marker) => if known.markers[marker].scoring.read(cell) is some(written) {
+      :label => entered.set_label(read_label(Name(cell), varieties))
+      :marker(marker) => if known.markers[marker].scoring.read(as_seen(cell)) is some(written) {
         entered.record_written(marker, known.markers[marker].values, written)
       }
     }

@@ -4,6 +4,7 @@ part proofs/rules
 
 import ./allowance { Allowance }
 import ./candidates { Candidates, match_count_of }
+import ./lab { Lab }
 import ./labels { LabelCheck, LabelStanding, standing_of }
 import ./name { Name }
 import ./next_test { Suggestion, is_ranking, pairs_at, survivors_of }
@@ -21,25 +22,31 @@ pub data Findings {
   label_check: LabelCheck?,
 }
 
-spec fn Findings.are_right_for(self, known: Reference, entered: Sample, tolerance: Int) -> Bool {
+spec fn Findings.are_right_for(
+  self,
+  known: Reference,
+  entered: Sample,
+  lab: Lab,
+  tolerance: Int,
+) -> Bool {
   @candidates.are_right_for(known.varieties, entered.results, tolerance)
-    and @verdict.is_right_for(known.varieties, entered, @candidates.matches)
+    and @verdict.is_right_for(known.varieties, entered, lab, @candidates.matches)
     and @survivor_count == survivors_of(@candidates).size
-    and is_ranking(@suggestions, known, entered, @candidates)
+    and is_ranking(@suggestions, known, entered, lab, @candidates)
     and @label_check?.label == entered.label
-    and if @label_check is some(checked) { checked.is_right_for(known, entered, tolerance) }
+    and if @label_check is some(checked) { checked.is_right_for(known, entered, lab, tolerance) }
 }
 
-fn analyze(known: Reference, entered: Sample, tolerance: Size) -> Findings {
-  claim result.are_right_for(known, entered, tolerance)
+fn analyze(known: Reference, entered: Sample, lab: Lab, tolerance: Size) -> Findings {
+  claim result.are_right_for(known, entered, lab, tolerance)
   claim result.candidates == candidates.narrow(known.varieties, entered.results, tolerance)
 
   found = candidates.narrow(known.varieties, entered.results, tolerance)
   Findings {
-    verdict: verdict.decide(known.varieties, entered, found.matches),
+    verdict: verdict.decide(known.varieties, entered, lab, found.matches),
     survivor_count: next_test.survivors_and_rest(found).0.size,
-    suggestions: next_test.rank(known, entered, found),
-    label_check: entered.label.map(label => labels.check(known, entered, tolerance, label)),
+    suggestions: next_test.rank(known, entered, lab, found),
+    label_check: entered.label.map(label => labels.check(known, entered, lab, tolerance, label)),
     candidates: found,
   }
 }
@@ -48,23 +55,25 @@ fn analyze(known: Reference, entered: Sample, tolerance: Size) -> Findings {
 pub type App {
   pub readonly known: Frozen<Reference>,
   pub readonly entered: Sample,
+  pub readonly lab: Lab,
   pub readonly tolerance: Size,
   pub readonly findings: Frozen<Findings>,
   // The open sample is `entered`, and its slot is brought up to date when another is opened.
-  sheet: Frozen<List<Frozen<Slot>>> = Frozen.of([]),
+  sheet: Frozen<List<Frozen<Slot>>>,
   pub readonly open_at: Size = 0,
 }
   // The findings are never stale, and owe nothing to how this state was reached.
-  claim @findings.value == analyze(@known.value, @entered, @tolerance)
+  claim @findings.value == analyze(@known.value, @entered, @lab, @tolerance)
   // The candidates owe nothing to the label or to the available markers.
   claim @findings.candidates == candidates.narrow(@known.varieties, @entered.results, @tolerance)
   // The findings are right, too. proofs/rules.stet derives the rules in NOTES.md from this.
-  claim @findings.value.are_right_for(@known.value, @entered, @tolerance)
+  claim @findings.value.are_right_for(@known.value, @entered, @lab, @tolerance)
   // One mistaken result is always tolerated.
   claim @tolerance >= 1
-  // The sample has a place for each marker, and every test that can be run has a cost.
+  // The sample and the lab have a place for each marker, and any test that can be run has a cost.
   claim @entered.results.size == @known.markers.size
-    and every at, marker in @known.markers { marker.cost is not none or not @entered.can_run[at] }
+    and @lab.can_run.size == @known.markers.size
+    and every at, marker in @known.markers { marker.cost is not none or not @lab.can_run[at] }
   // What's kept for the list of samples is right.
   claim every kept in @sheet.value { kept.value.is_right_for(@known.varieties) }
 
@@ -74,12 +83,11 @@ pub fn App.new(take known: Reference) -> App {
   claim result.known.value == old known and result.tolerance == 1
   claim result.entered.results.all(value => value is none) and result.entered.label is none
   claim every at, marker in (old known).markers {
-    result.entered.can_run[at] == (marker.cost is not none)
+    result.lab.can_run[at] == (marker.cost is not none)
   }
 
   entered = Sample(known.markers)
-  findings = Frozen.of(analyze(known, entered, usual_tolerance))
-  App { known: Frozen.of(known), entered, tolerance: usual_tolerance, findings }
+  start(known, entered, sheet: [])
 }
 
 // Starts on the first sample.
@@ -87,42 +95,54 @@ pub fn App.with_sheet(take known: Reference, samples: [NamedSample]) -> App {
   require not samples.is_empty()
 
   claim result.known.value == old known and result.tolerance == 1
-  claim result.entered.can_run == Sample((old known).markers).can_run
+  claim result.lab == Lab((old known).markers)
   claim result.open_at == 0 and result.sample_count() == samples.size
   claim every at, each in samples {
-    result.sample_name(at) == each.name and result.sample(at).is_same_sample(each.entered)
+    result.sample_name(at) == each.name and result.sample(at) == each.entered
   }
 
-  sheet = Frozen.of(samples.map(each => Frozen.of(Slot(known.varieties, each.name, each.entered))))
-  var entered = Sample(known.markers)
-  entered.switch_to(samples[0].entered)
-  findings = Frozen.of(analyze(known, entered, usual_tolerance))
-  App { known: Frozen.of(known), entered, tolerance: usual_tolerance, findings, sheet }
+  sheet = samples.map(each => Frozen.of(Slot(known.varieties, each.name, each.entered)))
+  start(known, samples[0].entered, sheet)
+}
+
+fn start(take known: Reference, take entered: Sample, take sheet: List<Frozen<Slot>>) -> App {
+  proved require every kept in sheet { kept.value.is_right_for(known.varieties) }
+
+  lab = Lab(known.markers)
+  findings = Frozen.of(analyze(known, entered, lab, usual_tolerance))
+  App {
+    known: Frozen.of(known),
+    entered,
+    lab,
+    tolerance: usual_tolerance,
+    findings,
+    sheet: Frozen.of(sheet),
+  }
 }
 
 pub fn App.record(edit self, marker: Size, value: Value?) {
   claim @entered.results == (old @entered.results).with_item_at(marker, value)
-  claim @entered.can_run == old @entered.can_run and @entered.label == old @entered.label
+  claim @lab == old @lab and @entered.label == old @entered.label
   claim @known.value == old @known.value and @tolerance == old @tolerance
   claim @keeps_other_samples(old self)
 
   @entered.record(marker, value)
-  @findings = Frozen.of(analyze(@known.value, @entered, @tolerance))
+  @findings = Frozen.of(analyze(@known.value, @entered, @lab, @tolerance))
 }
 
 // A marker that the table calls unavailable stays so, since it has no cost to be ranked by.
 pub fn App.toggle_available(edit self, marker: Size) {
-  claim @entered.can_run == (old @entered.can_run).with_item_at(
+  claim @lab.can_run == (old @lab.can_run).with_item_at(
     marker,
-    @known.markers[marker].cost is not none and not (old @entered.can_run)[marker],
+    @known.markers[marker].cost is not none and not (old @lab.can_run)[marker],
   )
-  claim @entered.results == old @entered.results and @entered.label == old @entered.label
+  claim @entered == old @entered
   claim @known.value == old @known.value and @tolerance == old @tolerance
   claim @keeps_other_samples(old self)
 
   if @known.markers[marker].cost is none { return }
-  @entered.toggle_available(marker)
-  @findings = Frozen.of(analyze(@known.value, @entered, @tolerance))
+  @lab.toggle_available(marker)
+  @findings = Frozen.of(analyze(@known.value, @entered, @lab, @tolerance))
 }
 
 // Makes this variety the label, or leaves none if it already is.
@@ -133,35 +153,34 @@ pub fn App.toggle_label(edit self, variety: Size) {
     @entered.label == :listed(variety)
   }
 
-  claim @entered.results == old @entered.results and @entered.can_run == old @entered.can_run
+  claim @entered.results == old @entered.results and @lab == old @lab
   claim @known.value == old @known.value and @tolerance == old @tolerance
   claim @keeps_other_samples(old self)
 
   @entered.set_label(if @entered.label == :listed(variety) { none } else { :listed(variety) })
-  @findings = Frozen.of(analyze(@known.value, @entered, @tolerance))
+  @findings = Frozen.of(analyze(@known.value, @entered, @lab, @tolerance))
 }
 
 // Does nothing below 1, or above the number of markers, where no variety is ruled out any more.
 pub fn App.set_tolerance(edit self, tolerance: Int) {
   claim @tolerance == if 1 <= tolerance <= @known.markers.size { tolerance } else { old @tolerance }
-  claim @known.value == old @known.value and @entered == old @entered
+  claim @known.value == old @known.value and @entered == old @entered and @lab == old @lab
   claim @keeps_other_samples(old self)
 
   if not 1 <= tolerance <= @known.markers.size { return }
   @tolerance = tolerance
-  @findings = Frozen.of(analyze(@known.value, @entered, @tolerance))
+  @findings = Frozen.of(analyze(@known.value, @entered, @lab, @tolerance))
 }
 
 // The tolerance and the available markers belong to the lab, so they stay.
 pub fn App.start_new_sample(edit self) {
   claim @entered.results.all(value => value is none) and @entered.label is none
-  claim @entered.can_run == old @entered.can_run
+  claim @lab == old @lab
   claim @known.value == old @known.value and @tolerance == old @tolerance
   claim @keeps_other_samples(old self)
 
-  @entered.clear_results()
-  @entered.set_label(none)
-  @findings = Frozen.of(analyze(@known.value, @entered, @tolerance))
+  @entered = Sample(@known.markers)
+  @findings = Frozen.of(analyze(@known.value, @entered, @lab, @tolerance))
 }
 
 // Returns the other varieties that can't be separated from a match, unless a marker can still
@@ -171,15 +190,18 @@ pub fn App.look_alikes_of_matches(self) -> List<Size> {
   claim every other in result { other < @known.varieties.size }
   claim every at, variety in @known.varieties {
     result.has(at)
-      == (are_alike(@known.varieties, @entered, matches)
+      == (are_alike(@known.varieties, @entered, @lab, matches)
         and not matches.has(at)
-        and any kept in matches { not separable(@entered, @known.varieties[kept], variety) })
+        and any kept in matches {
+          not separable(@entered, @lab, @known.varieties[kept], variety)
+        })
   }
 
   match @findings.verdict {
     :no_match | :undecided | :only(_) => []
     :through_blank(_, others) => others
-    :tied => verdict.look_alikes_of_group(@known.varieties, @entered, @findings.candidates.matches)
+    :tied =>
+      verdict.look_alikes_of_group(@known.varieties, @entered, @lab, @findings.candidates.matches)
   }
 }
 
@@ -202,11 +224,10 @@ spec fn App.keeps_other_samples(self, before: App) -> Bool {
 pub fn App.open_sample(edit self, at: Size, allowance: Allowance? = none) {
   claim @open_at == at and @sample_count() == (old self).sample_count()
   claim every each in 0..@sample_count() {
-    @sample_name(each) == (old self).sample_name(each)
-      and @sample(each).is_same_sample((old self).sample(each))
+    @sample_name(each) == (old self).sample_name(each) and @sample(each) == (old self).sample(each)
   }
 
-  claim @entered.can_run == old @entered.can_run and @known.value == old @known.value
+  claim @lab == old @lab and @known.value == old @known.value
   claim @tolerance
     == if allowance is some(share) {
       share.tolerance_for(@entered.tested().size)
@@ -216,10 +237,10 @@ pub fn App.open_sample(edit self, at: Size, allowance: Allowance? = none) {
 
   var slots = copy @sheet.value
   slots[@open_at] = Frozen.of(Slot(@known.varieties, @sample_name(@open_at), @entered))
-  @entered.switch_to(slots[at].entered)
+  @entered = slots[at].entered
   (@sheet, @open_at) = (Frozen.of(slots), at)
   if allowance is some(share) { @tolerance = share.tolerance_for(@entered.tested().size) }
-  @findings = Frozen.of(analyze(@known.value, @entered, @tolerance))
+  @findings = Frozen.of(analyze(@known.value, @entered, @lab, @tolerance))
 }
 
 // A sample's row in the list of samples.
@@ -249,12 +270,13 @@ pub fn App.overview(self, at: Size) -> Overview {
   }
 }
 
-// Visits each of the sheet's samples in order, as the open one. Without a sheet there's just one.
-pub fn App.for_each_sample(self, visit: fn(App)) {
+// Visits each of the sheet's samples in order, as the open one. Without a sheet there's just one,
+// which is visited as it is.
+pub fn App.for_each_sample(self, allowance: Allowance? = none, visit: fn(App)) {
   if not @has_sheet() { return visit(self) }
   var state = copy self
   for at in 0..@sample_count() {
-    state.open_sample(at)
+    state.open_sample(at, allowance)
     visit(state)
   }
 }

@@ -29,7 +29,7 @@ test "each sample keeps its own results and label, and shares the lab's settings
   before = copy state.findings
   state.open_sample(1)
   expect state.entered.results == sample_of(orchard(), "M1=A/G M2=174 M3=-").results
-  expect state.entered.unavailable() == [3, 4]
+  expect state.lab.unavailable(state.entered) == [3, 4]
   expect overviews(state)[..2] == [(:doubtful, 1), (:doubtful, 1)]
   state.open_sample(0)
   expect state.findings == before and state.entered.label == :listed(1)

@@ -19,7 +19,7 @@ pub type Comparison {
 
 pub fn Comparison.new(state: App, variety: Size) -> Comparison {
   conflicts = state.findings.candidates.conflicts
-  closest = rivals.closest(state.known.varieties, state.entered, conflicts, variety)
+  closest = rivals.closest(state.known.varieties, state.entered, state.lab, conflicts, variety)
   Comparison { variety, closest: Frozen.of(closest) }
 }
 
@@ -98,6 +98,6 @@ fn Comparison.marker_list(edit self, state: App, rival: Size) {
       else => wording.sample_at(state, at)
     }
 
-    Run { text, style: Style { dim: not state.entered.is_available(at) } }
+    Run { text, style: Style { dim: not state.lab.is_available(state.entered, at) } }
   })
 }

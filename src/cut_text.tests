@@ -117,7 +117,7 @@ fn lists_of(state: App) -> List<Listed> {
     tests.push([names[each.marker], wording.price(each.cost), wording.benefit(state, each)])
   }
 
-  for at in state.entered.unavailable() { tests.push([names[at], "", "unavailable"]) }
+  for at in state.lab.unavailable(state.entered) { tests.push([names[at], "", "unavailable"]) }
   for at in state.entered.tested() { results.push([names[at], wording.sample_at(state, at)]) }
   for row in 0..state.known.varieties.size {
     (at, fit) = state.findings.candidates.at_row(row)

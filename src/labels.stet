@@ -1,4 +1,5 @@
 // Whether the results bear out a sample's label, and which test would settle it.
+import ./lab { Lab }
 import ./next_test { is_better_value }
 import ./profile { differ, differ_at, differences, distance }
 import ./reference { Cost, Reference, Value, Variety }
@@ -105,11 +106,12 @@ pub spec fn LabelCheck.is_right_for(
   self,
   known: Reference,
   entered: Sample,
+  lab: Lab,
   tolerance: Int,
 ) -> Bool {
   @standing == standing_of(known.varieties, entered.results, tolerance, @label)
     and match (@label, @standing) {
-      (:listed(at), :possible) => is_best_test(@test_next, known, entered, at)
+      (:listed(at), :possible) => is_best_test(@test_next, known, entered, lab, at)
       (:listed(at), :doubtful) => known.varieties.get(at) is some(variety)
         and @test_next == range_list(0, entered.results.size)
           .filter(marker => differ_at(variety.profile, entered.results, marker))
@@ -117,14 +119,20 @@ pub spec fn LabelCheck.is_right_for(
     }
 }
 
-pub fn check(known: Reference, entered: Sample, tolerance: Size, label: Label) -> LabelCheck {
+pub fn check(
+  known: Reference,
+  entered: Sample,
+  lab: Lab,
+  tolerance: Size,
+  label: Label,
+) -> LabelCheck {
   require entered.results.size == known.markers.size
 
-  claim result.label == label and result.is_right_for(known, entered, tolerance)
+  claim result.label == label and result.is_right_for(known, entered, lab, tolerance)
 
   standing = weigh(known.varieties, entered, label).standing(tolerance)
   test_next: List<Size> = match (label, standing) {
-    (:listed(variety), :possible) => best_test(known, entered, variety)
+    (:listed(variety), :possible) => best_test(known, entered, lab, variety)
     (:listed(variety), :doubtful) => differences(known.varieties[variety].profile, entered.results)
     else => []
   }
@@ -158,17 +166,17 @@ spec fn is_preferred(
 }
 
 // The marker is untested and can be run, and would separate the variety from one more at least.
-spec fn is_useful(known: Reference, entered: Sample, at: Int, marker: Int) -> Bool {
+spec fn is_useful(known: Reference, entered: Sample, lab: Lab, at: Int, marker: Int) -> Bool {
   entered.results.get(marker) is some(none)
-    and entered.can_run.get(marker) == true
+    and lab.can_run.get(marker) == true
     and gain_at(known.varieties, entered.results, at, marker) > 0
 }
 
-spec fn is_best_test(named: [Size], known: Reference, entered: Sample, at: Int) -> Bool {
+spec fn is_best_test(named: [Size], known: Reference, entered: Sample, lab: Lab, at: Int) -> Bool {
   named.size <= 1
-    and (every best in named { is_useful(known, entered, at, best) })
+    and (every best in named { is_useful(known, entered, lab, at, best) })
     and every other in 0..known.markers.size {
-      if is_useful(known, entered, at, other) {
+      if is_useful(known, entered, lab, at, other) {
         named.first() is some(best) and is_preferred(known, entered.results, at, best, other)
       }
     }
@@ -182,10 +190,10 @@ fn Offer.beats(self, other: Offer) -> Bool {
 }
 
 // Returns one marker, or none if no test would help.
-fn best_test(known: Reference, entered: Sample, variety: Size) -> List<Size> {
+fn best_test(known: Reference, entered: Sample, lab: Lab, variety: Size) -> List<Size> {
   require entered.results.size == known.markers.size and variety < known.varieties.size
 
-  claim is_best_test(result, known, entered, variety)
+  claim is_best_test(result, known, entered, lab, variety)
 
   others = unseparated(known.varieties, entered, variety)
   var best: Offer? = none
@@ -194,16 +202,16 @@ fn best_test(known: Reference, entered: Sample, variety: Size) -> List<Size> {
       leader.marker < marker
         and leader.cost == known.markers[leader.marker].cost
         and leader.gain == gain_at(known.varieties, entered.results, variety, leader.marker)
-        and is_useful(known, entered, variety, leader.marker)
+        and is_useful(known, entered, lab, variety, leader.marker)
     }
 
     invariant every other in 0..marker {
-      if is_useful(known, entered, variety, other) {
+      if is_useful(known, entered, lab, variety, other) {
         best is some(leader) and is_preferred(known, entered.results, variety, leader.marker, other)
       }
     }
 
-    if not entered.can_test(marker) { continue }
+    if not lab.can_test(entered, marker) { continue }
     offer = Offer {
       marker,
       cost: known.markers[marker].cost else panic("a test that can be run has a cost"),

@@ -1,5 +1,5 @@
 import ./name { Name }
-import ./worlds { orchard, sample_of, table_of }
+import ./worlds { lab_without, orchard, sample_of, table_of }
 
 fn label_for(known: Reference, name: Str) -> Label {
   at = known.varieties.find_where(variety => variety.name.seen == name)
@@ -36,9 +36,9 @@ test "a table's only variety has to agree with a result" {
 }
 
 fn next_for(known: Reference, name: Str, results: Str, unavailable: [Size] = []) -> List<Text> {
-  var entered = sample_of(known, results)
-  for marker in unavailable { entered.toggle_available(marker) }
-  check(known, entered, 2, label_for(known, name)).test_next.map(at => known.markers[at].name.seen)
+  (entered, lab) = (sample_of(known, results), lab_without(known, unavailable))
+  checked = check(known, entered, lab, 2, label_for(known, name))
+  checked.test_next.map(at => known.markers[at].name.seen)
 }
 
 test "a possible label gets the test that separates it from the most varieties for its cost" {

@@ -2,6 +2,7 @@
 part proofs/pairs
 
 import ./candidates { Candidates }
+import ./lab { Lab }
 import ./profile { differ_at }
 import ./reference { Cost, Reference, Value, Variety }
 import ./sample { Sample }
@@ -64,12 +65,14 @@ pub spec fn is_ranking(
   ranked: [Suggestion],
   known: Reference,
   entered: Sample,
+  lab: Lab,
   found: Candidates,
 ) -> Bool {
   entered.results.size == known.markers.size
+    and lab.can_run.size == known.markers.size
     and (every marker in 0..known.markers.size {
       ranked.any(each => each.marker == marker)
-        == (entered.results[marker] is none and entered.can_run[marker])
+        == (entered.results[marker] is none and lab.can_run[marker])
     })
     and (every each in ranked {
       each.marker < known.markers.size
@@ -81,17 +84,17 @@ pub spec fn is_ranking(
     }
 }
 
-pub fn rank(known: Reference, entered: Sample, found: Candidates) -> List<Suggestion> {
-  require entered.results.size == known.markers.size
+pub fn rank(known: Reference, entered: Sample, lab: Lab, found: Candidates) -> List<Suggestion> {
+  require entered.results.size == known.markers.size and lab.can_run.size == known.markers.size
 
-  claim is_ranking(result, known, entered, found)
+  claim is_ranking(result, known, entered, lab, found)
 
   (survivors, rest) = survivors_and_rest(found)
   var scored = List<Suggestion>()
   for marker in 0..known.markers.size {
-    invariant every each in scored { each.marker < marker and entered.can_test(each.marker) }
+    invariant every each in scored { each.marker < marker and lab.can_test(entered, each.marker) }
 
-    if entered.can_test(marker) { scored.push(score(known, marker, survivors, rest)) }
+    if lab.can_test(entered, marker) { scored.push(score(known, marker, survivors, rest)) }
   }
 
   best_first(scored)

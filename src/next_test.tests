@@ -2,7 +2,7 @@ import ./candidates { narrow }
 import ./worlds { World, grove, sample_of, table_of }
 
 fn ranking(known: Reference, entered: Sample, tolerance: Size) -> List<Suggestion> {
-  rank(known, entered, narrow(known.varieties, entered.results, tolerance))
+  rank(known, entered, Lab(known.markers), narrow(known.varieties, entered.results, tolerance))
 }
 
 // Returns each suggested marker, with the pairs that it tells apart.

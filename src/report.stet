@@ -8,15 +8,12 @@ const header: List<Text> = [
   "sample", "results", "label", "standing", "test next", "matches", "look-alikes", "near misses",
 ]
 
-pub fn write(take state: App, allowance: Allowance? = none) -> Text {
+pub fn write(state: App, allowance: Allowance? = none) -> Text {
+  require state.has_sheet()
+
   var out = csv.Writer.for_programs(',', line_ending: :lf)
   out.write_row(header)
-
-  for at in 0..state.sample_count() {
-    state.open_sample(at, allowance)
-    out.write_row(row(state))
-  }
-
+  state.for_each_sample(allowance, opened => out.write_row(row(opened)))
   out.take_text()
 }
 

@@ -1,4 +1,5 @@
 // Which varieties are closest to one that the technician has opened.
+import ./lab { Lab }
 import ./profile { differ_at, differences }
 import ./reference { Variety }
 import ./sample { Sample }
@@ -6,9 +7,9 @@ import ./sample { Sample }
 // `separators` counts the available markers that separate it from the opened variety.
 pub data Rival { variety: Size, separators: Size }
 
-spec fn separator_count(entered: Sample, a: Variety, b: Variety) -> Int {
+spec fn separator_count(entered: Sample, lab: Lab, a: Variety, b: Variety) -> Int {
   range_list(0, a.profile.size).count(marker => {
-    (entered.can_run.get(marker) == true or entered.results.get(marker) is some(some(_)))
+    (lab.can_run.get(marker) == true or entered.results.get(marker) is some(some(_)))
       and differ_at(a.profile, b.profile, marker)
   })
 }
@@ -25,6 +26,7 @@ spec fn is_closer(a: Rival, b: Rival, conflicts: [Size]) -> Bool {
 pub fn closest(
   varieties: [Variety],
   entered: Sample,
+  lab: Lab,
   conflicts: [Size],
   opened: Size,
 ) -> List<Rival> {
@@ -35,7 +37,8 @@ pub fn closest(
   claim every at in 0..varieties.size { result.any(rival => rival.variety == at) == (at != opened) }
   claim every rival in result {
     rival.variety < varieties.size
-      and rival.separators == separator_count(entered, varieties[opened], varieties[rival.variety])
+      and rival.separators
+        == separator_count(entered, lab, varieties[opened], varieties[rival.variety])
   }
 
   claim every later in 0..result.size {
@@ -48,12 +51,13 @@ pub fn closest(
     invariant every rival in found {
       rival.variety < at
         and rival.separators
-          == separator_count(entered, varieties[opened], varieties[rival.variety])
+          == separator_count(entered, lab, varieties[opened], varieties[rival.variety])
     }
 
     if at == opened { continue }
     markers = differences(varieties[opened].profile, other.profile)
-    found.push(Rival { variety: at, separators: markers.count(each => entered.is_available(each)) })
+    separators = markers.count(each => lab.is_available(entered, each))
+    found.push(Rival { variety: at, separators })
   }
 
   found.sort_by(rival => (rival.separators > 0, conflicts[rival.variety], rival.separators))

@@ -1,12 +1,11 @@
 import ./candidates { narrow }
-import ./worlds { grove, sample_of }
+import ./worlds { grove, lab_without, sample_of }
 
 fn rivals_of(opened: Size, results: Str, unavailable: [Size] = []) -> Text {
   known = grove()
-  var entered = sample_of(known, results)
-  for marker in unavailable { entered.toggle_available(marker) }
+  (entered, lab) = (sample_of(known, results), lab_without(known, unavailable))
   conflicts = narrow(known.varieties, entered.results, 1).conflicts
-  found = closest(known.varieties, entered, conflicts, opened)
+  found = closest(known.varieties, entered, lab, conflicts, opened)
   found.map(rival => "{known.varieties[rival.variety].name.seen}:{rival.separators}").join(" ")
 }
 

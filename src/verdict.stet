@@ -1,4 +1,5 @@
 // What can be concluded about the sample, and which varieties can't be told apart.
+import ./lab { Lab }
 import ./profile { differ, differ_at }
 import ./reference { Value, Variety }
 import ./sample { Sample }
@@ -13,27 +14,27 @@ pub type Verdict =
   | through_blank(variety: Size, look_alikes: List<Size>)
   | only(Size)
 
-pub spec fn separable(entered: Sample, a: Variety, b: Variety) -> Bool {
+pub spec fn separable(entered: Sample, lab: Lab, a: Variety, b: Variety) -> Bool {
   any marker in 0..entered.results.size {
-    (entered.can_run[marker] or entered.results[marker] is not none)
+    (lab.can_run.get(marker) == true or entered.results[marker] is not none)
       and differ_at(a.profile, b.profile, marker)
   }
 }
 
 // An available marker separates this variety from every other one in the table.
-pub spec fn is_distinct(varieties: [Variety], entered: Sample, variety: Int) -> Bool {
+pub spec fn is_distinct(varieties: [Variety], entered: Sample, lab: Lab, variety: Int) -> Bool {
   0 <= variety < varieties.size and every other in 0..varieties.size {
-    other == variety or separable(entered, varieties[variety], varieties[other])
+    other == variety or separable(entered, lab, varieties[variety], varieties[other])
   }
 }
 
 // No available marker separates any two of this group.
-pub spec fn are_alike(varieties: [Variety], entered: Sample, group: [Size]) -> Bool {
+pub spec fn are_alike(varieties: [Variety], entered: Sample, lab: Lab, group: [Size]) -> Bool {
   every a in group {
     every b in group {
       a < varieties.size
         and b < varieties.size
-        and not separable(entered, varieties[a], varieties[b])
+        and not separable(entered, lab, varieties[a], varieties[b])
     }
   }
 }
@@ -47,18 +48,18 @@ pub fn differ_among(markers: [Size], a: Variety, b: Variety) -> Bool {
 }
 
 // Returns the other varieties that no available marker separates from this one.
-pub fn look_alikes(varieties: [Variety], entered: Sample, variety: Size) -> List<Size> {
+pub fn look_alikes(varieties: [Variety], entered: Sample, lab: Lab, variety: Size) -> List<Size> {
   require variety < varieties.size
 
   claim every other in 0..varieties.size {
     result.has(other)
-      == (other != variety and not separable(entered, varieties[variety], varieties[other]))
+      == (other != variety and not separable(entered, lab, varieties[variety], varieties[other]))
   }
 
   claim every other in result { other < varieties.size }
 
   // This runs for each row on the screen, at each key, so it reads no marker that can't count.
-  available = entered.available()
+  available = lab.available(entered)
   everyone: List<Size> = List.filled_by(varieties.size, at => at)
   everyone.filter(other => {
     other != variety and not differ_among(available, varieties[variety], varieties[other])
@@ -67,14 +68,20 @@ pub fn look_alikes(varieties: [Variety], entered: Sample, variety: Size) -> List
 
 // Returns the varieties outside this group that no available marker separates from at least one of
 // its members, in the table's order.
-pub fn look_alikes_of_group(varieties: [Variety], entered: Sample, group: [Size]) -> List<Size> {
+pub fn look_alikes_of_group(
+  varieties: [Variety],
+  entered: Sample,
+  lab: Lab,
+  group: [Size],
+) -> List<Size> {
   require every variety in varieties { variety.profile.size == entered.results.size }
-  proved require are_alike(varieties, entered, group)
+  proved require are_alike(varieties, entered, lab, group)
 
   claim every other in 0..varieties.size {
     result.has(other)
-      == (not group.has(other)
-        and any member in group { not separable(entered, varieties[member], varieties[other]) })
+      == (not group.has(other) and any member in group {
+        not separable(entered, lab, varieties[member], varieties[other])
+      })
   }
 
   claim every other in result { other < varieties.size }
@@ -82,20 +89,20 @@ pub fn look_alikes_of_group(varieties: [Variety], entered: Sample, group: [Size]
   // A tie may have thousands of members, too many to compare at every marker. They agree wherever
   // they're known, so a variety can only differ from one of them where it differs from this.
   agreed = List.filled_by(entered.results.size, marker => first_known(varieties, group, marker))
-  available = entered.available()
+  available = lab.available(entered)
   var found = List<Size>()
   for other, variety in varieties {
     invariant every at in 0..varieties.size {
       found.has(at)
-        == (at < other
-          and not group.has(at)
-          and any member in group { not separable(entered, varieties[member], varieties[at]) })
+        == (at < other and not group.has(at) and any member in group {
+          not separable(entered, lab, varieties[member], varieties[at])
+        })
     }
 
     if group.has(other) { continue }
     markers = available.filter(marker => differ(agreed[marker], variety.profile[marker]))
     prove every member in group {
-      separable(entered, varieties[member], variety) == any marker in markers {
+      separable(entered, lab, varieties[member], variety) == any marker in markers {
         differ_at(varieties[member].profile, variety.profile, marker)
       }
     }
@@ -126,13 +133,14 @@ pub spec fn Verdict.is_right_for(
   self,
   varieties: [Variety],
   entered: Sample,
+  lab: Lab,
   matches: [Size],
 ) -> Bool {
   match self {
     :no_match => matches.size == 0
-    :undecided => matches.size > 1 and not are_alike(varieties, entered, matches)
-    :tied => matches.size > 1 and are_alike(varieties, entered, matches)
-    :only(winner) => matches == [winner] and is_distinct(varieties, entered, winner)
+    :undecided => matches.size > 1 and not are_alike(varieties, entered, lab, matches)
+    :tied => matches.size > 1 and are_alike(varieties, entered, lab, matches)
+    :only(winner) => matches == [winner] and is_distinct(varieties, entered, lab, winner)
     :through_blank(variety, others) => matches == [variety]
       and variety < varieties.size
       and others.size > 0
@@ -140,25 +148,27 @@ pub spec fn Verdict.is_right_for(
         others.has(other)
           == (other < varieties.size
             and other != variety
-            and not separable(entered, varieties[variety], varieties[other]))
+            and not separable(entered, lab, varieties[variety], varieties[other]))
       }
   }
 }
 
-pub fn decide(varieties: [Variety], entered: Sample, matches: [Size]) -> Verdict {
+pub fn decide(varieties: [Variety], entered: Sample, lab: Lab, matches: [Size]) -> Verdict {
   require every at in matches { at < varieties.size }
   require every variety in varieties { variety.profile.size == entered.results.size }
 
-  claim result.is_right_for(varieties, entered, matches)
+  claim result.is_right_for(varieties, entered, lab, matches)
 
   if matches.is_empty() { return :no_match }
   if matches is [variety] {
-    others = look_alikes(varieties, entered, variety)
+    others = look_alikes(varieties, entered, lab, variety)
     return if others.is_empty() { :only(variety) } else { :through_blank(variety, others) }
   }
 
   for marker in 0..entered.results.size {
-    if entered.is_available(marker) and divides(varieties, matches, marker) { return :undecided }
+    if lab.is_available(entered, marker) and divides(varieties, matches, marker) {
+      return :undecided
+    }
   }
 
   :tied

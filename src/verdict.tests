@@ -1,11 +1,10 @@
 import ./candidates { narrow }
 import ./reference { Reference }
-import ./worlds { grove, sample_of, table_of }
+import ./worlds { grove, lab_without, sample_of, table_of }
 
 fn verdict_for(known: Reference, results: Str, unavailable: [Size] = []) -> Verdict {
-  var entered = sample_of(known, results)
-  for marker in unavailable { entered.toggle_available(marker) }
-  decide(known.varieties, entered, narrow(known.varieties, entered.results, 1).matches)
+  (entered, lab) = (sample_of(known, results), lab_without(known, unavailable))
+  decide(known.varieties, entered, lab, narrow(known.varieties, entered.results, 1).matches)
 }
 
 test "the verdict follows the results" {
@@ -30,8 +29,8 @@ test "a variety doesn't beat its look-alike by having a blank" {
 
 test "a blank between two varieties doesn't make them look-alikes" {
   known = table_of("v,M1\nAsh,A\nUnknown,\nElm,B")
-  entered = sample_of(known, "")
-  expect look_alikes(known.varieties, entered, 0) == [1]
-  expect look_alikes(known.varieties, entered, 1) == [0, 2]
+  (entered, lab) = (sample_of(known, ""), Lab(known.markers))
+  expect look_alikes(known.varieties, entered, lab, 0) == [1]
+  expect look_alikes(known.varieties, entered, lab, 1) == [0, 2]
   expect verdict_for(known, "") == :undecided and verdict_for(known, "M1=A") == :tied
 }

@@ -143,7 +143,7 @@ const test_columns = [
 fn tests_panel(edit screen: Screen) {
   state = screen.app
   ranked = state.findings.suggestions
-  markers = ranked.map(suggestion => suggestion.marker) + state.entered.unavailable()
+  markers = ranked.map(suggestion => suggestion.marker) + state.lab.unavailable(state.entered)
   ui.panel("Next test, best first", width: :weighted(3), () => {
     screen.tests.show("tests", test_columns, markers.size, (row, column) => {
       if row < ranked.size { return test_cell(state, row, column) }
@@ -154,7 +154,7 @@ fn tests_panel(edit screen: Screen) {
     marker = markers.get(screen.tests.selected) else return
     if ui.is_pressed(:enter, help: "result") { screen.dialog = :picking(Picker(state, marker)) }
     if state.known.markers[marker].cost is none { return }
-    toggle_help = if state.entered.can_run[marker] { "unavailable" } else { "available" }
+    toggle_help = if state.lab.can_run[marker] { "unavailable" } else { "available" }
     if ui.is_pressed(:char('x'), help: toggle_help) { screen.app.toggle_available(marker) }
   })
 }

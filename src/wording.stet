@@ -89,7 +89,7 @@ pub fn remarks(state: App, variety: Size) -> Text {
     parts.push("conflicts at {short_list(conflicts, at => state.known.markers[at].name.seen)}")
   }
 
-  others = look_alikes(state.known.varieties, state.entered, variety)
+  others = look_alikes(state.known.varieties, state.entered, state.lab, variety)
   if not others.is_empty() { parts.push("inseparable from {some_names(state, others)}") }
   unchecked = unchecked_results(state, variety)
   if unchecked > 0 {
@@ -116,9 +116,7 @@ pub fn sample_at(state: App, at: Size) -> Text {
   marker = state.known.markers[at]
   if state.entered.other_values[at] is some(written) { return written }
   if state.entered.results[at] is some(value) { return value_name(marker, value) }
-  if state.entered.can_run[at] and marker.cost is some(cost) {
-    return "untested, costs {price(cost)}"
-  }
+  if state.lab.can_run[at] and marker.cost is some(cost) { return "untested, costs {price(cost)}" }
 
   "unavailable"
 }
@@ -159,18 +157,20 @@ pub fn summary(state: App) -> List<Text> {
 
   // Unless a marker can still divide the matches, all that one can't be separated from are named.
   spec matches = state.findings.candidates.matches
-  claim if are_alike(state.known.varieties, state.entered, matches) {
+  claim if are_alike(state.known.varieties, state.entered, state.lab, matches) {
     every kept in matches {
       every at, variety in state.known.varieties {
         matches.has(at)
-          or separable(state.entered, state.known.varieties[kept], variety)
+          or separable(state.entered, state.lab, state.known.varieties[kept], variety)
           or result.has("Look-alike: {variety.name.seen}")
       }
     }
   }
 
   claim every at, marker in state.known.markers {
-    if not state.entered.is_available(at) { result.has("Unavailable: {marker.name.seen}") }
+    if not state.lab.is_available(state.entered, at) {
+      result.has("Unavailable: {marker.name.seen}")
+    }
   }
 
   found = state.findings.candidates
@@ -180,7 +180,7 @@ pub fn summary(state: App) -> List<Text> {
     lines.push("Result: {state.known.markers[at].name.seen} = {sample_at(state, at)}")
   }
 
-  for at in state.entered.unavailable() {
+  for at in state.lab.unavailable(state.entered) {
     lines.push("Unavailable: {state.known.markers[at].name.seen}")
   }
 

@@ -1,5 +1,6 @@
 // Tables and samples for the other tests.
 import ./app { App }
+import ./lab { Lab }
 import ./name { Name }
 import ./reference { Amount, Cost, Marker, Reference, Value, Variety }
 import ./reference_csv
@@ -95,6 +96,12 @@ pub fn sample_of(known: Reference, results: Str) -> Sample {
   }
 
   entered
+}
+
+pub fn lab_without(known: Reference, unavailable: [Size]) -> Lab {
+  var lab = Lab(known.markers)
+  for marker in unavailable { lab.toggle_available(marker) }
+  lab
 }
 
 // A generated case. It has few values, so that ties and look-alikes are common.

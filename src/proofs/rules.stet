@@ -45,7 +45,12 @@ pub fn a_correction_is_complete(start: App, marker: Size, wrong: Value?, right: 
 // Rule 3. A variety with a look-alike never wins, and isn't shown as the only match without it.
 pub proof fn a_look_alike_never_wins(state: App, a: Size, b: Size) {
   require a != b and a < state.known.varieties.size and b < state.known.varieties.size
-  require not separable(state.entered, state.known.varieties[a], state.known.varieties[b])
+  require not separable(
+    state.entered,
+    state.lab,
+    state.known.varieties[a],
+    state.known.varieties[b],
+  )
 
   claim state.findings.verdict != :only(a)
   claim if state.findings.candidates.matches == [a] {
@@ -56,7 +61,12 @@ pub proof fn a_look_alike_never_wins(state: App, a: Size, b: Size) {
 // Rule 3. Look-alikes stand together, unless just one of them is blank at a tested marker.
 pub proof fn look_alikes_stand_together(state: App, a: Size, b: Size) {
   require a < state.known.varieties.size and b < state.known.varieties.size
-  require not separable(state.entered, state.known.varieties[a], state.known.varieties[b])
+  require not separable(
+    state.entered,
+    state.lab,
+    state.known.varieties[a],
+    state.known.varieties[b],
+  )
   require every marker, found in state.entered.results {
     found is none
       or (state.known.varieties[a].profile[marker] is none)
@@ -70,13 +80,13 @@ pub proof fn look_alikes_stand_together(state: App, a: Size, b: Size) {
 pub proof fn a_tie_is_reported(state: App) {
   spec matches = state.findings.candidates.matches
   claim (state.findings.verdict is :tied)
-    == (matches.size > 1 and are_alike(state.known.varieties, state.entered, matches))
+    == (matches.size > 1 and are_alike(state.known.varieties, state.entered, state.lab, matches))
 }
 
 // A lone match does win, if it has no look-alike.
 pub proof fn a_distinct_match_wins(state: App, variety: Size) {
   require state.findings.candidates.matches == [variety]
-  require is_distinct(state.known.varieties, state.entered, variety)
+  require is_distinct(state.known.varieties, state.entered, state.lab, variety)
 
   claim state.findings.verdict == :only(variety)
 }
@@ -101,10 +111,10 @@ pub proof fn one_mistake_is_tolerated(state: App, truth: Size, mistaken: Size) {
 // better for its cost.
 pub proof fn the_top_test_is_the_best(state: App, other: Size) {
   require other < state.known.markers.size
-  require state.entered.can_run[other] and state.entered.results[other] is none
+  require state.lab.can_run[other] and state.entered.results[other] is none
 
   claim state.findings.suggestions.first()?.marker is some(top)
-    and state.entered.can_run[top]
+    and state.lab.can_run[top]
     and state.entered.results[top] is none
     and state.known.markers[top].cost is some(top_cost)
     and state.known.markers[other].cost is some(other_cost)

@@ -8,7 +8,7 @@ import ./lab { Lab }
 import ./labels { LabelCheck, LabelStanding, standing_of }
 import ./name { Name }
 import ./next_test { Suggestion, is_ranking, pairs_at, survivors_of }
-import ./profile { differ_at }
+import ./profile { differ_at, distance }
 import ./reference { Reference, Value }
 import ./sample { Label, NamedSample, Sample }
 import ./slot { Slot }

@@ -134,59 +134,3 @@ proof fn tiers_add_up(listed: [Size], conflicts: [Size], tolerance: Size) {
       + listed.filter(at => conflicts[at] > tolerance).size
     == listed.size
 }
-
-// A variety that agrees with the results wherever it isn't blank is a match.
-pub proof fn a_blank_never_eliminates(
-  varieties: [Variety],
-  results: [Value?],
-  tolerance: Size,
-  variety: Size,
-) {
-  require every each in varieties { each.profile.size == results.size }
-  require variety < varieties.size
-  require every marker, known in varieties[variety].profile {
-    known is none or results[marker] is none or results[marker] == known
-  }
-
-  claim narrow(varieties, results, tolerance).matches.has(variety)
-}
-
-// Rubbing out a cell of the table never counts against its variety.
-pub proof fn a_blank_adds_no_conflict(profile: [Value?], results: [Value?], marker: Size) {
-  require marker < profile.size
-
-  claim distance(profile.with_item_at(marker, none), results) <= distance(profile, results)
-}
-
-// If every result but one agrees with all that the table knows of a variety, it's still listed.
-pub proof fn one_mistake_is_tolerated(
-  varieties: [Variety],
-  results: [Value?],
-  tolerance: Size,
-  truth: Size,
-  mistaken: Size,
-) {
-  require every variety in varieties { variety.profile.size == results.size }
-  require truth < varieties.size and tolerance >= 1
-  require every marker, known in varieties[truth].profile {
-    marker == mistaken or known is none or results[marker] is none or results[marker] == known
-  }
-
-  claim narrow(varieties, results, tolerance).matches.has(truth)
-    or narrow(varieties, results, tolerance).near_misses.has(truth)
-}
-
-// Whatever was entered before, two more results leave the same sample in either order. Any
-// reordering is a series of such swaps. This is here to be proved, and is never called.
-pub fn order_is_ignored(start: Sample, a: (Size, Value?), b: (Size, Value?)) -> Bool {
-  require a.0 != b.0 and a.0 < start.results.size and b.0 < start.results.size
-
-  claim result
-
-  var forward = copy start, backward = copy start
-  forward.record(a.0, a.1)
-  forward.record(b.0, b.1)
-  backward.record(b.0, b.1)
-  backward.record(a.0, a.1)
-  forward == backward
-}

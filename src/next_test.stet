@@ -3,7 +3,7 @@ part proofs/pairs
 
 import ./candidates { Candidates }
 import ./lab { Lab }
-import ./profile { differ_at }
+import ./profile { differ, differ_at }
 import ./reference { Cost, Reference, Value, Variety }
 import ./sample { Sample }
 
@@ -161,7 +161,7 @@ spec fn value_at(varieties: [Variety], variety: Int, marker: Int) -> Value? {
 }
 
 // Returns how many of these varieties have each of the marker's values. Blanks aren't counted.
-pub fn tally(known: Reference, marker: Size, varieties: [Size]) -> List<Size> {
+fn tally(known: Reference, marker: Size, varieties: [Size]) -> List<Size> {
   claim result.size == known.markers[marker].values.size
   claim is_tally(result, known.varieties, marker, varieties)
 
@@ -171,6 +171,21 @@ pub fn tally(known: Reference, marker: Size, varieties: [Size]) -> List<Size> {
   }
 
   counts
+}
+
+// Returns how many of these varieties each result would leave: one count for each of the marker's
+// values, and last one for a value that no variety has.
+pub fn left_by_each_value(known: Reference, marker: Size, group: [Size]) -> List<Size> {
+  claim result.size == known.markers[marker].values.size + 1
+  claim every value: Size {
+    if value < result.size {
+      result[value] == group.count(at => not differ(value_at(known.varieties, at, marker), value))
+    }
+  }
+
+  counts = tally(known, marker, group)
+  blanks = group.size - counts.sum()
+  (counts + [0]).map(count => count + blanks)
 }
 
 // Counts the ways to take one variety from each tally so that their values differ.

@@ -2,7 +2,7 @@
 import extra/term_ui as ui
 import extra/tui { Run, Style }
 import ./app { App }
-import ./next_test { tally }
+import ./next_test { left_by_each_value }
 import ./reference { Marker }
 import ./row_list { RowList }
 import ./wording
@@ -15,12 +15,10 @@ pub fn Picker.new(state: App, marker: Size) -> Picker {
   var untested = copy state
   if state.entered.results[marker] is not none { untested.record(marker, none) }
   matches = untested.findings.candidates.matches
-  counts = tally(state.known.value, marker, matches)
-  blanks = matches.size - counts.sum()
   Picker {
     marker,
     values: RowList.starting_at(state.entered.results[marker] else 0),
-    remaining: (counts + [0]).map(count => count + blanks),
+    remaining: left_by_each_value(state.known.value, marker, matches),
   }
 }
 

@@ -1,5 +1,6 @@
-// Compares two profiles, each of which is a variety's or a sample's. This is the only place that
-// decides what a blank means.
+// Compares two profiles, each of which is a variety's or a sample's. The rule that a blank
+// differs from nothing is stated here. Code that counts by value for speed, as next_test does, is
+// proved against it.
 import ./reference { Value }
 
 pub fn differ(a: Value?, b: Value?) -> Bool { a is not none and b is not none and a != b }

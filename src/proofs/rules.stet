@@ -16,6 +16,13 @@ pub proof fn a_blank_never_eliminates(state: App, variety: Size) {
   claim state.findings.candidates.matches.has(variety) == state.agrees(variety, except: none)
 }
 
+// Rule 1. Rubbing out a cell of the table never counts against its variety.
+pub proof fn a_blank_adds_no_conflict(profile: [Value?], results: [Value?], marker: Size) {
+  require marker < profile.size
+
+  claim distance(profile.with_item_at(marker, none), results) <= distance(profile, results)
+}
+
 // Rule 2. Whatever was entered before, two more results give the same findings in either order. Any
 // reordering is a series of such swaps.
 pub fn order_is_ignored(start: App, a: (Size, Value?), b: (Size, Value?)) -> Bool {

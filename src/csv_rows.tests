@@ -1,9 +1,20 @@
-// Draws two files that were exported one at a time, and joins them.
 import random { Rng }
 import ./reference_csv
 import ./sample_csv
 import ./drawn_csv { disguise_some, in_any_case, pick, write_csv }
-import ./worlds { orchard }
+import ./worlds { orchard, report_rows, three_trees }
+
+test "a name that only starts as the header does is a sample's" {
+  expect report_rows("sample,label,M1,M2\nSample 1,Ash,A,A\nsamples,Oak,A,G", three_trees)
+    == ["Sample 1,2,Ash,confirmed,,Ash,,Oak; Elm", "samples,2,Oak,confirmed,,Oak,,Ash"]
+}
+
+test "a sheet may be divided by bars, though its table isn't" {
+  expect report_rows("sample|label|M1|M2\nS1|Oak|A|G", three_trees)
+    == ["S1,2,Oak,confirmed,,Oak,,Ash"]
+}
+
+// The rest draws two files that were exported one at a time, and joins them.
 
 // Any of the orchard's markers in any order, and rows whose names have this prefix.
 fn draw_file(edit rng: Rng, first_cell: Str, prefix: Str, separator: Str) -> Text {

@@ -1,11 +1,86 @@
-// Lists whose rows don't fit: what's shown in part is marked, and can be read whole by r.
+// Long names and values. They wrap, and what still doesn't fit is marked and can be read by r.
 import random { Rng }
 import extra/tui
 import ./app { App }
 import ./drawn_csv { pick }
-import ./driver { Terminal, down, end, escape, home, page_down, page_up, up }
+import ./driver {
+  Terminal, down, end, escape, home, page_down, page_up, screen_after, selected_after,
+  terminal_after, up,
+}
 import ./wording
-import ./worlds { app_of }
+import ./worlds { app_of, app_with_sheet, long_named_sheet, table_of, two_ambers }
+
+test "long names wrap, and don't push a look-alike off the screen" {
+  first = "Lincolnshire-Red-Winter-Landrace"
+  known = table_of("v,M1\n{first},A\n{first}-B,A\n{first}-C,A")
+  shown = screen_after("", known)
+  expect shown.cut_text("╭").0.words().list().join(" ")
+    == "No available marker can separate these: {first}, {first}-B, {first}-C."
+  expect selected_after("\t\t", known).replace("\n", "").contains("{first}-C")
+}
+
+test "markers and values that differ only at their ends can be told apart" {
+  known = table_of("""
+    v,wsnp_Ex_c10657_17376448,wsnp_Ex_c10657_17376086
+    Ash,174/180/192/204/210,A
+    Elm,174/180/192/204/216,G
+    """)
+  expect selected_after("\r\r\r\r\t", known).contains("448")
+  expect selected_after("\t\t\r\t", known).contains("448")
+  expect selected_after("\t\t\r\t", known).contains("216")
+}
+
+// All of a table's markers, varieties and values start with this, and end in a letter of their own.
+data Stem { size: StemSize, gap: StemSize }
+type StemSize = Int where 0 <= it <= 44
+
+fn Stem.text(self) -> Text {
+  List.filled_by(@size, at => Text(if at == @gap and at > 0 { " " } else { "x" })).join("")
+}
+
+test "whatever she chooses between can be read to its end" (
+  marker: Stem,
+  variety: Stem,
+  value: Stem,
+) {
+  (m, v, a) = (marker.text(), variety.text(), value.text())
+  known = table_of("v,{m}α,{m}β\n{v}γ,{a}ε,{a}η\n{v}δ,{a}ζ,{a}θ")
+  for (keys, endings) in [
+    ("", "α"),
+    (down, "β"),
+    ("x{down}", "α"),
+    ("\r", "ε"),
+    ("\r{down}", "ζ"),
+    ("\r\r\r\r\t", "αε"),
+    ("\r\r\r\r\t{down}", "βη"),
+    ("\t\t", "γ"),
+    ("\t\t{down}", "δ"),
+    ("\t\t\r", "δ"),
+    ("\t\t\r\t", "αεζ"),
+    ("\r\r\r\r\t\t\r\t{down}", "βηθ"),
+  ] {
+    row = selected_after(keys, known)
+    expect endings.char_list().all(ending => row.contains("{ending}")) and not row.contains("…")
+  }
+
+  // Nor is anything cut in the picker, in the finder, or in the headings of two varieties.
+  expect not screen_after("\r", known).contains("…") and not screen_after("/", known).contains("…")
+  headings = screen_after("\t\t\r", known).lines().filter(line => line.contains("Sample"))
+  expect headings.size == 1 and not headings[0].contains("…")
+}
+
+test "a compared variety whose name is over 16 columns is headed by its role" {
+  known = table_of(two_ambers)
+  expect screen_after("\t\t\r", known).contains("Marker Amber Ridge Late Rival Sample")
+  expect screen_after("\t\t{down}\r", known).contains("Marker This variety Amber Ridge Late Sample")
+}
+
+test "a sample's long name and label can be read to their ends at 80 by 24" {
+  shown = terminal_after(each("", "s"), app_with_sheet(long_named_sheet())).text()
+  expect shown.contains("α") and shown.contains("β") and not shown.contains("…")
+}
+
+// Text that has to be cut.
 
 // Joins wrapped lines into one, and drops the borders beside them.
 fn unwrapped(text: Str) -> Text { text.replace("│", " ").words().list().join(" ") }
@@ -33,19 +108,19 @@ fn read_selected(edit terminal: Terminal) -> Text {
   unwrapped(shown)
 }
 
-const marker = "Triticum_aestivum_chr3B_scaffold_pos_"
-const variety = "Triticum aestivum Chinese Spring accession "
+const long_marker = "Triticum_aestivum_chr3B_scaffold_pos_"
+const long_variety = "Triticum aestivum Chinese Spring accession "
 
 fn long_names() -> App {
-  markers = List.filled_by(6, at => "{marker}{at + 1}")
-  var table = "variety,{markers.join(",")}\n{variety}1{",G".repeat(6)}"
+  markers = List.filled_by(6, at => "{long_marker}{at + 1}")
+  var table = "variety,{markers.join(",")}\n{long_variety}1{",G".repeat(6)}"
   for number in 2..=6 {
-    table.add("\n{variety}{number}{",174/180/196/204".repeat(6)}")
+    table.add("\n{long_variety}{number}{",174/180/196/204".repeat(6)}")
   }
 
   app_of(
     table,
-    "sample,label,{markers[..4].join(",")}\nS1,{variety}1{",174/180/196/204".repeat(4)}",
+    "sample,label,{markers[..4].join(",")}\nS1,{long_variety}1{",174/180/196/204".repeat(4)}",
   )
 }
 
@@ -54,21 +129,21 @@ test "under a long headline and label, each test and result is marked as cut, an
   terminal.press("+++")
   for number in 5..=6 {
     expect terminal.selected() == "Triticum_aestivum_chr3B… 1 near misses"
-    expect read_selected(edit terminal).contains("{marker}{number}")
+    expect read_selected(edit terminal).contains("{long_marker}{number}")
     terminal.press(down)
   }
 
   terminal.press("\t")
   for number in 1..=4 {
     expect terminal.selected() == "Triticum_aest… 174/180/196/2…"
-    expect read_selected(edit terminal).contains("{marker}{number} Result 174/180/196/204")
+    expect read_selected(edit terminal).contains("{long_marker}{number} Result 174/180/196/204")
     terminal.press(down)
   }
 }
 
 test "remarks that are longer than the list are marked as cut, and can be read" {
   var table = "variety,SNP-1A,SNP-2B,SNP-3D,SNP-4A"
-  for number in 1..=6 { table.add("\n{variety}{number},A,A,A,A") }
+  for number in 1..=6 { table.add("\n{long_variety}{number},A,A,A,A") }
   var terminal =
     Terminal(app_of("{table}\nAsh,G,G,G,G", "sample,SNP-1A,SNP-2B,SNP-3D,SNP-4A\nS1,G,G,G,G"))
   terminal.press("\t\t{down}")
@@ -87,14 +162,14 @@ test "an opened variety's lists mark what they cut, and r reads it" {
   }
 }
 
-test "so does the list of samples" {
+test "the list of samples marks what it cuts, and r reads it" {
   name = "lot ".repeat(200)
   var terminal = Terminal(app_of("variety,M1\nAsh,A", "sample\n{name}1\n{name}2"))
   terminal.press("s{down}")
   expect terminal.selected().ends_with("…") and read_selected(edit terminal).contains("{name}2")
 }
 
-test "so does the picker" {
+test "the picker marks what it cuts, and r reads it" {
   genotype = "174/180/196/204/" + List.filled_by(16, at => "{300 + at}").join("/")
   rows = List.filled_by(6, at => "V{at},{genotype}/40{at}")
   var terminal = Terminal(app_of("variety,M1\nAsh,98\n{rows.join("\n")}", "sample\nS1"))

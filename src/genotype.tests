@@ -1,5 +1,46 @@
-// Draws columns in which one cell may change how all the others are read.
 import random
+
+fn read_column(cells: [Text]) -> List<Text?> {
+  scoring = Scoring(cells)
+  cells.map(cell => scoring.read(cell))
+}
+
+test "the order and the repeats of alleles don't matter, but their case does" {
+  expect read_column(["G\u{a0}/\u{a0}A"]) == ["A/G"]
+  expect read_column(["G/A", " A / G ", "A/A", "A", "a"]) == ["A/G", "A/G", "A", "A", "a"]
+}
+
+test "the usual ways to write missing data are blanks" {
+  cell = each("", " ", "\u{a0}", "?", "NA", "n/a", "#N/A", "./.", "-", "--", "-/-", "A/?", "180/")
+  expect read_column([cell]) == [none]
+}
+
+test "a dash is a result where there's also a plus" {
+  expect read_column(["+", "-", "", "-/+"]) == ["+", "-", none, "+/-"]
+}
+
+test "a plus that's part of a longer value doesn't make a dash a result" {
+  expect read_column(["2+12", "-"]) == ["2+12", none]
+}
+
+test "one cell of bases, even the last, makes N an unknown base" {
+  cell = each("N", "NN", "N/N", "AN", "G/N", "N/R")
+  expect read_column([cell, "R", each("T", "A/G", "ATG")])[0] is none
+}
+
+test "N is a result where no cell has only bases" {
+  expect read_column(["N", each("", "NA", "a", "AN", "A/R", "A/?")])[0] == "N"
+}
+
+test "a word with an N in it isn't an unknown base" {
+  expect read_column(["A", "GREEN", "Nn", "n"]) == ["A", "GREEN", "Nn", "n"]
+}
+
+test "the dose of an allele doesn't matter" {
+  expect read_column(["A/A/A/G", "A|G|G|G", "G:A"]) == ["A/G", "A/G", "A/G"]
+}
+
+// The rest draws columns, in which one cell may change how all the others are read.
 
 type Base = a | c | g | t
 

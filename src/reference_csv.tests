@@ -1,6 +1,8 @@
 import random
+import ./driver { Terminal, roomy }
 import ./name { Name }
 import ./drawn_tables { draw_table }
+import ./worlds { app_of }
 
 const base_pairs = Scoring { has_bases: true, is_in_pairs: true }
 
@@ -167,6 +169,31 @@ test "a point that can't mark thousands is a decimal point" {
   cell = "{whole}.{fraction}"
   if cell is "1.500" | "12.500" | "999.500" { return }
   expect cost_between(";", cell) == cost_between(",", cell)
+}
+
+test "the row of costs may say what they are for, and Costa and Price are varieties" {
+  terminal = Terminal(
+    app_of("variety,M1,M2\n{each("Cost per test", "COSTS/sample")},9,2\nCosta,A,C\nPrice,G,T"),
+    roomy,
+  )
+  expect terminal.top_lines()[0] == "2 of 2 varieties match."
+  expect terminal.rows("Next test, best first")[1..] == ["M2 2 1 of 1 pair", "M1 9 1 of 1 pair"]
+}
+
+test "a cost that can only be read one way is ranked by that" {
+  (separator, cost, ranked) = each(
+    (";", "1200", ["M2 50", "M1 1200"]),
+    (";", "1,200", ["M1 1.2", "M2 50"]),
+    (";", "1.20", ["M1 1.2", "M2 50"]),
+    (";", "0.125", ["M1 0.125", "M2 50"]),
+    (",", "1.200", ["M1 1.2", "M2 50"]),
+    ("\t", "1.200", ["M1 1.2", "M2 50"]),
+  )
+  terminal = Terminal(
+    app_of("variety;M1;M2\ncost;{cost};50\nAsh;A;C\nOak;G;T".replace(";", separator)),
+    roomy,
+  )
+  expect terminal.rows("Next test, best first")[1..] == ranked.map(row => "{row} 1 of 1 pair")
 }
 
 test "however a table is spelled, each cell is read as it was meant" (seed: u32) {

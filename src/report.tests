@@ -1,13 +1,8 @@
 import ./allowance { Percent }
-import ./worlds { app_with_sheet, miscalled_csv, orchard_csv, table_of, three_trees }
-
-fn rows_for(sheet: Str, table: Str = orchard_csv, percent: Percent? = none) -> List<Text> {
-  allowance = percent.map(share => Allowance { percent: share })
-  write(app_with_sheet(sheet, table_of(table)), allowance).lines()[1..].map(line => Text(line))
-}
+import ./worlds { miscalled_csv, report_rows, three_trees }
 
 test "a lone match through a blank, a result from another lab, and a dash with no plus beside it" {
-  expect rows_for("sample;label;M1;M2;M3;M5\nA;Fir;TT;;;\nB;Elm;;180;;A\nC;Oak;;;-;") == [
+  expect report_rows("sample;label;M1;M2;M3;M5\nA;Fir;TT;;;\nB;Elm;;180;;A\nC;Oak;;;-;") == [
     "A,1,Fir,possible,M3,Fir,,Ash; Oak; Elm; Yew",
     "B,2,Elm,confirmed,,Elm,,Ash; Oak; Yew; Fir",
     "C,1,Oak,possible,M1,Oak; Elm; Yew,,Ash; Fir",
@@ -15,24 +10,19 @@ test "a lone match through a blank, a result from another lab, and a dash with n
 }
 
 test "a look-alike is named, even if it's also a near miss" {
-  expect rows_for("sample,label,M1\nS1,Ash,A", "variety,M1,M2\nAsh,,C\nOak,G,C\nElm,G,T")
+  expect report_rows("sample,label,M1\nS1,Ash,A", "variety,M1,M2\nAsh,,C\nOak,G,C\nElm,G,T")
     == ["S1,1,Ash,possible,M2,Ash,Oak,Oak; Elm"]
 }
 
 test "a table's only variety is confirmed by a result, and not without one" {
   table = "variety,M1\nAsh,A"
-  expect rows_for("sample,label,M1\nS1,Ash,A", table) == ["S1,1,Ash,confirmed,,Ash,,"]
-  expect rows_for("sample,label,M1\nS1,Ash,", table) == ["S1,0,Ash,possible,,Ash,,"]
+  expect report_rows("sample,label,M1\nS1,Ash,A", table) == ["S1,1,Ash,confirmed,,Ash,,"]
+  expect report_rows("sample,label,M1\nS1,Ash,", table) == ["S1,0,Ash,possible,,Ash,,"]
 }
 
 test "a row with only a name matches every sample, and keeps a label from being confirmed" {
-  expect rows_for("sample,label,M1,M2\nS1,Ash,A,A", "{three_trees}\nYew,,")
+  expect report_rows("sample,label,M1,M2\nS1,Ash,A,A", "{three_trees}\nYew,,")
     == ["S1,2,Ash,possible,,Ash; Yew,Oak; Elm,Oak; Elm"]
-}
-
-test "a name is quoted where needed, and can't send commands to the terminal" {
-  expect rows_for("sample,label\n\"6\"\" pot\",\x1b[2J", "variety,M1\n\"Ash, late\",A")
-    == ["\"6\"\" pot\",0,\u{fffd}[2J,not in table,,\"Ash, late\",,"]
 }
 
 test "each sample tolerates a share of its own results, rounded down" {
@@ -43,17 +33,17 @@ test "each sample tolerates a share of its own results, rounded down" {
     "S4,5,Elm,doubtful,M2; M4,,,Oak; Elm; Fir",
     "S5,5,Yew,contradicted,,Ash,,Fir; Oak",
   ]
-  expect rows_for(miscalled_csv, percent: 40) == rows
+  expect report_rows(miscalled_csv, percent: 40) == rows
   rows[1] = "S2,4,Ash,doubtful,M1; M3,Oak,,Ash; Fir"
-  expect rows_for(miscalled_csv, percent: 59) == rows
-  expect rows_for(miscalled_csv, percent: 60)[0] == "S1,5,Ash,doubtful,M1; M3,Oak,,Ash; Fir; Elm"
-  expect rows_for(miscalled_csv, percent: 100)[4]
+  expect report_rows(miscalled_csv, percent: 59) == rows
+  expect report_rows(miscalled_csv, percent: 60)[0] == "S1,5,Ash,doubtful,M1; M3,Oak,,Ash; Fir; Elm"
+  expect report_rows(miscalled_csv, percent: 100)[4]
     == "S5,5,Yew,doubtful,M1; M2; M3; M4; M5,Ash,,Fir; Oak; Elm; Yew"
 }
 
 test "one conflict is tolerated without a share, and with one that rounds down to 0" {
   percent: Percent? = each(none, 1, 19, 20)
-  expect rows_for(miscalled_csv, percent: percent) == [
+  expect report_rows(miscalled_csv, percent: percent) == [
     "S1,5,Ash,contradicted,,Oak,,",
     "S2,4,Ash,contradicted,,Oak,,",
     "S3,5,Ash,confirmed,,Ash,,Fir",
@@ -74,7 +64,7 @@ fn panel_rows(samples: [(Size, Size)], percent: Percent) -> List<Text> {
     sheet.add("\nS{at + 1},Ash{cells}")
   }
 
-  rows_for(sheet, "variety,{markers}\nAsh{",A".repeat(150)}\nOak{",G".repeat(150)}", percent)
+  report_rows(sheet, "variety,{markers}\nAsh{",A".repeat(150)}\nOak{",G".repeat(150)}", percent)
 }
 
 test "a blank isn't among the results that the share is taken of" {
@@ -96,92 +86,10 @@ test "a sample with few results tolerates one mistake, whatever the sample befor
   ]
 }
 
-test "a name that a spreadsheet may take for a formula is kept as it is" {
-  expect rows_for("sample,label,M1\n=1+1,=Ash,A", "variety,M1\n=Ash,A")
-    == ["=1+1,1,=Ash,confirmed,,=Ash,,"]
-}
-
-const wheat: [u8] = embed "../examples/wheat.csv"
-const plate: [u8] = embed "../examples/plate.csv"
-
-test "the example in README.md runs" {
-  expect rows_for(plate.utf8_lossy(), wheat.utf8_lossy()) == [
-    "Lot 1,5,Dunlin,confirmed,,Dunlin,,",
-    "Lot 2,4,Lapwing,possible,SNP-4A,Amber Ridge; Barrow; Lapwing,,",
-    "Lot 3,5,Juniper,doubtful,SNP-3D,,,Juniper",
-    "Lot 4,5,Barrow,contradicted,,Eskdale; Fenwick,,",
-  ]
-}
-
-test "so does its example of a tolerance" {
-  expect rows_for(plate.utf8_lossy(), wheat.utf8_lossy(), percent: 40) == [
-    "Lot 1,5,Dunlin,confirmed,,Dunlin,,Kestrel; Old Red",
-    "Lot 2,4,Lapwing,possible,SNP-4A,Amber Ridge; Barrow; Lapwing,,",
-    "Lot 3,5,Juniper,doubtful,SNP-3D,,,Juniper; Amber Ridge; Barrow; Lapwing; Redshank",
-    "Lot 4,5,Barrow,contradicted,,Eskdale; Fenwick,,Juniper",
-  ]
-}
-
-test "a name that only starts as the header does is a sample's" {
-  expect rows_for("sample,label,M1,M2\nSample 1,Ash,A,A\nsamples,Oak,A,G", three_trees)
-    == ["Sample 1,2,Ash,confirmed,,Ash,,Oak; Elm", "samples,2,Oak,confirmed,,Oak,,Ash"]
-}
-
-test "a sheet may be divided by bars, though its table isn't" {
-  expect rows_for("sample|label|M1|M2\nS1|Oak|A|G", three_trees) == ["S1,2,Oak,confirmed,,Oak,,Ash"]
-}
-
-test "a size with a point and only zeros is that size, and other numbers stay as written" {
-  table = "variety,M1,M2\nAsh,174.0,98.0/104.0\nOak,174,104/98\nElm,180.00,9.3\nYew,-9.0,9"
-  sheet = """
-    sample,label,M1,M2
-    S1,Oak,174,98/104
-    S2,Elm,180,9.3
-    S3,Yew,-9.0,9.0
-    4.0,Oak,174,098/104
-    """
-  expect rows_for(sheet, table) == [
-    "S1,2,Oak,possible,,Ash; Oak,,Yew",
-    "S2,2,Elm,confirmed,,Elm,,Yew",
-    "S3,1,Yew,confirmed,,Yew,,Ash; Oak; Elm",
-    "4.0,2,Oak,doubtful,M2,,,Ash; Oak; Yew",
-  ]
-}
-
-test "a leading zero is kept, and so is a point with nothing after it" {
-  table = "variety,M1\nAsh,098.0\nOak,98\nElm,98."
-  expect rows_for("sample,label,M1\nS1,Ash,098\nS2,Ash,98.0\nS3,Elm,98.", table) == [
-    "S1,1,Ash,confirmed,,Ash,,Oak; Elm",
-    "S2,1,Ash,doubtful,M1,Oak,,Ash; Elm",
-    "S3,1,Elm,confirmed,,Elm,,Ash; Oak",
-  ]
-}
-
-fn rows_with_dash(dash: Str) -> List<Text> {
-  rows_for(
-    "sample,label,M1,M2\nS1,Ash,A,C\nS2,Oak,G,{dash}",
-    "variety,M1,M2\nAsh,{dash},{dash}\nOak,G,T\nElm,A,C",
-  )
-}
-
-test "a wide, small or long dash is a blank, but the letter that looks like one is a value" {
-  expect rows_with_dash(each("\u{ff0d}", "\u{fe63}", "\u{fe58}", "\u{2e3a}"))
-    == ["S1,2,Ash,possible,,Ash; Elm,Oak,", "S2,1,Oak,possible,,Ash; Oak,Elm,Elm"]
-  expect rows_with_dash("\u{30fc}")[0] == "S1,2,Ash,contradicted,,Elm,,"
-}
-
-test "a marker that's scored with wide signs keeps both results, and K-12 finds a wide dash" {
-  rows = rows_for("sample,label,M1\nS1,Oak,－\nS2,K-12,+\nS3,Oak,-", "variety,M1\nK－12,＋\nOak,－")
-  expect rows == [
-    "S1,1,Oak,confirmed,,Oak,,K－12", "S2,1,K－12,confirmed,,K－12,,Oak",
-    "S3,1,Oak,confirmed,,Oak,,K－12",
-  ]
-}
-
 test "samples and unknown labels are spelled as in the sheet, and the rest as in the table" {
   last = each("Lot 4", "Lot\u{200c}4")
   sheet = "sample,label,SNP-1,M2\nLot 1–2,k-12,A,C\nLot  3,K–99,G,T\n{last},Oak,A,T"
-  expect rows_for(sheet, "variety,SNP–1,M2\nK–12,A,C\nOak,G,T") == [
+  expect report_rows(sheet, "variety,SNP–1,M2\nK–12,A,C\nOak,G,T") == [
     "Lot 1–2,2,K–12,confirmed,,K–12,,",
     "Lot  3,2,K–99,not in table,,Oak,,",
     "{last},2,Oak,doubtful,SNP–1,,,K–12; Oak",
@@ -197,8 +105,18 @@ test "a name loses only the spaces at its ends, and what would upset a terminal"
     ("a\x1b\x7f\u{9b}\u{202e}\u{2067}b", "a{"\u{fffd}".repeat(5)}b"),
   )
   table = "variety,\"{given}\"\n\"{given}\",A\nOak,G"
-  expect rows_for("sample,label\n\"{given}\",\"{given}\"", table)
+  expect report_rows("sample,label\n\"{given}\",\"{given}\"", table)
     == ["{written},0,{written},possible,{written},{written}; Oak,,"]
-  expect rows_for("sample,label\nS1,\"{given}\"", "variety,M1\nOak,G")
+  expect report_rows("sample,label\nS1,\"{given}\"", "variety,M1\nOak,G")
     == ["S1,0,{written},not in table,,Oak,,"]
+}
+
+test "a name is quoted where needed, and can't send commands to the terminal" {
+  expect report_rows("sample,label\n\"6\"\" pot\",\x1b[2J", "variety,M1\n\"Ash, late\",A")
+    == ["\"6\"\" pot\",0,\u{fffd}[2J,not in table,,\"Ash, late\",,"]
+}
+
+test "a name that a spreadsheet may take for a formula is kept as it is" {
+  expect report_rows("sample,label,M1\n=1+1,=Ash,A", "variety,M1\n=Ash,A")
+    == ["=1+1,1,=Ash,confirmed,,=Ash,,"]
 }

@@ -4,8 +4,8 @@ import ./driver {
 }
 import ./reference { Reference, Value }
 import ./worlds {
-  World, app_of, app_with_sheet, five_labels, grove, orchard, standings_csv, table_of, three_trees,
-  two_ambers,
+  World, app_of, app_with_sheet, five_labels, grove, long_named_sheet, orchard, standings_csv,
+  table_of, three_trees, two_ambers,
 }
 
 fn results_after(keys: Str) -> List<Value?> {
@@ -285,19 +285,15 @@ test "n is only offered without a sheet, and s only with one" {
   expect sheet_after("ny") == sheet_after("") and screen_after("s") == screen_after("")
 }
 
-test "with a sheet, all keys are shown at 80 by 24, and long names can be read to their ends" {
-  name = "x".repeat(90)
-  sheet = "sample,label,M1\n{name}α,{name}β,A"
+test "with a sheet, all keys are shown at 80 by 24" {
   (keys, own) = each(
     ("", "enter result x unavailable"),
     ("\t", "enter change d delete"),
     ("\t\t", "enter open l label"),
     ("\t\tl", "enter open l unlabel"),
   )
-  expect sheet_after(keys, sheet).lines()[23]
+  expect sheet_after(keys, long_named_sheet()).lines()[23]
     == "tab next list r read {own} / find s samples q quit"
-  shown = sheet_after(each("", "s"), sheet)
-  expect shown.contains("α") and shown.contains("β") and not shown.contains("…")
 }
 
 // Each of its 30 varieties has its own value at each of its 30 markers.
@@ -354,71 +350,6 @@ test "after a change, the best test and the best candidate are selected again" {
 
 test "a result that's being changed starts at its present value" {
   expect selected_after("\r{down}\r\t\r") == "B 2"
-}
-
-test "long names wrap, and don't push a look-alike off the screen" {
-  first = "Lincolnshire-Red-Winter-Landrace"
-  known = table_of("v,M1\n{first},A\n{first}-B,A\n{first}-C,A")
-  shown = screen_after("", known)
-  expect shown.cut_text("╭").0.words().list().join(" ")
-    == "No available marker can separate these: {first}, {first}-B, {first}-C."
-  expect selected_after("\t\t", known).replace("\n", "").contains("{first}-C")
-}
-
-test "markers and values that differ only at their ends can be told apart" {
-  known = table_of("""
-    v,wsnp_Ex_c10657_17376448,wsnp_Ex_c10657_17376086
-    Ash,174/180/192/204/210,A
-    Elm,174/180/192/204/216,G
-    """)
-  expect selected_after("\r\r\r\r\t", known).contains("448")
-  expect selected_after("\t\t\r\t", known).contains("448")
-  expect selected_after("\t\t\r\t", known).contains("216")
-}
-
-// All of a table's markers, varieties and values start with this, and end in a letter of their own.
-data Stem { size: StemSize, gap: StemSize }
-type StemSize = Int where 0 <= it <= 44
-
-fn Stem.text(self) -> Text {
-  List.filled_by(@size, at => Text(if at == @gap and at > 0 { " " } else { "x" })).join("")
-}
-
-test "whatever she chooses between can be read to its end" (
-  marker: Stem,
-  variety: Stem,
-  value: Stem,
-) {
-  (m, v, a) = (marker.text(), variety.text(), value.text())
-  known = table_of("v,{m}α,{m}β\n{v}γ,{a}ε,{a}η\n{v}δ,{a}ζ,{a}θ")
-  for (keys, endings) in [
-    ("", "α"),
-    (down, "β"),
-    ("x{down}", "α"),
-    ("\r", "ε"),
-    ("\r{down}", "ζ"),
-    ("\r\r\r\r\t", "αε"),
-    ("\r\r\r\r\t{down}", "βη"),
-    ("\t\t", "γ"),
-    ("\t\t{down}", "δ"),
-    ("\t\t\r", "δ"),
-    ("\t\t\r\t", "αεζ"),
-    ("\r\r\r\r\t\t\r\t{down}", "βηθ"),
-  ] {
-    row = selected_after(keys, known)
-    expect endings.char_list().all(ending => row.contains("{ending}")) and not row.contains("…")
-  }
-
-  // Nor is anything cut in the picker, in the finder, or in the headings of two varieties.
-  expect not screen_after("\r", known).contains("…") and not screen_after("/", known).contains("…")
-  headings = screen_after("\t\t\r", known).lines().filter(line => line.contains("Sample"))
-  expect headings.size == 1 and not headings[0].contains("…")
-}
-
-test "a compared variety whose name is over 16 columns is headed by its role" {
-  known = table_of(two_ambers)
-  expect screen_after("\t\t\r", known).contains("Marker Amber Ridge Late Rival Sample")
-  expect screen_after("\t\t{down}\r", known).contains("Marker This variety Amber Ridge Late Sample")
 }
 
 test "an opened variety's conflicts wrap" {

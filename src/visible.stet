@@ -23,8 +23,3 @@ fn plain_sign(char: Char) -> Char {
     else => char
   }
 }
-
-test "what can be seen is kept" {
-  text = each("", "A/G", "Öland 2", "R r", "コシヒカリー", "m²")
-  expect as_seen(text) == text
-}

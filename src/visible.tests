@@ -13,3 +13,8 @@ test "of all characters, just the dashes are read as - and just the plus signs a
   expect read_as_dash == dashes.char_list().sorted()
   expect read_as_plus == pluses.char_list().sorted()
 }
+
+test "what can be seen is kept" {
+  text = each("", "A/G", "Öland 2", "R r", "コシヒカリー", "m²")
+  expect as_seen(text) == text
+}

@@ -1,9 +1,9 @@
-// Follows tables from their CSV text to the screen and the summary. Drawn tables and actions come
-// first, and then examples of what labs write.
+// Follows tables from their CSV text to the screen and the summary. The tables, the sheets and the
+// actions are drawn.
 import csv
 import random { Rng }
 import ./allowance { Allowance }
-import ./driver { Terminal, down, escape, home, roomy, terminal_after }
+import ./driver { Terminal, down, escape, home, roomy }
 import ./model { Model }
 import ./drawn_sheets { draw_sheet }
 import ./report
@@ -144,7 +144,7 @@ test "the screen and the summary are the model's after every action" (seed: u32)
   }
 }
 
-test "with a sheet, so are the list of samples and all that's printed at the end" (seed: u32) {
+test "a sheet's screens, list of samples and printed summaries are the model's" (seed: u32) {
   set_time_limit(120s)
   var rng = random.new(seed)
   table = draw_table(edit rng)
@@ -180,7 +180,7 @@ test "however a sheet is spelled, its report is the model's" (seed: u32) {
   expect csv.rows(written, ',')[1..] == Model.with_sheet(table, sheet.samples).report_rows()
 }
 
-test "so is its report at any percentage" (seed: u32) {
+test "at any percentage, a sheet's report is the model's" (seed: u32) {
   set_time_limit(120s)
   var rng = random.new(seed)
   table = draw_table(edit rng)
@@ -267,79 +267,4 @@ test "a variety's own results, in any order, leave it a match, or a near miss if
   rng.shuffle(edit entries)
   reordered.press(entries.join(""))
   expect reordered.frame.text() == terminal.frame.text()
-}
-
-// Returns the rows of a marker's picker, each with a value and the matches that it would leave.
-fn offered(table: Str, marker: Str = "M1") -> List<Text> {
-  shown = terminal_after("/{marker}\r", app_of(table), roomy).rows("Pick one")
-  shown[2..shown.size - 1]
-}
-
-fn summary_after(table: Str, keys: Str) -> List<Text> {
-  wording.summary(terminal_after(keys, app_of(table), roomy).screen.app)
-}
-
-test "a failed call among bases doesn't count against its variety" {
-  table = "variety,M1\nAsh,NN\nOak,AA\nElm,GG\nFir,---\nYew,NaN\nBox,AN"
-  expect offered(table) == ["A 5", "G 5", "another value 4"]
-  lines = summary_after(table, "\r\r")
-  expect lines.filter(line => line.starts_with("Match: "))
-    == ["Match: Ash", "Match: Oak", "Match: Fir", "Match: Yew", "Match: Box"]
-  expect lines.any(line => line.starts_with("Near miss: Elm."))
-}
-
-test "a failed call among fragment sizes is a blank, but 0 is a value" {
-  table = "variety,M1\nAsh,174/180\nOak,-9/-9\nElm,174/-9\nFir,No Call\nYew,0"
-  expect offered(table) == ["0 4", "174/180 4", "another value 3"]
-  lines = summary_after(table, "\r{down}\r")
-  expect lines[0] == "No available marker can separate these: Ash, Oak, Elm, Fir."
-  expect lines.last_items(2)
-    == ["Look-alike: Yew", "Near miss: Yew. It conflicts at M1 (has 0, sample has 174/180)."]
-}
-
-test "a size is offered once, with no point, however it was exported" {
-  expect offered("variety,M1\nAsh,174.0\nOak,174\nElm,180.00\nYew,-9.0")
-    == ["174 3", "180 2", "another value 1"]
-}
-
-test "one genotype doesn't separate varieties by how it's written" {
-  table = "variety,M1\nAsh,AG\nOak,GA\nElm,A:G\nYew,G|A\nFir,AA\nBox,A/A"
-  expect offered(table) == ["A 2", "A/G 4", "another value 0"]
-  lines = summary_after(table, "\r{down}\r")
-  expect lines[0] == "No available marker can separate these: Ash, Oak, Elm, Yew."
-  expect not lines.any(line => line.starts_with("Look-alike:"))
-}
-
-test "each column decides for itself what its letters mean" {
-  table = "variety,M1,M2,M3,M4,M5\nAsh,Y,NN,A,AA,A\nOak,N,Nn,AT,AB,R\nElm,N,nn,A/AT,BB,N"
-  expect offered(table, "M1") == ["N 2", "Y 1", "another value 0"]
-  expect offered(table, "M2") == ["NN 1", "Nn 1", "nn 1", "another value 0"]
-  expect offered(table, "M3") == ["A 1", "A/AT 1", "AT 1", "another value 0"]
-  expect offered(table, "M4") == ["AA 1", "AB 1", "BB 1", "another value 0"]
-  expect offered(table, "M5") == ["A 2", "R 2", "another value 1"]
-}
-
-test "the row of costs may say what they are for, and Costa and Price are varieties" {
-  terminal = Terminal(
-    app_of("variety,M1,M2\n{each("Cost per test", "COSTS/sample")},9,2\nCosta,A,C\nPrice,G,T"),
-    roomy,
-  )
-  expect terminal.top_lines()[0] == "2 of 2 varieties match."
-  expect terminal.rows("Next test, best first")[1..] == ["M2 2 1 of 1 pair", "M1 9 1 of 1 pair"]
-}
-
-test "a cost that can only be read one way is ranked by that" {
-  (separator, cost, ranked) = each(
-    (";", "1200", ["M2 50", "M1 1200"]),
-    (";", "1,200", ["M1 1.2", "M2 50"]),
-    (";", "1.20", ["M1 1.2", "M2 50"]),
-    (";", "0.125", ["M1 0.125", "M2 50"]),
-    (",", "1.200", ["M1 1.2", "M2 50"]),
-    ("\t", "1.200", ["M1 1.2", "M2 50"]),
-  )
-  terminal = Terminal(
-    app_of("variety;M1;M2\ncost;{cost};50\nAsh;A;C\nOak;G;T".replace(";", separator)),
-    roomy,
-  )
-  expect terminal.rows("Next test, best first")[1..] == ranked.map(row => "{row} 1 of 1 pair")
 }

@@ -1,9 +1,11 @@
 // Tables and samples for the other tests.
+import ./allowance { Allowance, Percent }
 import ./app { App }
 import ./lab { Lab }
 import ./name { Name }
 import ./reference { Amount, Cost, Marker, Reference, Value, Variety }
 import ./reference_csv
+import ./report
 import ./sample { Sample }
 import ./sample_csv
 
@@ -71,6 +73,12 @@ pub const miscalled_csv = """
   S5,Yew,AA,174,+,C,A
   """
 
+// Its sample's name ends in α, and its label in β.
+pub fn long_named_sheet() -> Text {
+  name = "x".repeat(90)
+  "sample,label,M1\n{name}α,{name}β,A"
+}
+
 pub fn app_with_sheet(sheet: Str, known: Reference = orchard()) -> App {
   App.with_sheet(known, sample_csv.parse(sheet, known) catch e { panic("{e.message}") })
 }
@@ -79,6 +87,12 @@ pub fn app_with_sheet(sheet: Str, known: Reference = orchard()) -> App {
 pub fn app_of(table: Str, sheet: Str? = none) -> App {
   known = table_of(table)
   if sheet is some(text) { app_with_sheet(text, known) } else { App(known) }
+}
+
+// Returns the rows of `--report`, without its header.
+pub fn report_rows(sheet: Str, table: Str = orchard_csv, percent: Percent? = none) -> List<Text> {
+  allowance = percent.map(share => Allowance { percent: share })
+  report.write(app_of(table, sheet), allowance).lines()[1..].map(line => Text(line))
 }
 
 pub fn table_of(text: Str) -> Reference {

@@ -3,6 +3,7 @@ import unicode
 import extra/term_ui as ui
 import extra/tui { Run, Style }
 import ./app { App }
+import ./dialog { Outcome, is_back_pressed }
 import ./label_view
 import ./look
 import ./profile { differences }
@@ -23,9 +24,9 @@ pub fn Comparison.new(state: App, variety: Size) -> Comparison {
   Comparison { variety, closest: Frozen.of(closest) }
 }
 
-// Returns false once it has been closed.
-pub fn Comparison.show(edit self, edit state: App) -> Bool {
-  var is_open = true
+// It stays open when l changes the label.
+pub fn Comparison.show(edit self, edit state: App) -> Outcome<()> {
+  var outcome: Outcome<()> = :open
   title = state.known.varieties[@variety].name.seen
   ui.dialog("comparison", title, width: :fill, height: :fill, () => {
     ui.text(wording.conflicts_line(state, @variety))
@@ -37,11 +38,11 @@ pub fn Comparison.show(edit self, edit state: App) -> Bool {
     }
 
     label_view.key(edit state, @variety)
-    if ui.is_pressed(:escape, help: "back") or ui.is_pressed(:char('q')) { is_open = false }
+    if is_back_pressed() { outcome = :canceled }
     ui.key_help()
   })
 
-  is_open
+  outcome
 }
 
 const rival_columns = [

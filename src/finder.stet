@@ -1,12 +1,12 @@
 // The dialog that finds a marker or a variety by name, such as the variety on the sample's label.
 import text_search
 import extra/term_ui as ui
+import ./dialog { Outcome }
 import ./look
 import ./reference { Reference }
 import ./visible { as_seen }
 
 pub type Item = marker(Size) | variety(Size)
-pub type Outcome = open | canceled | chosen(Item)
 
 pub type Finder { query: Text = "", found: Frozen<List<Item>>, row: Size = 0 }
 
@@ -28,8 +28,8 @@ fn search(known: Reference, query: Str) -> List<Item> {
   items
 }
 
-pub fn Finder.show(edit self, known: Reference) -> Outcome {
-  var outcome = Outcome.open
+pub fn Finder.show(edit self, known: Reference) -> Outcome<Item> {
+  var outcome: Outcome<Item> = :open
   ui.dialog("finder", "Find a marker or a variety", height: :fixed(14), () => {
     is_submitted = ui.text_input("query", edit @query, placeholder: "Type part of its name")
     if ui.has_changed("typed", @query) {

@@ -2,14 +2,15 @@
 import extra/term_ui as ui
 import extra/tui { Run, Style }
 import ./app { App }
+import ./dialog { Outcome }
 import ./next_test { left_by_each_value }
-import ./reference { Marker }
+import ./reference { Marker, Reference, Value }
 import ./row_list { RowList }
 import ./wording
 
 // `remaining` has how many of the matches would be left by each of the marker's values, and last by
 // a value that no variety has. An earlier result for this marker is left out of those counts.
-pub type Picker { marker: Size, values: RowList, remaining: List<Size> }
+pub type Picker { pub readonly marker: Size, values: RowList, remaining: List<Size> }
 
 pub fn Picker.new(state: App, marker: Size) -> Picker {
   var untested = copy state
@@ -38,11 +39,8 @@ fn list_height(marker: Marker) -> Size {
   min(2 + values.sum(text => tui.wrap([Run { text }], value_width).size), max_list_height)
 }
 
-pub type Outcome = open | canceled | recorded
-
-pub fn Picker.show(edit self, edit state: App) -> Outcome {
-  var outcome = Outcome.open
-  known = copy state.known
+pub fn Picker.show(edit self, known: Reference) -> Outcome<Value> {
+  var outcome: Outcome<Value> = :open
   marker = known.markers[@marker]
   ui.dialog("picker", "Pick one", () => {
     ui.text("Result for {marker.name.seen}", style: Style { bold: true })
@@ -52,11 +50,7 @@ pub fn Picker.show(edit self, edit state: App) -> Outcome {
       })
     })
 
-    if ui.is_pressed(:enter, help: "record") {
-      state.record(@marker, @values.selected)
-      outcome = :recorded
-    }
-
+    if ui.is_pressed(:enter, help: "record") { outcome = :chosen(@values.selected) }
     if ui.is_pressed(:escape, help: "cancel") { outcome = :canceled }
     ui.key_help()
   })

@@ -2,6 +2,7 @@
 // can cut a cell with no mark. This scrolls by rows, and marks the one row that it may have to cut.
 import extra/term_ui as ui
 import extra/tui { Constraint, Run, Style }
+import ./row_reader
 
 pub type RowList {
   pub selected: Size = 0,
@@ -37,7 +38,9 @@ pub fn RowList.show(
   }))
 
   if count > 0 and ui.is_pressed(:char('r'), help: "read") { @is_reading = true }
-  if @is_reading { @is_reading = read_row(@selected, columns, cell) }
+  if @is_reading {
+    @is_reading = row_reader.show(@selected, columns, cell) is :open
+  }
 }
 
 fn RowList.move(edit self, event: tui.Event, count: Size, page: Size) -> Bool {
@@ -188,25 +191,4 @@ fn scrollbar(top: Size, shown: Size, count: Size, room: Size) {
   }
 
   ui.text(bar, style: ui.theme().muted, width: :fixed(1))
-}
-
-// Shows a row whole, over the list. Returns false once it has been closed.
-fn read_row(row: Size, columns: [ui.TableColumn], cell: fn(Size, Size) -> Run) -> Bool {
-  var is_open = true
-  ui.dialog("reader", "Selected row", width: :fill, height: :fill, () => {
-    ui.scroll(
-      "text",
-      () => for at, column in columns {
-        text = cell(row, at).text
-        if text.is_empty() { continue }
-        ui.text(column.title, style: Style { bold: true })
-        ui.text(text)
-      },
-    )
-
-    if ui.is_pressed(:escape, help: "back") or ui.is_pressed(:char('q')) { is_open = false }
-    ui.key_help()
-  })
-
-  is_open
 }

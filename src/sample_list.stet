@@ -2,11 +2,10 @@
 import extra/term_ui as ui
 import extra/tui { Run, Style }
 import ./app { App }
+import ./dialog { Outcome, is_back_pressed }
 import ./label_view
 import ./row_list { RowList }
 import ./wording
-
-pub type Outcome = open | canceled | chosen(Size)
 
 pub type SampleList { rows: RowList }
 
@@ -21,12 +20,12 @@ const columns = [
   ui.TableColumn { title: "Matches", width: :fixed(7), align: :right },
 ]
 
-pub fn SampleList.show(edit self, state: App) -> Outcome {
-  var outcome = Outcome.open
+pub fn SampleList.show(edit self, state: App) -> Outcome<Size> {
+  var outcome: Outcome<Size> = :open
   ui.dialog("samples", "Samples", width: :fill, height: :fill, () => {
     @rows.show("samples", columns, state.sample_count(), (row, column) => cell(state, row, column))
     if ui.is_pressed(:enter, help: "open") { outcome = :chosen(@rows.selected) }
-    if ui.is_pressed(:escape, help: "back") or ui.is_pressed(:char('q')) { outcome = :canceled }
+    if is_back_pressed() { outcome = :canceled }
     ui.key_help()
   })
 

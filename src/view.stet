@@ -3,6 +3,7 @@ import extra/term_ui as ui
 import extra/tui { Color, Run, Style }
 import ./app { App }
 import ./comparison { Comparison }
+import ./dialog { Outcome }
 import ./finder { Finder }
 import ./label_view
 import ./look
@@ -88,8 +89,15 @@ fn general_keys(edit screen: Screen) {
 fn show_dialog(edit screen: Screen) {
   match edit screen.dialog {
     :closed => {}
-    :confirming_new_sample => new_sample_dialog(edit screen)
-    :comparing(opened) => if not opened.show(edit screen.app) { screen.dialog = :closed }
+    :confirming_new_sample => match confirm_new_sample(screen.app) {
+      :open => {}
+      :canceled => screen.dialog = :closed
+      :chosen(_) => {
+        screen.app.start_new_sample()
+        screen.start_from_the_top()
+      }
+    }
+    :comparing(opened) => if opened.show(edit screen.app) is :canceled { screen.dialog = :closed }
     :finding(search) => match search.show(screen.app.known.value) {
       :open => {}
       :canceled => screen.dialog = :closed
@@ -104,25 +112,28 @@ fn show_dialog(edit screen: Screen) {
         screen.start_from_the_top()
       }
     }
-    :picking(choice) => {
-      outcome = choice.show(edit screen.app)
-      if outcome is :recorded { screen.scroll_to_best() }
-      if outcome is not :open { screen.dialog = :closed }
+    :picking(picker) => match picker.show(screen.app.known.value) {
+      :open => {}
+      :canceled => screen.dialog = :closed
+      :chosen(value) => {
+        screen.app.record(picker.marker, value)
+        screen.scroll_to_best()
+        screen.dialog = :closed
+      }
     }
   }
 }
 
-fn new_sample_dialog(edit screen: Screen) {
-  also = if screen.app.entered.label is none { "" } else { ", and the label" }
+fn confirm_new_sample(state: App) -> Outcome<()> {
+  var outcome: Outcome<()> = :open
+  also = if state.entered.label is none { "" } else { ", and the label" }
   ui.dialog("new sample", "Clear every result{also}?", () => {
-    if ui.is_pressed(:char('y'), help: "clear") {
-      screen.app.start_new_sample()
-      screen.start_from_the_top()
-    }
-
-    if ui.is_pressed(:escape, help: "keep") or ui.is_pressed(:char('n')) { screen.dialog = :closed }
+    if ui.is_pressed(:char('y'), help: "clear") { outcome = :chosen(()) }
+    if ui.is_pressed(:escape, help: "keep") or ui.is_pressed(:char('n')) { outcome = :canceled }
     ui.key_help()
   })
+
+  outcome
 }
 
 fn Screen.start_from_the_top(edit self) {

@@ -106,12 +106,19 @@ pub proof fn right_results_never_mislead(state: App, truth: Size) {
   claim if state.findings.verdict is :only(winner) { winner == truth }
 }
 
-// Rule 4.
+// Rule 4. The true variety is at worst a near miss.
 pub proof fn one_mistake_is_tolerated(state: App, truth: Size, mistaken: Size) {
   require state.agrees(truth, except: mistaken)
 
   claim state.findings.candidates.matches.has(truth)
     or state.findings.candidates.near_misses.has(truth)
+}
+
+// Rule 4. A true label is at worst doubtful.
+pub proof fn one_mistake_never_contradicts(state: App, truth: Size, mistaken: Size) {
+  require state.agrees(truth, except: mistaken) and state.entered.label == :listed(truth)
+
+  claim state.findings.label_check?.standing is some(:confirmed | :possible | :doubtful)
 }
 
 // Rule 5. If any test can be run, the top one can, and the other doesn't divide the survivors
@@ -131,7 +138,7 @@ pub proof fn the_top_test_is_the_best(state: App, other: Size) {
       or pairs_at(state.known.value, state.findings.candidates, other) == 0)
 }
 
-// Rule 9. If a label is confirmed, its variety conflicts with no result, and any other does, at a
+// Rule 8. If a label is confirmed, its variety conflicts with no result, and any other does, at a
 // marker where the label's variety has that very result.
 pub proof fn a_confirmed_label_is_told_apart(state: App, variety: Size, other: Size) {
   require state.entered.label == :listed(variety)
@@ -153,14 +160,7 @@ pub proof fn a_wrong_label_is_never_confirmed(state: App, truth: Size) {
   claim state.findings.label_check?.standing != :confirmed
 }
 
-// Rule 10.
-pub proof fn one_mistake_never_contradicts(state: App, truth: Size, mistaken: Size) {
-  require state.agrees(truth, except: mistaken) and state.entered.label == :listed(truth)
-
-  claim state.findings.label_check?.standing is some(:confirmed | :possible | :doubtful)
-}
-
-// Rule 11. The table, the results and the tolerance decide the candidates. Two states that share
+// Rule 9. The table, the results and the tolerance decide the candidates. Two states that share
 // those may differ in their labels, their sheets and all that was done to reach them.
 pub proof fn only_results_decide_the_candidates(a: App, b: App) {
   require a.known.value == b.known.value and a.tolerance == b.tolerance
@@ -169,7 +169,7 @@ pub proof fn only_results_decide_the_candidates(a: App, b: App) {
   claim a.findings.candidates == b.findings.candidates
 }
 
-// Rule 12. Whatever the allowance, a sample has the matches and the look-alikes that it has without
+// Rule 10. Whatever the allowance, a sample has the matches and the look-alikes that it has without
 // one, and its label is confirmed just if it would have been.
 pub fn an_allowance_changes_no_match(start: App, at: Size, share: Allowance) -> Bool {
   claim result
@@ -185,7 +185,7 @@ pub fn an_allowance_changes_no_match(start: App, at: Size, share: Allowance) -> 
       == (tolerant.findings.label_check?.standing == :confirmed)
 }
 
-// Rule 13.
+// Rule 10. Raising the percentage never drops a near miss.
 pub fn a_larger_allowance_drops_no_near_miss(
   start: App,
   at: Size,

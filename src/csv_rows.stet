@@ -35,6 +35,7 @@ pub fn read(text: Str, separator: csv.Separator, spell: fn(Str) -> Text) -> (Hea
   var reader = csv.reader(text, separator), header: Header? = none, rows = List<Row>()
   loop {
     has_row = reader.next() catch e {
+      // A line that can't be split never reaches `check_rows`, but may be a second header too.
       if header is some(first) and name_at(text, separator, e.line) is some(name) {
         first.refuse_repeat(e.line, name.key())
       }
